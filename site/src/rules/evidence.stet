@@ -2,8 +2,12 @@
 import ./falls { Fall, Seen }
 import ./toast { Luck, Slice }
 
+// The heaviest weight that a round can reach is 3 to the 24th, which is about a quarter of this.
+const max_weight = 1 << 40
+
 // A belief about which slice is unlucky. A slice's chance is its weight over the total.
-pub data Odds { weights: [Int; 6] } where weights.all(weight => weight >= 0) and weights.sum() > 0
+pub data Odds { weights: [Int; 6] }
+  where weights.all(weight => 0 <= weight <= max_weight) and weights.sum() > 0
 
 pub fn Odds.weight(self, slice: Slice) -> Int { @weights[Int(slice)] }
 

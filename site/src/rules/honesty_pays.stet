@@ -1,0 +1,82 @@
+// The proof that whatever someone believes, no bet does better on average than that belief.
+import ./bet { Bet }
+import ./evidence { Odds }
+import ./honesty { honest_bet, shortfall, worth }
+import ./toast { Slice }
+
+// A belief in whole percents can be bet exactly, and then every other bet is strictly worse.
+pub proof fn shading_a_belief_always_costs(belief: Bet, other: Bet) {
+  spec held = Odds { weights: belief.shares }
+  claim other == belief or worth(other, held) < worth(belief, held)
+
+  worth_by_slice(belief, held)
+  worth_by_slice(other, held)
+  prove every i in 0..6 {
+    gain(belief.shares[i], held, i) - gain(other.shares[i], held, i)
+      == 100 * (belief.shares[i] - other.shares[i]) * (belief.shares[i] - other.shares[i])
+  }
+
+  prove every i in 0..6 {
+    other.shares[i] == belief.shares[i]
+      or gain(other.shares[i], held, i) < gain(belief.shares[i], held, i)
+  }
+}
+
+// This covers beliefs that are finer than a percent, such as the evidence.
+pub proof fn no_bet_beats_the_honest_one(belief: Odds, other: Bet) {
+  claim worth(other, belief) <= worth(honest_bet(belief), belief)
+
+  spec honest = honest_bet(belief)
+  spec least = Slice.all.map(slice => shortfall(honest, belief, Int(slice))).min() else 0
+  moving_shares(honest, other, belief, least, 6)
+  worth_by_slice(honest, belief)
+  worth_by_slice(other, belief)
+}
+
+// What one share adds to twice a bet's worth.
+spec fn gain(share: Int, belief: Odds, i: Int) -> Int {
+  200 * belief.weights[i] * share - belief.total() * share * share
+}
+
+// What the first `count` shares add.
+spec fn gains(bet: Bet, belief: Odds, count: Int) -> Int {
+  if count <= 0 or count > 6 { return 0 }
+  gains(bet, belief, count - 1) + gain(bet.shares[count - 1], belief, count - 1)
+}
+
+proof fn worth_by_slice(bet: Bet, belief: Odds) {
+  claim 2 * worth(bet, belief) == 10_000 * belief.total() + gains(bet, belief, 6)
+
+  prove every slice: Slice {
+    2 * belief.weight(slice) * bet.payout(slice)
+      == belief.weight(slice) * (10_000 - bet.sum_of_squares())
+        + 200 * belief.weight(slice) * bet.on(slice)
+  }
+}
+
+// No percent that's moved onto a slice gains more than a certain price, and none that's moved off
+// loses less. As many percents move on as off, so no move comes out ahead.
+proof fn moving_shares(honest: Bet, other: Bet, belief: Odds, least: Int, count: Int) {
+  require 0 <= count <= 6
+  require every i in 0..6 {
+    least <= shortfall(honest, belief, i) <= least + belief.total()
+  }
+
+  claim gains(other, belief, count) - gains(honest, belief, count)
+    <= (2 * least + belief.total()) * (other.shares[..count].sum() - honest.shares[..count].sum())
+
+  if count > 0 {
+    moving_shares(honest, other, belief, least, count - 1)
+    moving_a_share(honest, other.shares[count - 1], belief, count - 1, least)
+  }
+}
+
+proof fn moving_a_share(honest: Bet, share: Int, belief: Odds, i: Int, least: Int) {
+  require 0 <= i < 6 and least <= shortfall(honest, belief, i) <= least + belief.total()
+  claim gain(share, belief, i) - gain(honest.shares[i], belief, i)
+    <= (2 * least + belief.total()) * (share - honest.shares[i])
+
+  spec moved = share - honest.shares[i]
+  prove gain(share, belief, i) - gain(honest.shares[i], belief, i)
+    == moved * (2 * shortfall(honest, belief, i) - belief.total() * moved)
+}
