@@ -1,0 +1,74 @@
+// A bet while it's being made. The player sets some shares, and the other slices split what's left,
+// so the bet adds up to 100 at every moment.
+import ./bet { Bet }
+import ./toast { Slice, slice_count }
+
+pub type Percent = Int where 0 <= it <= 100
+
+data Pin { slice: Slice, percent: Percent }
+
+// The shares that were asked for, newest first.
+pub type Spread { pins: List<Pin> }
+
+pub fn Spread.even() -> Spread { Spread { pins: [] } }
+
+pub fn Spread.is_even(self) -> Bool { @pins.is_empty() }
+
+// One slice always has to be free to take what's left, so a sixth pin frees the oldest.
+pub fn Spread.set(edit self, slice: Slice, percent: Percent) {
+  @pins.retain(pin => pin.slice != slice)
+  @pins.insert(0, Pin { slice, percent })
+  @pins.truncate(slice_count - 1)
+}
+
+// If more than 100 was asked for, the oldest pins give way. They remember what they asked for, so
+// dragging a share too far and back again disturbs nothing.
+pub fn Spread.bet(self) -> Bet {
+  var shares = [0; 6], left = 100
+  for pin in @pins {
+    share = min(pin.percent, left)
+    shares[Int(pin.slice)] += share
+    left -= share
+  }
+
+  free = Slice.all.filter(slice => not @pins.any(pin => pin.slice == slice))
+  for turn in 0..left { shares[Int(free[turn % free.size])] += 1 }
+
+  Bet { shares }
+}
+
+fn spread_of(moves: [(Slice, Percent)]) -> Spread {
+  var spread = Spread.even()
+  for (slice, percent) in moves { spread.set(slice, percent) }
+
+  spread
+}
+
+test "slices that haven't been set split what's left" {
+  expect Spread.even().bet().shares == [17, 17, 17, 17, 16, 16]
+  expect spread_of([(:cyril, 60), (:fred, 20)]).bet().shares == [5, 5, 60, 5, 5, 20]
+}
+
+test "the oldest share gives way, and comes back when there's room again" {
+  expect spread_of([(:alfie, 50), (:bea, 30), (:dot, 40)]).bet().shares == [30, 30, 0, 40, 0, 0]
+  expect spread_of([(:alfie, 50), (:bea, 100), (:bea, 10)]).bet().shares == [50, 10, 10, 10, 10, 10]
+}
+
+test "any bet can be made by setting each share once" (
+  earlier: List<(Slice, Percent)>,
+  wanted: List<(Slice, Percent)>,
+) {
+  target = spread_of(wanted).bet()
+  var spread = spread_of(earlier)
+  for slice in Slice.all { spread.set(slice, target.on(slice)) }
+
+  expect spread.bet() == target
+}
+
+test "the share that was just set is what was asked for" (
+  earlier: List<(Slice, Percent)>,
+  slice: Slice,
+  percent: Percent,
+) {
+  expect spread_of(earlier + [(slice, percent)]).bet().on(slice) == percent
+}
