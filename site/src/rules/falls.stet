@@ -4,6 +4,18 @@ import ./toast { Landing, Luck, Slice }
 
 pub data Fall { slice: Slice, landing: Landing }
 
+// A fall is saved as one small number, since a browser has to hold thousands of them.
+pub Fall is StandIn {
+  fn stand_in(self) -> Int { 2 * Int(@slice) + Int(@landing) }
+
+  fn from_stand_in(take code: Int) -> Fall? {
+    claim every fall: Fall { (result == fall) == (fall.stand_in() == code) }
+
+    if code < 0 { return none }
+    Fall { slice: try Slice.all.get(code / 2), landing: Landing.all[code % 2] }
+  }
+}
+
 // Each fall cost a crumb, so there are never more falls than there were crumbs.
 pub data Seen { luck: Luck, falls: List<Fall> = [] } where falls.size <= luck.crumbs
 

@@ -1,9 +1,13 @@
 // A round that's being played, with its secret.
+import json { Json }
+import ./bet { Bet }
+import ./breakfast { Breakfast }
 import ./falls { Fall, Seen }
 import ./toast { Luck, Roll, Slice }
 
-// `unlucky` is private, so no view can read it while the round lasts.
-pub type Round { unlucky: Slice, pub readonly seen: Seen }
+// `unlucky` is private, and comes out when a bet is settled.
+pub type Round { unlucky: Slice, pub readonly seen: Seen, pub readonly is_practice: Bool = false }
+pub Round is Json
 
 pub fn Round.new(luck: Luck, unlucky: Slice) -> Round {
   claim result.unlucky == unlucky and result.seen.luck == luck and result.seen.falls.is_empty()
@@ -15,6 +19,7 @@ pub fn Round.new(luck: Luck, unlucky: Slice) -> Round {
 pub fn Round.drop(edit self, slice: Slice, roll: Roll) {
   // Every slice keeps its odds.
   claim @unlucky == old @unlucky and @seen.luck == old @seen.luck
+  claim @is_practice == old @is_practice
 
   // Just one fall is added, and it depends on the slice's odds and the roll, not on earlier falls.
   spec fall = Fall { slice, landing: (old @seen).luck.land(slice == old @unlucky, roll) }
@@ -27,4 +32,17 @@ pub fn Round.drop(edit self, slice: Slice, roll: Roll) {
   if @seen.crumbs_left() == 0 { return }
   landing = @seen.luck.land(slice == @unlucky, roll)
   @seen.falls.push(Fall { slice, landing })
+}
+
+pub fn Round.mark_as_practice(edit self) {
+  claim identical(self, Round { ..old self, is_practice: true })
+
+  @is_practice = true
+}
+
+// The slice that's revealed is the one that was unlucky all along, whatever the bet.
+pub fn Round.settle(self, bet: Bet) -> Breakfast {
+  claim result.unlucky == @unlucky and result.seen == @seen and result.bet == bet
+
+  Breakfast { seen: @seen, unlucky: @unlucky, bet, is_practice: @is_practice }
 }

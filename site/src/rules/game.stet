@@ -1,0 +1,57 @@
+// Everything that's saved: the round on the table, and the breakfasts before it.
+import json { Json }
+import ./bet { Bet }
+import ./breakfast { Breakfast }
+import ./round { Round }
+import ./toast { Luck, Roll, Slice }
+
+// Between a bet and the next deal there's no round, and the table shows the last breakfast.
+pub type Game { pub readonly round: Round?, pub readonly breakfasts: List<Breakfast> }
+  where round is not none or breakfasts.size > 0
+
+pub Game is Json
+
+pub fn Game.new(luck: Luck, unlucky: Slice) -> Game {
+  Game { round: Round(luck, unlucky), breakfasts: [] }
+}
+
+pub fn Game.can_deal(self) -> Bool { (@round?.seen.falls.size else 0) == 0 }
+
+// Sets out fresh toast, unless a slice has been dropped. So the odds can't be changed partway
+// through a round, and a round that's going badly can't be thrown away.
+pub fn Game.deal(edit self, luck: Luck, unlucky: Slice) {
+  claim @breakfasts == old @breakfasts
+  claim if old @round is some(round) and round.seen.falls.size > 0 {
+    @round == round
+  } else {
+    @round == Round(luck, unlucky)
+  }
+
+  if @can_deal() { @round = Round(luck, unlucky) }
+}
+
+pub fn Game.drop(edit self, slice: Slice, roll: Roll) {
+  claim @breakfasts == old @breakfasts
+
+  if edit @round is some(round) { round.drop(slice, roll) }
+}
+
+pub fn Game.ask_the_cat(edit self) {
+  claim @breakfasts == old @breakfasts
+
+  if edit @round is some(round) { round.mark_as_practice() }
+}
+
+// A round is scored just once, however often this is called.
+pub fn Game.settle(edit self, bet: Bet) {
+  claim @round is none
+  claim if old @round is some(round) {
+    @breakfasts == old @breakfasts + [round.settle(bet)]
+  } else {
+    @breakfasts == old @breakfasts
+  }
+
+  round = @round else return
+  @breakfasts.push(round.settle(bet))
+  @round = none
+}

@@ -1,0 +1,62 @@
+const mostly_dot = Bet { shares: [10, 0, 0, 90, 0, 0] }
+
+fn after_two_drops() -> Game {
+  var game = Game(:sneaky, :dot)
+  game.drop(:dot, 0)
+  game.drop(:dot, 1)
+  game
+}
+
+test "a breakfast scores its bet and its spare crumbs, for the player and for the cat" {
+  var game = after_two_drops()
+  game.settle(mostly_dot)
+  breakfast = game.breakfasts[0]
+
+  // Dot has a chance of 9 in 14, or 64.3%, and 22 crumbs are left.
+  expect breakfast.score() == 9_900 + 1_100
+  expect breakfast.cat_bet().shares == [7, 7, 7, 65, 7, 7]
+  expect breakfast.cat_score() == 9_265 + 1_100
+}
+
+test "a second bet, or a drop after the bet, changes nothing" {
+  var game = after_two_drops()
+  game.settle(mostly_dot)
+  settled = game
+  game.settle(Bet { shares: [0, 0, 0, 100, 0, 0] })
+  game.drop(:bea, 0)
+
+  expect game == settled
+}
+
+test "the luck can be changed only before the first drop" {
+  var game = Game(:sneaky, :dot)
+  game.deal(:faint, :bea)
+  game.drop(:bea, 0)
+  game.deal(:blatant, :fred)
+  game.settle(mostly_dot)
+
+  expect game.breakfasts[0].seen.luck == :faint and game.breakfasts[0].unlucky == :bea
+}
+
+test "asking the cat marks that breakfast as practice, and not the next" {
+  var game = after_two_drops()
+  game.ask_the_cat()
+  game.settle(mostly_dot)
+  game.deal(:sneaky, :bea)
+  game.settle(mostly_dot)
+
+  expect game.breakfasts.map(breakfast => breakfast.is_practice) == [true, false]
+}
+
+test "a saved game reads back, unless it has been edited to break a rule" {
+  var game = after_two_drops()
+  game.settle(mostly_dot)
+  game.deal(:faint, :edie)
+  game.drop(:fred, 2)
+  saved = json.encode(game)
+
+  expect json.try_decode<Game>(saved) == game
+  expect json.try_decode<Game>(saved.replace("90", "91")) is none
+  expect json.try_decode<Game>(saved.replace("[6,6]", "[6,12]")) is none
+  expect json.try_decode<Game>(`{"breakfasts":[]}`) is none
+}
