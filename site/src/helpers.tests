@@ -1,0 +1,32 @@
+// What the page tests share.
+import json
+import test_tabs { BrowserTab, open_tab }
+import ./rules/game { Game }
+import ./rules/toast { Slice }
+
+// Opens the page in a browser that has this game saved.
+pub fn open_with(game: Game, address: Str = "/") -> BrowserTab {
+  tab = open_tab(address)
+  tab.store(:local, "game", json.encode(game))
+  tab.reload()
+  tab
+}
+
+pub fn saved_game(tab: BrowserTab) -> Game {
+  json.decode<Game>(tab.stored(:local, "game") else panic("nothing has been saved"))
+}
+
+// With sneaky luck, Cyril has landed down, down, up, down, Alfie up, up, and Edie down. The weights
+// are then 1, 9, 81, 9, 27 and 9, out of 136. `unlucky` is the secret, which those falls don't fix.
+pub fn seven_drops(unlucky: Slice = :cyril) -> Game {
+  var game = Game(:sneaky, unlucky)
+  for slice in [Slice.cyril, :cyril] { game.drop(slice, butter_down) }
+  for slice in [Slice.alfie, :cyril, :alfie] { game.drop(slice, butter_up) }
+  for slice in [Slice.edie, :cyril] { game.drop(slice, butter_down) }
+
+  game
+}
+
+// At every level of luck, these rolls land any slice the same way.
+pub const butter_down = 0
+pub const butter_up = 59

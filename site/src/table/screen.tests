@@ -1,0 +1,51 @@
+import test_tabs { css, open_tab }
+import ../helpers { open_with, saved_game, seven_drops }
+
+with test_tabs
+
+test "the tallies, the marks and the stains show each slice's own falls" {
+  tab = open_with(seven_drops())
+
+  expect tab.texts(css(".counts"))
+    == ["0 down 2 up", "0 down 0 up", "3 down 1 up", "0 down 0 up", "1 down 0 up", "0 down 0 up"]
+  expect tab.count(css(".cyril .mark")) == 4
+  expect tab.count(css(".cyril .mark.butter_up:nth-child(3)")) == 1
+  expect tab.count(css(".cyril .stains path")) == 3 and tab.count(css(".stains path")) == 4
+  expect tab.texts(css(".crumbs")) == ["17 crumbs left"]
+}
+
+test "each drop costs a crumb, and the slice tumbles the way that it's tallied" {
+  tab = open_tab("/")
+  var downs = 0
+  for drops in 1..=24 {
+    tab.click("Drop Bea")
+    if tab.attribute(css(".bea .toast-slice"), "data-landing") == "butter_down" { downs += 1 }
+    expect tab.texts(css(".bea .counts")) == ["{downs} down {drops - downs} up"]
+  }
+
+  expect 0 < downs < 24
+  expect tab.texts(css(".crumbs")) == ["0 crumbs left"]
+  expect tab.is_disabled("Drop Bea") and tab.is_disabled("Drop Fred")
+}
+
+test "a reload takes back no fall, and keeps the same unlucky slice" {
+  tab = open_tab("/")
+  tab.click("Drop Dot")
+  (game, counts) = (saved_game(tab), tab.texts(css(".counts")))
+  tab.reload()
+
+  expect saved_game(tab) == game and tab.texts(css(".counts")) == counts
+}
+
+test "two tabs spend the same crumbs" {
+  (first, second) = (open_tab("/"), open_tab("/"))
+  for _ in 0..3 {
+    first.click("Drop Alfie")
+    second.click("Drop Fred")
+  }
+
+  for tab in [first, second] {
+    expect tab.texts(css(".crumbs")) == ["18 crumbs left"]
+    expect tab.count(css(".alfie .mark")) == 3 and tab.count(css(".fred .mark")) == 3
+  }
+}
