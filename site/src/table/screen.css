@@ -1,21 +1,17 @@
 /* The scenery and the six places are laid over each other, and share these heights. */
 .kitchen {
   --toast: clamp(50px, 10.5vw, 96px);
-  --tabletop: calc(var(--toast) + 4px);
+  --tabletop: calc(var(--toast) + 12px);
   --skirt: 40px;
   --under: 176px;
   --floor: 50px;
+  --wallpaper: repeating-linear-gradient(90deg, #cfe7de 0 30px, #c5e0d6 30px 60px);
 
   overflow: hidden;
   border: 1px solid var(--rule);
   border-radius: 20px;
   background: var(--paper);
   box-shadow: 0 10px 30px -14px #6b4a1a66;
-}
-
-.wall {
-  min-height: 190px;
-  background: repeating-linear-gradient(90deg, #cfe7de 0 30px, #c5e0d6 30px 60px);
 }
 
 .table { position: relative }
@@ -34,7 +30,7 @@
   inset: 0 0 auto;
   display: grid;
   grid-template-rows: var(--tabletop) var(--skirt) var(--under) var(--floor);
-  background: repeating-linear-gradient(90deg, #cfe7de 0 30px, #c5e0d6 30px 60px);
+  background: var(--wallpaper);
 }
 
 .cloth, .skirt {

@@ -1,7 +1,10 @@
 // The breakfast table, where the game is played.
+import ../art/saucer { Saucer }
 import ../rules/toast { Slice }
 import ../saved
 import ./place { Place }
+import ./remarks
+import ./wall { Wall }
 
 pub view Table() {
   var tumbles = [0; 6]
@@ -14,7 +17,13 @@ pub view Table() {
   round = saved.round else return
 
   <main class="kitchen">
-    <div class="wall"></div>
+    <Wall
+      seen={round.seen}
+      number={saved.breakfasts.size + 1}
+      remark={remarks.while_dropping(round.seen)}
+      can_choose={saved.can_deal}
+      on.choose={saved.deal(value)}
+    />
     <div class="table">
       <div class="scenery">
         <i class="cloth"></i><i class="skirt"></i><i class="legs"></i><i class="floor"></i>
@@ -31,6 +40,7 @@ pub view Table() {
         }
       </ul>
     </div>
+    <Saucer crumbs={round.seen.crumbs_left()}/>
     <p class="crumbs">"{round.seen.crumbs_left().with_noun("crumb", "crumbs")} left"</p>
   </main>
 }

@@ -1,5 +1,5 @@
 import test_tabs { css, open_tab }
-import ../helpers { open_with, saved_game, seven_drops }
+import ../helpers { butter_up, open_with, saved_game, seven_drops }
 
 with test_tabs
 
@@ -11,7 +11,7 @@ test "the tallies, the marks and the stains show each slice's own falls" {
   expect tab.count(css(".cyril .mark")) == 4
   expect tab.count(css(".cyril .mark.butter_up:nth-child(3)")) == 1
   expect tab.count(css(".cyril .stains path")) == 3 and tab.count(css(".stains path")) == 4
-  expect tab.texts(css(".crumbs")) == ["17 crumbs left"]
+  expect tab.texts(css(".crumbs")) == ["17 crumbs left"] and tab.count(css(".saucer path")) == 17
 }
 
 test "each drop costs a crumb, and the slice tumbles the way that it's tallied" {
@@ -26,6 +26,7 @@ test "each drop costs a crumb, and the slice tumbles the way that it's tallied" 
   expect 0 < downs < 24
   expect tab.texts(css(".crumbs")) == ["0 crumbs left"]
   expect tab.is_disabled("Drop Bea") and tab.is_disabled("Drop Fred")
+  expect tab.is_visible("That was your last crumb. It's time to bet.")
 }
 
 test "a reload takes back no fall, and keeps the same unlucky slice" {
@@ -48,4 +49,25 @@ test "two tabs spend the same crumbs" {
     expect tab.texts(css(".crumbs")) == ["18 crumbs left"]
     expect tab.count(css(".alfie .mark")) == 3 and tab.count(css(".fred .mark")) == 3
   }
+}
+
+test "the notice states the odds, which can be chosen until the first drop" {
+  tab = open_tab("/")
+  expect tab.texts(css(".rate b")) == ["3 in 4", "1 in 4"]
+  tab.click("Blatant")
+  expect tab.texts(css(".rate b")) == ["4 in 5", "1 in 5"]
+  expect tab.texts(css(".crumbs")) == ["18 crumbs left"]
+  tab.click("Faint")
+  expect tab.texts(css(".rate b")) == ["2 in 3", "1 in 3"]
+  expect tab.texts(css(".crumbs")) == ["36 crumbs left"]
+
+  tab.click("Drop Edie")
+  expect tab.is_disabled("Blatant") and tab.is_disabled("Faint")
+}
+
+test "the cat reports the last fall" {
+  var game = seven_drops()
+  expect open_with(game).is_visible("Cyril landed butter side down.")
+  game.drop(:fred, butter_up)
+  expect open_with(game).is_visible("Fred landed butter side up.")
 }
