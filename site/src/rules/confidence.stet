@@ -1,0 +1,57 @@
+// How sure a bet was, set beside how sure it had a right to be. Confidence is read from the bet's
+// favorite. Where several slices share first place, each figure is an average over them.
+import ./bet { Bet }
+import ./breakfast { Breakfast }
+import ./honesty { expected_payout }
+import ./toast { Slice }
+
+// A gap of fewer percentage points than this counts as about right.
+pub const tolerance = 10
+
+// A bet that gives up more points than this, on average, has strayed from the evidence.
+const tolerable_cost = 200
+
+// These are all in percent: the share that was bet, the chance that the evidence gave, and how
+// often the favorite was in fact the unlucky slice.
+pub data Confidence { claimed: F64, supported: F64, came_true: F64 }
+
+// A bet is `scattered` if it was fair to its favorite, but far off on the rest.
+pub type Verdict = honest | overconfident | underconfident | scattered
+
+// An even split can leave shares a percent apart, so that much still counts as a tie.
+pub fn favorites(bet: Bet) -> List<Slice> {
+  claim not result.is_empty()
+  claim every slice: Slice {
+    result.has(slice) == Slice.all.all(other => bet.on(other) <= bet.on(slice) + 1)
+  }
+
+  Slice.all.filter(slice => bet.shares.all(share => share <= bet.on(slice) + 1))
+}
+
+pub fn of(breakfast: Breakfast) -> Confidence {
+  (picks, odds) = (favorites(breakfast.bet), breakfast.odds())
+  count = F64(picks.size)
+  Confidence {
+    claimed: F64(picks.sum(slice => breakfast.bet.on(slice))) / count,
+    supported: F64(100 * picks.sum(slice => odds.weight(slice))) / F64(odds.total()) / count,
+    came_true: if picks.has(breakfast.unlucky) { 100.0 / count } else { 0.0 },
+  }
+}
+
+pub fn whole_percent(percent: F64) -> Int { percent.round().to_int() else panic("not a percent") }
+
+// Overconfidence, in points. It's the difference of the two figures as they're shown.
+pub fn Confidence.gap(self) -> Int { whole_percent(@claimed) - whole_percent(@supported) }
+
+// How many points the bet gave up on average, beside the cat's. Luck plays no part in it.
+pub fn cost_of_straying(breakfast: Breakfast) -> Int {
+  odds = breakfast.odds()
+  expected_payout(breakfast.cat_bet(), odds) - expected_payout(breakfast.bet, odds)
+}
+
+pub fn verdict(breakfast: Breakfast) -> Verdict {
+  gap = of(breakfast).gap()
+  if gap >= tolerance { return :overconfident }
+  if gap <= -tolerance { return :underconfident }
+  if cost_of_straying(breakfast) > tolerable_cost { :scattered } else { :honest }
+}

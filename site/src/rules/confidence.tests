@@ -1,0 +1,42 @@
+import ./falls { Fall, Seen }
+import ./toast { Luck }
+
+// Bea has landed butter down once, so she has a chance of 4 in 9, and the others 1 in 9.
+fn betting(shares: [Int; 6], unlucky: Slice = :bea) -> Breakfast {
+  seen = Seen { luck: :blatant, falls: [Fall { slice: :bea, landing: :butter_down }] }
+  Breakfast { seen, unlucky, bet: Bet { shares }, is_practice: false }
+}
+
+test "confidence is read from the favorite, even if the evidence prefers another" {
+  found = of(betting([70, 30, 0, 0, 0, 0]))
+
+  expect found == Confidence { claimed: 70.0, supported: 100.0 / 9.0, came_true: 0.0 }
+  expect found.gap() == 59
+}
+
+test "joint favorites are averaged" {
+  found = of(betting([0, 50, 0, 0, 0, 50]))
+
+  expect found == Confidence { claimed: 50.0, supported: 250.0 / 9.0, came_true: 50.0 }
+  expect favorites(Bet { shares: [17, 17, 17, 17, 16, 16] }).size == 6
+}
+
+test "the verdict goes by the evidence, and not by how things turned out" (unlucky: Slice) {
+  expect verdict(betting([10, 53, 10, 9, 9, 9], unlucky)) == :honest
+  expect verdict(betting([10, 54, 9, 9, 9, 9], unlucky)) == :overconfident
+  expect verdict(betting([13, 35, 13, 13, 13, 13], unlucky)) == :honest
+  expect verdict(betting([14, 34, 13, 13, 13, 13], unlucky)) == :underconfident
+  expect verdict(betting([17, 17, 17, 17, 16, 16], unlucky)) == :scattered
+  expect verdict(betting([40, 44, 16, 0, 0, 0], unlucky)) == :scattered
+}
+
+test "betting just what the evidence supports is always called honest" (
+  luck: Luck,
+  falls: List<Fall>,
+) {
+  seen = Seen { luck, falls: falls[..min(falls.size, luck.crumbs)] }
+  played = Breakfast { ..betting([100, 0, 0, 0, 0, 0]), seen }
+
+  expect verdict(Breakfast { ..played, bet: played.cat_bet() }) == :honest
+  expect cost_of_straying(played) >= 0
+}
