@@ -37,6 +37,11 @@
 .mark.butter_down { border: 1.5px solid var(--butter-edge); border-radius: 3px; background: var(--butter) }
 .mark.butter_up { border: 1.5px solid #97877a; border-radius: 50% }
 
+/* A sample of a color, in a legend. */
+.swatch { display: inline-block; width: .8em; height: .8em; margin-right: .4em; border-radius: 3px }
+.swatch.butter { background: var(--butter); box-shadow: inset 0 0 0 1.5px var(--butter-edge) }
+.swatch.evidence { background: var(--cat) }
+
 html, body, .page {
   background: var(--cream);
   color: var(--ink);

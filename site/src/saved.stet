@@ -1,15 +1,19 @@
 // The game as it's kept in the browser. Each move is saved as it's made, so a reload can't take
 // back a fall. All of the page's randomness is drawn here.
 import storage
+import ./rules/bet { Bet }
 import ./rules/game { Game }
 import ./rules/toast { Luck, Slice, die_faces, slice_count }
+import ./table/draft
 
 var first_unlucky = random_slice()
 
-live slot = storage.slot("game", Game(:sneaky, @first_unlucky))
+// When another tab plays on, a bet that was begun here may be for a round that has gone.
+live slot = storage.slot("game", Game(:sneaky, @first_unlucky), on.outside_change: draft.discard())
 
 pub live round = @slot.value.round
 pub live breakfasts = @slot.value.breakfasts
+pub live seen = @slot.value.seen()
 pub live can_deal = @slot.value.can_deal()
 
 fn random_slice() -> Slice { Slice.all[Random.below(slice_count)] }
@@ -22,4 +26,9 @@ pub fn deal(luck: Luck) {
 pub fn drop(slice: Slice) {
   roll = Random.below(die_faces)
   @slot.change(game => game.drop(slice, roll))
+}
+
+pub fn settle(bet: Bet) {
+  @slot.change(game => game.settle(bet))
+  draft.discard()
 }

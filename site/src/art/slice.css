@@ -7,7 +7,7 @@
   transform-style: preserve-3d;
 }
 
-svg {
+.toast-slice svg {
   position: absolute;
   inset: 0;
   backface-visibility: hidden;
@@ -34,4 +34,19 @@ svg {
   30%, 42%, 76% { transform: translateY(var(--fall)) rotateX(var(--turn)) rotate(14deg) }
   36% { transform: translateY(calc(var(--fall) - 9px)) rotateX(var(--turn)) rotate(10deg) }
   100% { transform: translateY(0) rotateX(var(--upright)) rotate(0) }
+}
+
+.rain-cloud { position: absolute; inset: auto 0 84%; pointer-events: none }
+.cloud { fill: #7d889c; stroke: #fff; stroke-width: 2.5 }
+
+.rain {
+  stroke: #2f7fd0;
+  stroke-width: 3;
+  stroke-dasharray: 5 7;
+  stroke-linecap: round;
+  animation: rain .6s linear infinite;
+}
+
+@keyframes rain {
+  to { stroke-dashoffset: -12 }
 }

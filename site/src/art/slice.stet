@@ -4,7 +4,7 @@ import ../rules/toast { Landing }
 const outline = "M17 44C2 38 2 8 32 8c8-3 28-3 36 0 30 0 30 30 15 36l2 42q0 8-8 8H23q-8 0-8-8z"
 
 // Given a `landing`, it tumbles to the floor when it appears, and then hops back to its plate.
-pub view Toast(landing: Landing? = none) {
+pub view Toast(landing: Landing? = none, is_glum: Bool = false) {
   <span class="toast-slice" data-landing={landing?.name} aria-hidden="true">
     <svg viewBox="0 0 100 100">
       <Bread/>
@@ -14,7 +14,11 @@ pub view Toast(landing: Landing? = none) {
       />
       <rect class="pat" x="38" y="25" width="25" height="20" rx="4" transform="rotate(-9 50 35)"/>
       <path class="face" d="M37 66v2M63 66v2" stroke-width="6"/>
-      <path class="face" d="M45 75q5 4 10 0" stroke-width="2.5"/>
+      <path
+        class="face"
+        d={if is_glum { "M43 79q7-7 14 0" } else { "M45 75q5 4 10 0" }}
+        stroke-width="2.5"
+      />
     </svg>
     <svg class="back" viewBox="0 0 100 100">
       <Bread/>
@@ -26,4 +30,14 @@ pub view Toast(landing: Landing? = none) {
 view Bread() {
   <path class="crust" d={outline}/>
   <path class="crumb" d={outline} transform="translate(7 7.5) scale(.86)"/>
+}
+
+pub view RainCloud() {
+  <svg class="rain-cloud" viewBox="0 0 100 60" aria-hidden="true">
+    <path class="rain" d="M30 36l-5 24M47 36l-5 24M64 36l-5 24M79 36l-5 24"/>
+    <path
+      class="cloud"
+      d="M23 38a12 12 0 0 1 0-24 16 16 0 0 1 28-6 14 14 0 0 1 24 7 11.5 11.5 0 0 1 3 23z"
+    />
+  </svg>
 }

@@ -15,6 +15,13 @@ pub fn Odds.total(self) -> Int { @weights.sum() }
 
 pub fn Odds.chance(self, slice: Slice) -> F64 { F64(@weight(slice)) / F64(@total()) }
 
+// A slice's chance, to the nearest percent.
+pub fn Odds.percent(self, slice: Slice) -> Int {
+  claim 2 * (result * @total() - 100 * @weight(slice)).abs() <= @total()
+
+  (200 * @weight(slice) + @total()) / (2 * @total())
+}
+
 // Of all the equally likely ways that these drops could have gone if `suspect` were the unlucky
 // slice, this many give the landings that were seen.
 spec fn ways(luck: Luck, falls: [Fall], suspect: Slice) -> Int {

@@ -2,6 +2,7 @@
 import json { Json }
 import ./bet { Bet }
 import ./breakfast { Breakfast }
+import ./falls { Seen }
 import ./round { Round }
 import ./toast { Luck, Roll, Slice }
 
@@ -14,6 +15,9 @@ pub Game is Json
 pub fn Game.new(luck: Luck, unlucky: Slice) -> Game {
   Game { round: Round(luck, unlucky), breakfasts: [] }
 }
+
+// The falls that are on the table.
+pub fn Game.seen(self) -> Seen { @round?.seen else @breakfasts[@breakfasts.size - 1].seen }
 
 pub fn Game.can_deal(self) -> Bool { (@round?.seen.falls.size else 0) == 0 }
 

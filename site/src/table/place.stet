@@ -1,11 +1,20 @@
 // One slice's place in the kitchen, from its plate down to its tally.
-import ../art/slice { Toast }
+import ../art/slice { RainCloud, Toast }
 import ../rules/falls { Seen }
 import ../rules/toast { Landing, Slice }
 import ./tally { Tally }
 
-// `tumbles` goes up each time that the slice should be seen to fall. `children` go under the table.
-pub view Place(slice: Slice, seen: Seen, tumbles: Int, can_drop: Bool, on.drop) {
+// `tumbles` goes up each time that the slice should be seen to fall, and `is_revealed` marks it as
+// the unlucky one. `children` go under the table.
+pub view Place(
+  slice: Slice,
+  seen: Seen,
+  tumbles: Int,
+  can_drop: Bool,
+  is_revealed: Bool,
+  on.drop,
+  children: view(),
+) {
   live landings = seen.landings(slice)
 
   <li class="place {slice.name}">
@@ -16,11 +25,16 @@ pub view Place(slice: Slice, seen: Seen, tumbles: Int, can_drop: Bool, on.drop) 
       on.click={on.drop()}
     >
       <span class="lift">
-        <Toast key={tumbles} landing={if tumbles > 0 { @landings.last() } else { none }}/>
+        <Toast
+          key={tumbles}
+          landing={if tumbles > 0 { @landings.last() } else { none }}
+          is_glum={is_revealed}
+        />
+        if is_revealed { <RainCloud/> }
       </span>
       <span class="name">{slice.label}</span>
     </button>
-    <div class="under"></div>
+    <div class="under">children()</div>
     <Stains count={@landings.count(landing => landing == Landing.butter_down)} twist={Int(slice)}/>
     <Tally seen={seen} slice={slice}/>
   </li>

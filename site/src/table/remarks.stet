@@ -1,7 +1,10 @@
 // What the cat says. During a round it's given only what the player has seen, so it can't let
 // anything slip.
 import ../art/cat { Mood }
+import ../rules/breakfast { Breakfast }
+import ../rules/confidence
 import ../rules/falls { Seen }
+import ../words
 
 pub data Remark { mood: Mood, headline: Text, aside: Text }
 
@@ -39,4 +42,21 @@ pub fn while_dropping(seen: Seen) -> Remark {
   }
 
   Remark { mood, headline: "{fall.slice.label} landed butter side {side}.", aside }
+}
+
+pub const while_betting = Remark {
+  mood: :watchful,
+  headline: "Spread your bet.",
+  aside: "Drag each stick of butter to the chance that its slice is the unlucky one. Honesty pays best.",
+}
+
+pub fn after(breakfast: Breakfast) -> Remark {
+  mood: Mood = match confidence.verdict(breakfast) {
+    :honest => :delighted
+    :overconfident => :smug
+    :underconfident => :bored
+    :scattered => :startled
+  }
+
+  Remark { mood, headline: "It was {breakfast.unlucky.label}.", aside: words.judgment(breakfast) }
 }

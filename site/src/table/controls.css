@@ -1,0 +1,25 @@
+footer {
+  display: flex;
+  flex-wrap: wrap;
+  align-items: center;
+  gap: 10px 32px;
+  min-height: 82px;
+  padding: 8px 3.5%;
+  border-top: 1px solid var(--rule);
+}
+
+p { display: grid; margin: 0; line-height: 1.25 }
+strong { font: 700 1.35rem/1.2 var(--font-heading) }
+small { color: var(--soft-ink) }
+.purse { display: flex; align-items: center; gap: 12px }
+.buttons { display: flex; flex-wrap: wrap; gap: 8px; margin-left: auto }
+button, .button { height: 44px }
+.primary { min-width: 150px; font-weight: 700 }
+
+@media (max-width: 640px) {
+  footer { column-gap: 12px; padding-block: 10px }
+  .score { flex: 1 }
+  .buttons { width: 100% }
+  .buttons > * { flex: 1; padding-inline: 8px }
+  .primary { min-width: 0 }
+}

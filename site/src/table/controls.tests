@@ -1,0 +1,93 @@
+import test_tabs { BrowserTab, css, open_tab }
+import ../helpers { open_with, saved_game, seven_drops }
+
+with test_tabs
+
+fn shares(tab: BrowserTab) -> List<Text> { tab.texts(css(".stick.butter")) }
+
+fn spread_80_and_12(tab: BrowserTab) {
+  tab.click("Stop and bet")
+  tab.type("Bet on Cyril", "80")
+  tab.type("Bet on Edie", "12")
+}
+
+test "the other slices split what's left, and each says what it would pay" {
+  tab = open_with(seven_drops())
+  spread_80_and_12(tab)
+
+  expect shares(tab) == ["2%", "2%", "80%", "2%", "12%", "2%"]
+  expect tab.value("Bet on Fred") == "2"
+  expect tab.texts(css(".payout b")) == ["1,920", "1,920", "9,720", "1,920", "2,920", "1,920"]
+  expect tab.is_disabled("Drop Cyril")
+
+  tab.click("Even it out")
+  expect shares(tab) == ["17%", "17%", "17%", "17%", "16%", "16%"]
+}
+
+test "a placed bet pays what it said, and is set beside the evidence" {
+  tab = open_with(seven_drops(unlucky: :edie))
+  spread_80_and_12(tab)
+  tab.click("Place bet")
+
+  // The cat bets 1, 7, 59, 7, 20 and 6, whose squares add up to 4,016.
+  for _ in 0..2 {
+    expect tab.is_visible("It was Edie.") and tab.count(css(".edie .rain-cloud")) == 1
+    expect tab.is_visible("Overconfident. You put 80% on Cyril, and the evidence supported 60%.")
+    expect shares(tab) == ["2%", "2%", "80%", "2%", "12%", "2%"]
+    expect tab.texts(css(".stick.evidence")) == ["1%", "7%", "60%", "7%", "20%", "7%"]
+    expect tab.texts(css(".score strong")) == ["3,770 points", "5,842 points"]
+    expect tab.texts(css(".sum")) == ["2,920 + 850 for crumbs", "4,992 + 850 for crumbs"]
+    tab.reload()
+  }
+}
+
+test "the next breakfast starts clean, with the same luck" {
+  tab = open_tab("/")
+  tab.click("Faint")
+  tab.click("Drop Dot")
+  spread_80_and_12(tab)
+  tab.click("Place bet")
+  expect tab.texts(css("h1")) == ["Breakfast 1"]
+  tab.click("Next breakfast")
+
+  expect tab.texts(css("h1")) == ["Breakfast 2"]
+  expect tab.texts(css(".crumbs")) == ["36 crumbs left"]
+  expect tab.count(css(".tally .mark")) == 0 and tab.count(css(".rain-cloud")) == 0
+  tab.click("Stop and bet")
+  expect shares(tab) == ["17%", "17%", "17%", "17%", "16%", "16%"]
+}
+
+test "going back for another drop keeps the bet" {
+  tab = open_with(seven_drops())
+  spread_80_and_12(tab)
+  tab.click("Keep dropping")
+  tab.click("Drop Bea")
+  tab.click("Stop and bet")
+
+  expect shares(tab) == ["2%", "2%", "80%", "2%", "12%", "2%"]
+  expect tab.texts(css(".crumbs")) == ["16 crumbs left"]
+}
+
+test "a double click doesn't place a bet unseen, or skip the result" {
+  tab = open_with(seven_drops())
+  tab.resize(1280, 900)
+  _ = tab.bounding_box("Stop and bet")  // This moves the test to a browser with a real layout.
+  tab.double_click("Stop and bet")
+  tab.double_click("Place bet")
+
+  expect tab.is_visible("It was Cyril.") and saved_game(tab).breakfasts.size == 1
+}
+
+test "a bet that's begun in one tab isn't carried into a round that another tab dealt" {
+  first = open_with(seven_drops())
+  second = open_tab("/")
+  spread_80_and_12(first)
+  second.click("Stop and bet")
+  second.click("Place bet")
+  expect first.is_visible("It was Cyril.")
+  second.click("Next breakfast")
+  first.click("Stop and bet")
+
+  expect shares(first) == ["17%", "17%", "17%", "17%", "16%", "16%"]
+  expect saved_game(first).breakfasts.size == 1
+}

@@ -1,0 +1,41 @@
+// Wording that several screens share.
+import ./rules/breakfast { Breakfast }
+import ./rules/confidence { whole_percent }
+import ./rules/toast { Slice }
+
+// The evidence never rules a slice in or out, so a chance is never shown as 0% or 100%.
+pub table chance(percent: Int) -> Text {
+  0    => "<1%"
+  100  => ">99%"
+  else => "{percent}%"
+}
+
+pub fn judgment(breakfast: Breakfast) -> Text {
+  match confidence.verdict(breakfast) {
+    :honest => "An honest bet. {about_favorite(breakfast)}"
+    :overconfident => "Overconfident. {about_favorite(breakfast)}"
+    :underconfident => "Too cautious. {about_favorite(breakfast)}"
+    :scattered => "Wide of the mark. {about_worst_share(breakfast)}"
+  }
+}
+
+fn about_favorite(breakfast: Breakfast) -> Text {
+  found = confidence.of(breakfast)
+  (claimed, supported) = (whole_percent(found.claimed), chance(whole_percent(found.supported)))
+  picks = confidence.favorites(breakfast.bet)
+  if picks is [only] { return comparison(breakfast, only) }
+  "You put {claimed}% on each of {picks.size} slices, and on average the evidence supported {supported}."
+}
+
+fn about_worst_share(breakfast: Breakfast) -> Text {
+  odds = breakfast.odds()
+  worst = Slice.all.max_by(slice => (breakfast.bet.on(slice) - odds.percent(slice)).abs())
+  comparison(breakfast, worst else panic("there are always six slices"))
+}
+
+fn comparison(breakfast: Breakfast, slice: Slice) -> Text {
+  supported = chance(breakfast.odds().percent(slice))
+  "You put {breakfast.bet.on(slice)}% on {slice.label}, and the evidence supported {supported}."
+}
+
+expect [0, 1, 99, 100].map(chance) == ["<1%", "1%", "99%", ">99%"]
