@@ -14,6 +14,7 @@ live slot = storage.slot("game", Game(:sneaky, @first_unlucky), on.outside_chang
 pub live round = @slot.value.round
 pub live breakfasts = @slot.value.breakfasts
 pub live seen = @slot.value.seen()
+pub live is_practice = @round?.is_practice else false
 pub live can_deal = @slot.value.can_deal()
 
 fn random_slice() -> Slice { Slice.all[Random.below(slice_count)] }
@@ -27,6 +28,8 @@ pub fn drop(slice: Slice) {
   roll = Random.below(die_faces)
   @slot.change(game => game.drop(slice, roll))
 }
+
+pub fn ask_the_cat() { @slot.change(game => game.ask_the_cat()) }
 
 pub fn settle(bet: Bet) {
   @slot.change(game => game.settle(bet))

@@ -1,9 +1,17 @@
 // The bar along the bottom of the kitchen, in each part of a breakfast.
+import widgets/dialog
 import ../art/saucer { Saucer }
 import ../rules/breakfast { Breakfast, crumb_points }
 import ../rules/falls { Seen }
 import ../saved
 import ./draft
+
+fn ask_the_cat() {
+  detail = "The cat will show the odds after every drop. This breakfast then counts as practice, and stays off your charts."
+  if await dialog.confirm("Ask the cat?", detail: detail, accept: "Show the odds") {
+    saved.ask_the_cat()
+  }
+}
 
 pub view WhileDropping(seen: Seen) {
   fn stop() {
@@ -14,6 +22,7 @@ pub view WhileDropping(seen: Seen) {
   <footer>
     <Crumbs seen={seen}/>
     <div class="buttons">
+      <button disabled={saved.is_practice} on.click={await ask_the_cat()}>"Ask the cat"</button>
       <MainButton on.press={stop()}>"Stop and bet"</MainButton>
     </div>
   </footer>

@@ -1,12 +1,15 @@
 // The breakfast table, where the game is played.
+import widgets/shortcuts
+import ../app { Layout }
 import ../rules/breakfast { Breakfast }
+import ../rules/evidence
 import ../rules/toast { Slice }
 import ../saved
 import ./controls
 import ./draft
 import ./place { Place }
 import ./remarks
-import ./sticks { BetSlider, Comparison }
+import ./sticks { BetBar, BetSlider, EvidenceBar, Sticks }
 import ./wall { Wall }
 
 type Phase = dropping | betting | settled(Breakfast)
@@ -20,6 +23,14 @@ live phase: Phase = if saved.round is none and saved.breakfasts.last() is some(l
 }
 
 live number = saved.breakfasts.size + (if saved.round is none { 0 } else { 1 })
+
+live title = if saved.is_practice {
+  "Breakfast {@number}, for practice"
+} else {
+  "Breakfast {@number}"
+}
+
+live odds = evidence.odds(saved.seen)
 live can_drop = @phase is :dropping and saved.seen.crumbs_left() > 0
 live can_choose_luck = saved.round is not none and saved.can_deal
 live revealed = if @phase is :settled(breakfast) { some(breakfast.unlucky) } else { none }
@@ -30,18 +41,32 @@ live remark = match @phase {
   :settled(breakfast) => remarks.after(breakfast)
 }
 
-pub view Table() {
+const drop_keys: List<shortcuts.Command<Slice>> = Slice.all.map(slice => shortcuts.Command {
+  id: slice,
+  label: "Drop {slice.label}",
+  keys: "{Int(slice) + 1}",
+})
+
+view Table() at "/" in Layout {
   var tumbles = [0; 6]
+  var listener = shortcuts.Listener()
 
   fn drop(slice: Slice) {
     saved.drop(slice)
     @tumbles[Int(slice)] += 1
   }
 
-  <main class="kitchen">
+  // A key that's held down would otherwise spend every crumb in a second.
+  fn press(key: KeyEvent) {
+    if key.repeat or not @can_drop { return }
+    if @listener.press(key, drop_keys) is some(slice) { drop(slice) }
+  }
+
+  <title>"Butter Side Down"</title>
+  <main class="kitchen" on.keydown={press(event)}>
     <Wall
       seen={saved.seen}
-      number={@number}
+      title={@title}
       remark={@remark}
       can_choose={@can_choose_luck}
       on.choose={saved.deal(value)}
@@ -72,11 +97,14 @@ pub view Table() {
 }
 
 view UnderTheTable(slice: Slice) {
-  match @phase {
-    :dropping => {}
-    :betting => <BetSlider bet={draft.bet} slice={slice} on.set={draft.set(slice, value)}/>
-    :settled(breakfast) => <Comparison bet={breakfast.bet} odds={breakfast.odds()} slice={slice}/>
-  }
+  <Sticks>
+    match @phase {
+      :dropping => {}
+      :betting => <BetSlider bet={draft.bet} slice={slice} on.set={draft.set(slice, value)}/>
+      :settled(breakfast) => <BetBar percent={breakfast.bet.on(slice)}/>
+    }
+    if @phase is :settled(_) or saved.is_practice { <EvidenceBar percent={@odds.percent(slice)}/> }
+  </Sticks>
 }
 
 view Scenery() {

@@ -71,3 +71,44 @@ test "the cat reports the last fall" {
   game.drop(:fred, butter_up)
   expect open_with(game).is_visible("Fred landed butter side up.")
 }
+
+test "the keys 1 to 6 drop the slices, but not once the betting has begun" {
+  tab = open_tab("/")
+  for key in ["1", "6", "6", "7"] { tab.press(key) }
+  tab.click("Stop and bet")
+  tab.press("2")
+
+  expect saved_game(tab).seen().falls.map(fall => fall.slice) == [:alfie, :fred, :fred]
+}
+
+test "the odds show only once the cat has been asked, and then follow each drop" {
+  tab = open_with(seven_drops())
+  tab.click("Ask the cat")
+  tab.click("Cancel")
+  expect tab.count(css(".stick.evidence")) == 0
+  tab.click("Ask the cat")
+  tab.click("Show the odds")
+  tab.reload()
+  expect tab.texts(css("h1")) == ["Breakfast 1, for practice"]
+  expect tab.texts(css(".stick.evidence")) == ["1%", "7%", "60%", "7%", "20%", "7%"]
+
+  // Cyril's weight of 81 becomes 243 or 27, against 55 for the rest.
+  tab.click("Drop Cyril")
+  expected = if tab.is_visible("Cyril landed butter side down.") { "82%" } else { "33%" }
+  expect tab.texts(css(".cyril .stick.evidence")) == [expected]
+}
+
+test "until the bet is placed, nothing on the page depends on which slice is unlucky" {
+  var screens = Set<Text>()
+  for unlucky in Slice.all {
+    var game = seven_drops(unlucky)
+    game.ask_the_cat()
+    tab = open_with(game)
+    dropping = tab.screen()
+    tab.click("Stop and bet")
+    screens.add(dropping + tab.screen())
+    expect tab.count(css(".rain-cloud")) == 0
+  }
+
+  expect screens.size == 1
+}

@@ -4,11 +4,11 @@ import ../rules/falls { Seen }
 import ../rules/toast { Luck }
 import ./remarks { Remark }
 
-pub view Wall(seen: Seen, number: Int, remark: Remark, can_choose: Bool, on.choose: Luck) {
+pub view Wall(seen: Seen, title: Str, remark: Remark, can_choose: Bool, on.choose: Luck) {
   live gaze = seen.falls.last().map(fall => F64(Int(fall.slice)) / 2.5 - 1.0) else 0.0
 
   <div class="wall">
-    <Notice luck={seen.luck} number={number} can_choose={can_choose} on.choose={on.choose(value)}/>
+    <Notice luck={seen.luck} title={title} can_choose={can_choose} on.choose={on.choose(value)}/>
     <div class="seat"><Cat mood={remark.mood} gaze={@gaze}/></div>
     <div class="bubble" role="status">
       <strong>{remark.headline}</strong>
@@ -17,9 +17,9 @@ pub view Wall(seen: Seen, number: Int, remark: Remark, can_choose: Bool, on.choo
   </div>
 }
 
-view Notice(luck: Luck, number: Int, can_choose: Bool, on.choose: Luck) {
+view Notice(luck: Luck, title: Str, can_choose: Bool, on.choose: Luck) {
   <section class="notice">
-    <h1>"Breakfast {number}"</h1>
+    <h1>{title}</h1>
     <Rate who="One slice lands" luck={luck} is_unlucky={true}/>
     <Rate who="The other five land" luck={luck} is_unlucky={false}/>
     <div class="segmented" role="group" aria-label="How bad the luck is">
