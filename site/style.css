@@ -71,7 +71,32 @@ html, body, .page {
   text-decoration: none;
 }
 
+/* The screens that are read, and not played. */
+.sheet { display: grid; grid-template-columns: minmax(0, 1fr); gap: 16px; padding-top: 8px }
+.sheet > header { display: flex; flex-wrap: wrap; align-items: center; justify-content: space-between; gap: 10px 24px }
+.sheet hgroup { flex: 1 1 20em }
+.sheet h1 { margin: 0; font-size: 1.9rem; line-height: 1.15 }
+.sheet h2 { margin: 0; font-size: 1.25rem }
+.sheet hgroup p { margin: 4px 0 0; color: var(--soft-ink); font-size: 1.05rem }
+
+.panel, .figures > div {
+  padding: 18px 22px;
+  border: 1px solid var(--rule);
+  border-radius: 16px;
+  background: var(--paper);
+}
+
+.figures { display: grid; grid-template-columns: repeat(4, minmax(0, 1fr)); gap: 16px; margin: 0 }
+.figures > div { padding-block: 14px }
+.figures dt { color: inherit; font-weight: 700 }
+.figures dd { margin: 0; color: var(--soft-ink); font-size: .88rem; line-height: 1.35 }
+.figures dt + dd { color: inherit; font: 700 2rem/1.25 var(--font-heading) }
+.tick { fill: var(--soft-ink); font-size: 12px }
+
 @media (max-width: 640px) {
+  .panel, .figures > div { padding: 12px }
+  .figures { grid-template-columns: repeat(2, minmax(0, 1fr)); gap: 8px }
+  .sheet h1 { font-size: 1.5rem }
   .page { padding-inline: 8px }
   .masthead { justify-content: center }
 }

@@ -1,7 +1,8 @@
 // The frame around every screen.
 import calls { CallError }
 import widgets/dialog
-import ./table/screen
+import ./replay/replay
+import ./table/table
 
 pub view Layout(children: view()) {
   <div class="page light">

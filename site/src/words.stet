@@ -10,6 +10,11 @@ pub table chance(percent: Int) -> Text {
   else => "{percent}%"
 }
 
+pub fn signed(number: Int) -> Text {
+  sign = if number > 0 { "+" } else if number < 0 { "−" } else { "" }
+  "{sign}{number.abs().with_commas()}"
+}
+
 pub fn judgment(breakfast: Breakfast) -> Text {
   match confidence.verdict(breakfast) {
     :honest => "An honest bet. {about_favorite(breakfast)}"
@@ -39,3 +44,4 @@ fn comparison(breakfast: Breakfast, slice: Slice) -> Text {
 }
 
 expect [0, 1, 99, 100].map(chance) == ["<1%", "1%", "99%", ">99%"]
+expect [-1_200, 0, 5].map(signed) == ["−1,200", "0", "+5"]

@@ -59,6 +59,7 @@ pub view Afterward(breakfast: Breakfast) {
       bonus={breakfast.crumb_bonus()}
     />
     <div class="buttons">
+      <a class="button" href="/breakfasts/{saved.breakfasts.size}">"See the replay"</a>
       <MainButton on.press={saved.deal(breakfast.seen.luck)}>"Next breakfast"</MainButton>
     </div>
   </footer>

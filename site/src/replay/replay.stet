@@ -1,0 +1,151 @@
+// A finished breakfast, played back to show what the evidence supported after each drop.
+import icons { Icon }
+import ../app { Layout }
+import ../rules/breakfast { Breakfast }
+import ../rules/evidence { Odds }
+import ../rules/honesty { expected_payout }
+import ../rules/toast { Landing }
+import ../saved
+import ../words
+import ./chart { Chart }
+import ./standings { Standings }
+
+const time_per_drop = 900ms
+
+view Replay(number: Size) at "/breakfasts/{number}" in Layout {
+  <title>"Breakfast {number} · Butter Side Down"</title>
+  <main class="sheet">
+    if saved.breakfasts.get(number - 1) is some(breakfast) {
+      <header>
+        <hgroup>
+          <h1>"Breakfast {number}: it was {breakfast.unlucky.label}"</h1>
+          <p>{words.judgment(breakfast)}</p>
+        </hgroup>
+        <a class="button primary" href="/">"Back to the table"</a>
+      </header>
+      <Player key={breakfast} breakfast={breakfast}/>
+      <SkillAndLuck breakfast={breakfast}/>
+    } else {
+      <h1>"There's no replay of breakfast {number} in this browser."</h1>
+      <a href="/">"Back to the table"</a>
+    }
+  </main>
+}
+
+view Player(breakfast: Breakfast) {
+  var step: Int = breakfast.seen.falls.size
+  var is_playing = false
+
+  live last_step = breakfast.seen.falls.size
+  live history = evidence.history(breakfast.seen)
+
+  task play {
+    run while @is_playing
+
+    while @step < @last_step {
+      await sleep(time_per_drop)
+      @step += 1
+    }
+
+    @is_playing = false
+  }
+
+  fn play_or_pause() {
+    if not @is_playing and @step == @last_step { @step = 0 }
+    @is_playing = not @is_playing
+  }
+
+  fn go_to(wanted: Int) { (@step, @is_playing) = (wanted, false) }
+
+  <section class="panel player">
+    <div class="film">
+      <h2>"What the evidence supported"</h2>
+      <Chart breakfast={breakfast} history={@history} step={@step}/>
+      <div class="transport">
+        <button class="play" disabled={@last_step == 0} on.click={play_or_pause()}>
+          if @is_playing {
+            <Icon name={icons.pause}/> "Pause"
+          } else {
+            <Icon name={icons.play}/> "Play"
+          }
+        </button>
+        <button
+          class="icon"
+          aria-label="Previous drop"
+          disabled={@step == 0}
+          on.click={go_to(@step - 1)}
+        >
+          <Icon name={icons.chevron_left}/>
+        </button>
+        <input
+          type="range"
+          aria-label="Drop"
+          min="0"
+          max={@last_step}
+          disabled={@last_step == 0}
+          value={@step}
+          on.input={go_to(value)}
+        />
+        <button
+          class="icon"
+          aria-label="Next drop"
+          disabled={@step == @last_step}
+          on.click={go_to(@step + 1)}
+        >
+          <Icon name={icons.chevron_right}/>
+        </button>
+      </div>
+      <p class="caption" role="status">{caption(breakfast, @history, @step)}</p>
+    </div>
+    <Standings breakfast={breakfast} odds={@history[@step]} step={@step}/>
+  </section>
+}
+
+fn caption(breakfast: Breakfast, history: [Odds], step: Int) -> Text {
+  if step == 0 {
+    return "Before any drop, each slice has the same chance, 1 in 6."
+  }
+
+  seen = breakfast.seen
+  slice = seen.falls[step - 1].slice
+  effect = match seen.falls[step - 1].landing {
+    :butter_down => "down, which multiplied"
+    :butter_up => "up, which divided"
+  }
+
+  before = words.chance(history[step - 1].percent(slice))
+  after = words.chance(history[step].percent(slice))
+  "Drop {step} of {seen.falls.size}: {slice.label} landed butter side {effect} its odds by {seen.luck.factor}. Its chance went from {before} to {after}."
+}
+
+// A payout is what the bet was worth, given the evidence, plus or minus how things fell out.
+view SkillAndLuck(breakfast: Breakfast) {
+  live worth = expected_payout(breakfast.bet, breakfast.odds())
+  live best = expected_payout(breakfast.cat_bet(), breakfast.odds())
+  live luck = breakfast.bet.payout(breakfast.unlucky) - @worth
+
+  <dl class="figures">
+    <div>
+      <dt>"Judgment"</dt>
+      <dd>{@worth.with_commas()}</dd>
+      <dd>
+        "Your bet's average payout on this evidence. The best possible was {@best.with_commas()}."
+      </dd>
+    </div>
+    <div>
+      <dt>"Luck"</dt>
+      <dd>{words.signed(@luck)}</dd>
+      <dd>"What came of its being {breakfast.unlucky.label} this time."</dd>
+    </div>
+    <div>
+      <dt>"Thrift"</dt>
+      <dd>{words.signed(breakfast.crumb_bonus())}</dd>
+      <dd>"For {breakfast.seen.crumbs_left().with_noun("crumb", "crumbs")} left over."</dd>
+    </div>
+    <div>
+      <dt>"Your score"</dt>
+      <dd>{breakfast.score().with_commas()}</dd>
+      <dd>"The cat scored {breakfast.cat_score().with_commas()}."</dd>
+    </div>
+  </dl>
+}
