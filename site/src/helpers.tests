@@ -1,8 +1,11 @@
 // What the page tests share.
 import json
+import random
 import test_tabs { BrowserTab, open_tab }
+import ./rules/evidence { Odds }
 import ./rules/game { Game }
-import ./rules/toast { Slice }
+import ./rules/honesty { honest_bet }
+import ./rules/toast { Luck, Slice }
 
 // Opens the page in a browser that has this game saved.
 pub fn open_with(game: Game, address: Str = "/") -> BrowserTab {
@@ -30,3 +33,23 @@ pub fn seven_drops(unlucky: Slice = :cyril) -> Game {
 // At every level of luck, these rolls land any slice the same way.
 pub const butter_down = 0
 pub const butter_up = 59
+
+// Plays breakfasts with a real die. The player always drops the likeliest slice, and bets each
+// slice's percent raised to `boldness`, so 1 is honest and 2 is overconfident.
+pub fn played(count: Int, boldness: Int) -> Game {
+  var rng = random.new(11), game = Game(:sneaky, :alfie)
+  for number in 0..count {
+    luck = Luck.all[number % 3]
+    game.deal(luck, Slice.all[rng.below(6)])
+    for _ in 0..rng.between(2, luck.crumbs * 2 / 3) {
+      odds = evidence.odds(game.seen())
+      game.drop(Slice.all.max_by(slice => odds.weight(slice)) else break, rng.below(60))
+    }
+
+    var weights = honest_bet(evidence.odds(game.seen())).shares
+    for edit weight in weights { weight = weight.pow(boldness) }
+    game.settle(honest_bet(Odds { weights }))
+  }
+
+  game
+}

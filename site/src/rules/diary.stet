@@ -1,0 +1,57 @@
+// What many breakfasts say about the player.
+import ./breakfast { Breakfast }
+import ./confidence { Confidence }
+
+// A breakfast that counts, and its number among all of them, which starts at 1.
+pub data Entry { number: Int, confidence: Confidence }
+
+// Some breakfasts, and their average confidence.
+pub data Group { count: Int, average: Confidence }
+
+// Practice is left out, since a bet that copies the cat says nothing about the player.
+pub fn entries(breakfasts: [Breakfast]) -> List<Entry> {
+  claim result.size == breakfasts.count(breakfast => not breakfast.is_practice)
+
+  var counted = List<Entry>()
+  for i, breakfast in breakfasts {
+    if breakfast.is_practice { continue }
+    counted.push(Entry { number: i + 1, confidence: confidence.of(breakfast) })
+  }
+
+  counted
+}
+
+pub fn group(members: [Entry]) -> Group? {
+  if members.is_empty() { return none }
+
+  count = F64(members.size)
+  average = Confidence {
+    claimed: members.sum(entry => entry.confidence.claimed) / count,
+    supported: members.sum(entry => entry.confidence.supported) / count,
+    came_true: members.sum(entry => entry.confidence.came_true) / count,
+  }
+
+  Group { count: members.size, average }
+}
+
+// Bets are banded by their biggest share, to show where the overconfidence sets in.
+pub table Band | label: Str  | top: Int {
+  hunch        | "under 40%" | 39
+  leaning      | "40–59%"    | 59
+  confident    | "60–79%"    | 79
+  sure         | "80–100%"   | 100
+}
+
+pub fn band_of(entry: Entry) -> Band {
+  claimed = confidence.whole_percent(entry.confidence.claimed)
+  Band.all.first_where(band => claimed <= band.top) else panic("a share is over 100%")
+}
+
+pub fn in_band(all: [Entry], band: Band) -> Group? {
+  group(all.filter(entry => band_of(entry) == band))
+}
+
+// How many points the player is ahead of the cat, over the breakfasts that count.
+pub fn lead_over_cat(breakfasts: [Breakfast]) -> Int {
+  breakfasts.sum(it => if it.is_practice { 0 } else { it.score() - it.cat_score() })
+}
