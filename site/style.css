@@ -71,12 +71,25 @@ html, body, .page {
   text-decoration: none;
 }
 
+.masthead nav { display: flex; gap: 4px }
+
+.masthead nav a {
+  padding: 6px 14px;
+  border-radius: 20px;
+  color: inherit;
+  text-decoration: none;
+  white-space: nowrap;
+}
+
+.masthead nav a:hover { background: #33241a14 }
+.masthead nav a[aria-current] { background: var(--butter); font-weight: 700 }
+
 /* The screens that are read, and not played. */
 .sheet { display: grid; grid-template-columns: minmax(0, 1fr); gap: 16px; padding-top: 8px }
 .sheet > header { display: flex; flex-wrap: wrap; align-items: center; justify-content: space-between; gap: 10px 24px }
 .sheet hgroup { flex: 1 1 20em }
 .sheet h1 { margin: 0; font-size: 1.9rem; line-height: 1.15 }
-.sheet h2 { margin: 0; font-size: 1.25rem }
+.sheet h2 { margin: 0; font: 700 1.35rem var(--font-heading) }
 .sheet hgroup p { margin: 4px 0 0; color: var(--soft-ink); font-size: 1.05rem }
 
 .panel, .figures > div {
@@ -91,6 +104,7 @@ html, body, .page {
 .figures dt { color: inherit; font-weight: 700 }
 .figures dd { margin: 0; color: var(--soft-ink); font-size: .88rem; line-height: 1.35 }
 .figures dt + dd { color: inherit; font: 700 2rem/1.25 var(--font-heading) }
+.legend { display: flex; flex-wrap: wrap; gap: 0 14px; margin: 4px 0 0; color: var(--soft-ink); font-size: .88rem }
 .tick { fill: var(--soft-ink); font-size: 12px }
 
 @media (max-width: 640px) {

@@ -1,13 +1,25 @@
 // The frame around every screen.
 import calls { CallError }
+import router
 import widgets/dialog
+import ./diary/overconfidence
 import ./replay/replay
 import ./table/table
 
 pub view Layout(children: view()) {
+  live section = router.segments().first() else ""
+
   <div class="page light">
     <header class="masthead">
       <a href="/"><img src="/toast.svg" alt="" width="34" height="34"/>"Butter Side Down"</a>
+      <nav>
+        <a href="/" aria-current={if @section == "" { "page" }}>
+          "The table"
+        </a>
+        <a href="/charts" aria-current={if @section == "charts" { "page" }}>
+          "Your charts"
+        </a>
+      </nav>
     </header>
     children()
     <dialog.ConfirmDialog/>

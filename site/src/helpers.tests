@@ -2,6 +2,7 @@
 import json
 import random
 import test_tabs { BrowserTab, open_tab }
+import ./rules/bet { Bet }
 import ./rules/evidence { Odds }
 import ./rules/game { Game }
 import ./rules/honesty { honest_bet }
@@ -33,6 +34,25 @@ pub fn seven_drops(unlucky: Slice = :cyril) -> Game {
 // At every level of luck, these rolls land any slice the same way.
 pub const butter_down = 0
 pub const butter_up = 59
+
+// | Breakfast   | Favorite | Bet | Evidence | It was | Score  | The cat's |
+// | 1           | Cyril    | 80  | 81/136   | Edie   | 3,770  | 5,842     |
+// | 2, practice | Bea      | 100 | 1/6      | Bea    | 11,800 | 7,666     |
+// | 3           | Dot      | 50  | 16/21    | Dot    | 9,300  | 10,454    |
+// | 4           | Fred     | 100 | 1/6      | Fred   | 11,200 | 6,966     |
+pub fn four_breakfasts() -> Game {
+  var game = seven_drops(unlucky: :edie)
+  game.settle(Bet { shares: [2, 2, 80, 2, 12, 2] })
+  game.deal(:faint, :bea)
+  game.ask_the_cat()
+  game.settle(Bet { shares: [0, 100, 0, 0, 0, 0] })
+  game.deal(:blatant, :dot)
+  for _ in 0..2 { game.drop(:dot, butter_down) }
+  game.settle(Bet { shares: [10, 10, 10, 50, 10, 10] })
+  game.deal(:sneaky, :fred)
+  game.settle(Bet { shares: [0, 0, 0, 0, 0, 100] })
+  game
+}
 
 // Plays breakfasts with a real die. The player always drops the likeliest slice, and bets each
 // slice's percent raised to `boldness`, so 1 is honest and 2 is overconfident.

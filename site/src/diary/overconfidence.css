@@ -1,0 +1,5 @@
+.charts { display: grid; grid-template-columns: minmax(0, 5fr) minmax(0, 4fr); gap: 16px }
+
+@media (max-width: 900px) {
+  .charts { grid-template-columns: minmax(0, 1fr) }
+}

@@ -1,0 +1,76 @@
+// The screen that sums up every breakfast so far.
+import ../app { Layout }
+import ../rules/confidence { whole_percent }
+import ../rules/diary { Group }
+import ../saved
+import ../words
+import ./bands { Bands }
+import ./timeline { Timeline }
+
+// An average that's this close to the evidence is as good as level.
+const level_gap = 2
+
+view Overconfidence() at "/charts" in Layout {
+  live entries = diary.entries(saved.breakfasts)
+  live overall = diary.group(@entries)
+
+  <title>"Your charts · Butter Side Down"</title>
+  <main class="sheet">
+    <header>
+      <hgroup>
+        <h1>
+          {@overall.map(group => headline(group.average.gap())) else "Are you overconfident?"}
+        </h1>
+        <p>{basis(@entries.size, saved.breakfasts.size - @entries.size)}</p>
+      </hgroup>
+      <a class="button primary" href="/">"Back to the table"</a>
+    </header>
+    if @overall is some(group) {
+      <Figures group={group} lead={diary.lead_over_cat(saved.breakfasts)}/>
+    }
+    <div class="charts">
+      <Timeline entries={@entries}/>
+      <Bands entries={@entries}/>
+    </div>
+  </main>
+}
+
+fn headline(gap: Int) -> Text {
+  if gap > level_gap { return "You're overconfident by {gap} percentage points" }
+  if gap < -level_gap { return "You're too cautious by {-gap} percentage points" }
+  "On average, you're as sure as the evidence"
+}
+
+fn basis(counted: Int, practice: Int) -> Text {
+  left_out = if practice == 0 { "" } else { " Breakfasts where you asked the cat are left out." }
+  if counted == 0 {
+    return "Place a bet, and these charts will begin to tell you.{left_out}"
+  }
+
+  "That goes by the biggest share of each bet, over {counted.with_noun("breakfast", "breakfasts")}.{left_out}"
+}
+
+view Figures(group: Group, lead: Int) {
+  <dl class="figures">
+    <div>
+      <dt>"You said"</dt>
+      <dd>"{whole_percent(group.average.claimed)}%"</dd>
+      <dd>"The share on your favorite slice, on average."</dd>
+    </div>
+    <div>
+      <dt>"The evidence said"</dt>
+      <dd>{words.chance(whole_percent(group.average.supported))}</dd>
+      <dd>"The chance that the falls gave that same slice."</dd>
+    </div>
+    <div>
+      <dt>"It came true"</dt>
+      <dd>"{whole_percent(group.average.came_true)}%"</dd>
+      <dd>"Luck sways this for the first few dozen breakfasts."</dd>
+    </div>
+    <div>
+      <dt>"Against the cat"</dt>
+      <dd>{words.signed(lead)}</dd>
+      <dd>"Points in all. The cat always bets the evidence."</dd>
+    </div>
+  </dl>
+}

@@ -1,0 +1,59 @@
+import test_tabs { css, open_tab }
+import ../helpers { four_breakfasts, open_with, played }
+
+with test_tabs
+
+test "the summary averages the three breakfasts that count" {
+  tab = open_with(four_breakfasts())
+  tab.click("Your charts")
+
+  expect tab.texts(css("h1")) == ["You're overconfident by 26 percentage points"]
+  expect tab.has_text(
+    css("hgroup"),
+    "over 3 breakfasts. Breakfasts where you asked the cat are left out.",
+  )
+  expect tab.texts(css("dt + dd")) == ["77%", "51%", "67%", "+1,008"]
+}
+
+test "each breakfast is drawn from the evidence to the bet" {
+  tab = open_with(four_breakfasts(), "/charts")
+
+  expect tab.texts(css(".gap text")) == ["1", "3", "4"]
+  for i, (kind, supported, claimed) in [
+    ("over", "40.4%", "20.0%"), ("under", "23.8%", "50.0%"), ("over", "83.3%", "0.0%"),
+  ] {
+    gap = ".gap:nth-of-type({i + 1})"
+    expect tab.attribute(css("{gap} line.{kind}"), "y1") == supported
+    expect tab.attribute(css("{gap} .supported"), "cy") == supported
+    expect tab.attribute(css("{gap} .claimed"), "cy") == claimed
+  }
+}
+
+test "each band shows what was said, what was supported and what came true" {
+  tab = open_with(four_breakfasts(), "/charts")
+
+  expect tab.texts(css(".bands .count")) == ["0 bets", "1 bet", "0 bets", "2 bets"]
+  expect tab.texts(css(".leaning .value")) == ["50", "76", "100"]
+  expect tab.texts(css(".sure .value")) == ["90", "38", "50"]
+  expect tab.attribute(css(".sure rect.supported"), "height") == "38.1%"
+}
+
+test "the headline tells a timid player from an honest one" {
+  expect open_with(played(12, boldness: 1), "/charts")
+    .is_visible("On average, you're as sure as the evidence")
+  expect headline(-3) == "You're too cautious by 3 percentage points"
+}
+
+test "a long record charts its last 30 bets, and averages them all" {
+  tab = open_with(played(40, boldness: 2), "/charts")
+
+  expect tab.count(css(".gap")) == 30 and tab.texts(css(".gap text"))[0] == "11"
+  expect tab.has_text(css("hgroup"), "over 40 breakfasts.")
+}
+
+test "before any bet, the charts say how to begin" {
+  tab = open_tab("/charts")
+
+  expect tab.is_visible("Place a bet, and these charts will begin to tell you.")
+  expect tab.count(css(".gap, .figures, .value")) == 0
+}

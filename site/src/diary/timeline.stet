@@ -1,0 +1,58 @@
+// The overconfidence chart. For each breakfast, a line runs from what the evidence supported to
+// what was bet.
+import ../art/plot { Plot, across, up }
+import ../rules/confidence { whole_percent }
+import ../rules/diary { Entry }
+import ../words
+
+const most_shown = 30
+
+// A few breakfasts keep to the left, which leaves room for the next ones.
+const fewest_columns = 10
+
+pub view Timeline(entries: List<Entry>) {
+  live shown = entries[max(0, entries.size - most_shown)..]
+  live column = 100.0 / F64(max(@shown.size, fewest_columns))
+
+  <section class="panel timeline">
+    <h2>
+      if entries.size > most_shown { "Your last {most_shown} bets" } else { "Bet by bet" }
+    </h2>
+    <p class="legend">
+      <span><i class="swatch butter"></i>"Your biggest share"</span>
+      <span><i class="swatch evidence"></i>"Evidence"</span>
+      <span><i class="swatch over"></i>"Too sure"</span>
+      <span><i class="swatch under"></i>"Too cautious"</span>
+    </p>
+    <Plot label="Your biggest share in each breakfast, and what the evidence supported">
+      for i, entry in @shown key entry.number {
+        <Gap
+          entry={entry}
+          x={across((F64(i) + 0.5) * @column)}
+          is_numbered={@shown.size <= 12 or i % 3 == 0}
+        />
+      }
+      <text class="tick" x="50%" y="100%" dy="40" text-anchor="middle">"Breakfast"</text>
+    </Plot>
+  </section>
+}
+
+view Gap(entry: Entry, x: Str, is_numbered: Bool) {
+  (claimed, supported) = (entry.confidence.claimed, entry.confidence.supported)
+
+  <svg class="gap" x={x}>
+    <title>
+      "Breakfast {entry.number}: you bet {whole_percent(claimed)}%, and the evidence supported {words.chance(whole_percent(supported))}."
+    </title>
+    <line
+      class={if claimed > supported { "over" } else { "under" }}
+      y1={up(supported)}
+      y2={up(claimed)}
+    />
+    <circle class="claimed" cy={up(claimed)} r="6.5"/>
+    <circle class="supported" cy={up(supported)} r="4"/>
+    if is_numbered {
+      <text class="tick" y="100%" dy="20" text-anchor="middle">"{entry.number}"</text>
+    }
+  </svg>
+}
