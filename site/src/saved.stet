@@ -35,3 +35,8 @@ pub fn settle(bet: Bet) {
   @slot.change(game => game.settle(bet))
   draft.discard()
 }
+
+pub fn forget_breakfasts() {
+  unlucky = random_slice()
+  @slot.change(game => game.forget_breakfasts(unlucky))
+}

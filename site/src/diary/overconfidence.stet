@@ -5,6 +5,7 @@ import ../rules/diary { Group }
 import ../saved
 import ../words
 import ./bands { Bands }
+import ./ledger { Ledger }
 import ./timeline { Timeline }
 
 // An average that's this close to the evidence is as good as level.
@@ -32,6 +33,7 @@ view Overconfidence() at "/charts" in Layout {
       <Timeline entries={@entries}/>
       <Bands entries={@entries}/>
     </div>
+    if not saved.breakfasts.is_empty() { <Ledger breakfasts={saved.breakfasts}/> }
   </main>
 }
 

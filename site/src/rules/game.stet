@@ -59,3 +59,12 @@ pub fn Game.settle(edit self, bet: Bet) {
   @breakfasts.push(round.settle(bet))
   @round = none
 }
+
+// If the table is showing the last breakfast, it needs a new round, for which `unlucky` is used.
+pub fn Game.forget_breakfasts(edit self, unlucky: Slice) {
+  claim @breakfasts.is_empty()
+  claim if old @round is some(round) { @round == round }
+
+  if @round is none { @deal(@seen().luck, unlucky) }
+  @breakfasts.clear()
+}

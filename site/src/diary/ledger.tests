@@ -1,0 +1,44 @@
+import test_tabs { css }
+import ../helpers { four_breakfasts, open_with }
+
+with test_tabs
+
+test "the breakfasts are listed newest first, and each leads to its replay" {
+  tab = open_with(four_breakfasts(), "/charts")
+
+  expect tab.texts(css("tbody td")).chunks(9).map(cells => cells.join(" | ")) == [
+    "Replay 4 | Sneaky | 0 | Fred | 100% | 17% | Fred | 11,200 | 6,966",
+    "Replay 3 | Blatant | 2 | Dot | 50% | 76% | Dot | 9,300 | 10,454",
+    "Replay 2 practice | Faint | 0 | Bea | 100% | 17% | Bea | 11,800 | 7,666",
+    "Replay 1 | Sneaky | 7 | Cyril | 80% | 60% | Edie | 3,770 | 5,842",
+  ]
+  tab.click("Replay 3")
+  expect tab.texts(css("h1")) == ["Breakfast 3: it was Dot"]
+  expect tab.is_visible("Too cautious. You put 50% on Dot, and the evidence supported 76%.")
+}
+
+test "forgetting asks first, and then starts again from breakfast 1" {
+  tab = open_with(four_breakfasts(), "/charts")
+  tab.click("Forget every breakfast")
+  tab.click("Cancel")
+  expect tab.count(css(".gap")) == 3
+
+  tab.click("Forget every breakfast")
+  tab.click("Forget them")
+  tab.reload()
+  expect tab.count(css(".gap, .ledger")) == 0
+  tab.click("Back to the table")
+  expect tab.texts(css("h1")) == ["Breakfast 1"] and not tab.is_disabled("Drop Bea")
+}
+
+test "forgetting leaves a round that's under way as it is" {
+  var game = four_breakfasts()
+  game.deal(:faint, :bea)
+  game.drop(:edie, helpers.butter_down)
+  tab = open_with(game, "/charts")
+  tab.click("Forget every breakfast")
+  tab.click("Forget them")
+
+  expect helpers.saved_game(tab).round == game.round
+  expect helpers.saved_game(tab).breakfasts.is_empty()
+}
