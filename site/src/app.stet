@@ -3,6 +3,7 @@ import calls { CallError }
 import router
 import widgets/dialog
 import ./diary/overconfidence
+import ./help/help
 import ./replay/replay
 import ./table/table
 
@@ -18,6 +19,9 @@ pub view Layout(children: view()) {
         </a>
         <a href="/charts" aria-current={if @section == "charts" { "page" }}>
           "Your charts"
+        </a>
+        <a href="/help" aria-current={if @section == "help" { "page" }}>
+          "How it works"
         </a>
       </nav>
     </header>

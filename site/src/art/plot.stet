@@ -1,12 +1,14 @@
-// The frame of a chart whose height is a chance. What's drawn in it is placed by percentages, so
-// the chart stretches to fit any screen while its words and dots keep their size.
+// The frame of a chart, which runs from 0 up to `top`. What's drawn in it is placed by percentages,
+// so the chart stretches to fit any screen while its words and dots keep their size.
 
-pub view Plot(label: Str, children: view()) {
+pub view Plot(label: Str, top: Int = 100, unit: Str = "%", children: view()) {
   <div class="plot">
     <svg role="img" aria-label={label}>
       for percent in [0, 25, 50, 75, 100] {
         <line class="grid" x1="0" x2="100%" y1="{100 - percent}%" y2="{100 - percent}%"/>
-        <text class="tick" x="-8" y="{100 - percent}%" dy="4" text-anchor="end">"{percent}%"</text>
+        <text class="tick" x="-8" y="{100 - percent}%" dy="4" text-anchor="end">
+          "{(top * percent / 100).with_commas()}{unit}"
+        </text>
       }
       children()
     </svg>

@@ -1,0 +1,26 @@
+import test_tabs { css, open_tab }
+import ../helpers { open_with, seven_drops }
+
+with test_tabs
+
+test "the curve peaks at your belief" {
+  tab = open_tab("/help")
+
+  // That's 0.6 × 9,900 + 0.4 × 1,900, against 0.6 × 8,400 + 0.4 × 6,400.
+  expect tab.is_visible("That pays 6,700 on average. Betting 60% would pay 7,600.")
+  expect tab.attribute(css(".yours"), "cy") == "33.0%"
+  tab.type("Your belief", "90")
+  expect tab.is_visible("That pays 9,100 on average. No bet does better.")
+  expect tab.attribute(css(".honest"), "cx") == "90.0%"
+}
+
+test "a half-made bet is still there after a look at the help" {
+  tab = open_with(seven_drops())
+  tab.click("Stop and bet")
+  tab.type("Bet on Cyril", "70")
+  tab.click("How it works")
+  expect tab.is_visible("Faint: 2 in 3 against 1 in 3, 36 crumbs")
+  tab.click("Back to the table")
+
+  expect tab.value("Bet on Cyril") == "70"
+}
