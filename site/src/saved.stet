@@ -14,7 +14,7 @@ live slot = storage.slot("game", Game(:sneaky, @first_unlucky), on.outside_chang
 pub live round = @slot.value.round
 pub live breakfasts = @slot.value.breakfasts
 pub live seen = @slot.value.seen()
-pub live is_practice = @round?.is_practice else false
+pub live is_practice = @slot.value.is_practice()
 pub live can_deal = @slot.value.can_deal()
 
 fn random_slice() -> Slice { Slice.all[Random.below(slice_count)] }

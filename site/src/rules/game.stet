@@ -19,6 +19,10 @@ pub fn Game.new(luck: Luck, unlucky: Slice) -> Game {
 // The falls that are on the table.
 pub fn Game.seen(self) -> Seen { @round?.seen else @breakfasts[@breakfasts.size - 1].seen }
 
+pub fn Game.is_practice(self) -> Bool {
+  @round?.is_practice else @breakfasts[@breakfasts.size - 1].is_practice
+}
+
 pub fn Game.can_deal(self) -> Bool { (@round?.seen.falls.size else 0) == 0 }
 
 // Sets out fresh toast, unless a slice has been dropped. So the odds can't be changed partway

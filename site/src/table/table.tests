@@ -96,6 +96,10 @@ test "the odds show only once the cat has been asked, and then follow each drop"
   tab.click("Drop Cyril")
   expected = if tab.is_visible("Cyril landed butter side down.") { "82%" } else { "33%" }
   expect tab.texts(css(".cyril .stick.evidence")) == [expected]
+
+  tab.click("Stop and bet")
+  tab.click("Place bet")
+  expect tab.texts(css("h1")) == ["Breakfast 1, for practice"]
 }
 
 test "until the bet is placed, nothing on the page depends on which slice is unlucky" {
