@@ -1,5 +1,6 @@
 // The screen that sums up every breakfast so far.
 import ../app { Layout }
+import ../rules/breakfast { Breakfast }
 import ../rules/confidence { whole_percent }
 import ../rules/diary { Group }
 import ../saved
@@ -27,7 +28,7 @@ view Overconfidence() at "/charts" in Layout {
       <a class="button primary" href="/">"Back to the table"</a>
     </header>
     if @overall is some(group) {
-      <Figures group={group} lead={diary.lead_over_cat(saved.breakfasts)}/>
+      <Figures group={group} breakfasts={saved.breakfasts}/>
     }
     <div class="charts">
       <Timeline entries={@entries}/>
@@ -52,7 +53,10 @@ fn basis(counted: Int, practice: Int) -> Text {
   "That goes by the biggest share of each bet, over {counted.with_noun("breakfast", "breakfasts")}.{left_out}"
 }
 
-view Figures(group: Group, lead: Int) {
+view Figures(group: Group, breakfasts: List<Breakfast>) {
+  live lead = diary.lead_over_cat(breakfasts)
+  live lead_without_luck = -diary.cost_of_straying(breakfasts)
+
   <dl class="figures">
     <div>
       <dt>"You said"</dt>
@@ -71,8 +75,10 @@ view Figures(group: Group, lead: Int) {
     </div>
     <div>
       <dt>"Against the cat"</dt>
-      <dd>{words.signed(lead)}</dd>
-      <dd>"Points in all. The cat always bets the evidence."</dd>
+      <dd>{words.signed(@lead)}</dd>
+      <dd>
+        "Points in all. With the luck taken out, it would be {words.signed(@lead_without_luck)}."
+      </dd>
     </div>
   </dl>
 }

@@ -13,6 +13,9 @@ test "the summary averages the three breakfasts that count" {
     "over 3 breakfasts. Breakfasts where you asked the cat are left out.",
   )
   expect tab.texts(css("dt + dd")) == ["77%", "51%", "67%", "+1,008"]
+
+  // The bets were worth 6,764, 7,548 and 1,667, and the cat's 7,036, 7,959 and 5,833.
+  expect tab.is_visible("Points in all. With the luck taken out, it would be −4,849.")
 }
 
 test "each breakfast is drawn from the evidence to the bet" {

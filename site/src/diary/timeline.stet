@@ -21,8 +21,8 @@ pub view Timeline(entries: List<Entry>) {
     <p class="legend">
       <span><i class="swatch butter"></i>"Your biggest share"</span>
       <span><i class="swatch evidence"></i>"Evidence"</span>
-      <span><i class="swatch over"></i>"Too sure"</span>
-      <span><i class="swatch under"></i>"Too cautious"</span>
+      <span><i class="swatch over"></i>"Over"</span>
+      <span><i class="swatch under"></i>"Under"</span>
     </p>
     <Plot label="Your biggest share in each breakfast, and what the evidence supported">
       for i, entry in @shown key entry.number {

@@ -1,4 +1,4 @@
-.player { display: grid; grid-template-columns: minmax(0, 1fr) 290px; gap: 20px 40px }
+.player { display: grid; grid-template-columns: minmax(0, 1fr) 320px; gap: 20px 36px; --plot-height: 230px }
 .transport { display: flex; align-items: center; gap: 8px; margin-top: 10px }
 .transport input { flex: 1; min-width: 0 }
 .play { min-width: 92px }

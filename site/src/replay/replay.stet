@@ -4,7 +4,7 @@ import ../app { Layout }
 import ../rules/breakfast { Breakfast }
 import ../rules/evidence { Odds }
 import ../rules/honesty { expected_payout }
-import ../rules/toast { Landing }
+import ../rules/toast { Luck }
 import ../saved
 import ../words
 import ./chart { Chart }
@@ -60,6 +60,7 @@ view Player(breakfast: Breakfast) {
   <section class="panel player">
     <div class="film">
       <h2>"What the evidence supported"</h2>
+      <p class="legend">{setup(breakfast.seen.luck)}</p>
       <Chart breakfast={breakfast} history={@history} step={@step}/>
       <div class="transport">
         <button class="play" disabled={@last_step == 0} on.click={play_or_pause()}>
@@ -101,6 +102,10 @@ view Player(breakfast: Breakfast) {
   </section>
 }
 
+fn setup(luck: Luck) -> Text {
+  "{luck.label} luck: one slice lands butter down {luck.factor} in {luck.out_of()}, and the rest 1 in {luck.out_of()}."
+}
+
 fn caption(breakfast: Breakfast, history: [Odds], step: Int) -> Text {
   if step == 0 {
     return "Before any drop, each slice has the same chance, 1 in 6."
@@ -135,7 +140,7 @@ view SkillAndLuck(breakfast: Breakfast) {
     <div>
       <dt>"Luck"</dt>
       <dd>{words.signed(@luck)}</dd>
-      <dd>"What came of its being {breakfast.unlucky.label} this time."</dd>
+      <dd>"How far the payout was from that average, since it was {breakfast.unlucky.label}."</dd>
     </div>
     <div>
       <dt>"Thrift"</dt>

@@ -16,6 +16,7 @@ test "a replay opens on the last drop, with the bet beside the evidence" {
   tab = open_replay()
 
   expect tab.texts(css("h1")) == ["Breakfast 1: it was Edie"]
+  expect tab.is_visible("Sneaky luck: one slice lands butter down 3 in 4, and the rest 1 in 4.")
   expect tab.texts(css(".chance")) == ["1%", "7%", "60%", "7%", "20%", "7%"]
   expect tab.texts(css(".cyril .share, .edie .share")) == ["you bet 80%", "you bet 12%"]
   expect tab.texts(css(".edie .badge")) == ["unlucky"] and tab.count(css(".badge")) == 1

@@ -51,6 +51,11 @@ pub fn in_band(all: [Entry], band: Band) -> Group? {
   group(all.filter(entry => band_of(entry) == band))
 }
 
+// How many points the player would be behind the cat, if neither had had any luck.
+pub fn cost_of_straying(breakfasts: [Breakfast]) -> Int {
+  breakfasts.sum(it => if it.is_practice { 0 } else { confidence.cost_of_straying(it) })
+}
+
 // How many points the player is ahead of the cat, over the breakfasts that count.
 pub fn lead_over_cat(breakfasts: [Breakfast]) -> Int {
   breakfasts.sum(it => if it.is_practice { 0 } else { it.score() - it.cat_score() })
