@@ -18,7 +18,7 @@ button, .button { height: 44px }
 
 @media (max-width: 640px) {
   footer { column-gap: 12px; padding-block: 10px }
-  .score { flex: 1 }
+  .score { flex: auto }
   .buttons { width: 100% }
   .buttons > * { flex: 1; padding-inline: 8px }
   .primary { min-width: 0 }

@@ -46,14 +46,9 @@ pub view WhileBetting(seen: Seen) {
 
 pub view Afterward(breakfast: Breakfast) {
   <footer>
+    <Score who="You" swatch="butter" total={breakfast.score()} bonus={breakfast.crumb_bonus()}/>
     <Score
-      who="Your bet"
-      swatch="butter"
-      total={breakfast.score()}
-      bonus={breakfast.crumb_bonus()}
-    />
-    <Score
-      who="The cat bet the evidence"
+      who="The cat, by the evidence"
       swatch="evidence"
       total={breakfast.cat_score()}
       bonus={breakfast.crumb_bonus()}

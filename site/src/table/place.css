@@ -34,7 +34,7 @@
   bottom: calc(var(--skirt) + 20px);
   left: calc(50% - var(--toast) / 2);
   width: var(--toast);
-  transition: translate .15s, rotate .15s;
+  transition: translate .15s;
 }
 
 @media (hover: hover) {

@@ -83,8 +83,8 @@ input::-moz-range-thumb { width: 76px; height: 24px; border: 0; opacity: 0 }
 }
 
 @media (max-width: 760px) {
-  .sticks { gap: 1px }
-  .slider { flex-basis: 72% }
+  .sticks { inset-inline: 5px; gap: 1px }
+  .slider { flex-basis: 84% }
   .stick b { font-size: .66rem; letter-spacing: -.04em }
   .slider b { font-size: .9rem }
   .payout { padding: 0 4px; font-size: .72rem; line-height: 1.15; text-align: center }

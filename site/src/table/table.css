@@ -3,7 +3,7 @@
   --toast: clamp(50px, 10.5vw, 96px);
   --tabletop: calc(var(--toast) + 12px);
   --skirt: 40px;
-  --under: 176px;
+  --under: clamp(140px, 100vh - 610px, 220px);
   --floor: 50px;
   --wallpaper: repeating-linear-gradient(90deg, #cfe7de 0 30px, #c5e0d6 30px 60px);
 
@@ -23,6 +23,16 @@
   margin: 0;
   padding: 0 3.5%;
   list-style: none;
+}
+
+.hint {
+  position: absolute;
+  top: calc(var(--tabletop) + var(--skirt) + 34px);
+  width: 100%;
+  margin: 0;
+  color: #35614f;
+  font: italic 1.35rem var(--font-heading);
+  text-align: center;
 }
 
 .scenery {
@@ -64,6 +74,6 @@
 }
 
 @media (max-width: 640px) {
-  .kitchen { --tabletop: calc(var(--toast) + 14px); --skirt: 36px; --under: 160px; --floor: 34px }
+  .kitchen { --tabletop: calc(var(--toast) + 14px); --skirt: 36px; --under: 150px; --floor: 34px }
   .places { padding: 0 2% }
 }

@@ -32,6 +32,7 @@ live title = if saved.is_practice {
 
 live odds = evidence.odds(saved.seen)
 live can_drop = @phase is :dropping and saved.seen.crumbs_left() > 0
+live shows_hint = @can_drop and saved.seen.falls.is_empty() and not saved.is_practice
 live can_choose_luck = saved.round is not none and saved.can_deal
 live revealed = if @phase is :settled(breakfast) { some(breakfast.unlucky) } else { none }
 
@@ -87,6 +88,7 @@ view Table() at "/" in Layout {
           </Place>
         }
       </ul>
+      if @shows_hint { <p class="hint">"↑ Pick a slice to drop it ↑"</p> }
     </div>
     match @phase {
       :dropping => <controls.WhileDropping seen={saved.seen}/>

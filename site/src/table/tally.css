@@ -21,4 +21,5 @@ p {
 @media (max-width: 640px) {
   .counts { flex-direction: column; align-items: center; font-size: .78rem; line-height: 1.25 }
   .marks { gap: 2px }
+  .mark { width: 10px; height: 10px }
 }
