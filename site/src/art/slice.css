@@ -10,6 +10,7 @@
 .toast-slice svg {
   position: absolute;
   inset: 0;
+  overflow: visible;
   backface-visibility: hidden;
 }
 
@@ -21,10 +22,17 @@
 .pat { fill: #fff09a; stroke: #e3b520; stroke-width: 2 }
 .face { fill: none; stroke: #5a3513; stroke-linecap: round }
 .scorch { fill: none; stroke: #a9682b; stroke-width: 5; stroke-linecap: round }
+.puddle { fill: var(--butter); stroke: #d8a70c; stroke-width: 2; transform-origin: 50px 50px; scale: 0 }
 
 [data-landing] { animation: tumble 1.35s both }
-[data-landing="butter_up"] { --turn: 410deg; --upright: 360deg }
-[data-landing="butter_down"] { --turn: 590deg; --upright: 720deg }
+[data-landing="butter_up"] { --turn: 414deg; --upright: 360deg }
+[data-landing="butter_down"] { --turn: 594deg; --upright: 720deg }
+[data-landing="butter_down"] .puddle { animation: squelch 1.35s }
+
+@keyframes squelch {
+  0%, 29%, 80%, 100% { scale: 0 }
+  38%, 76% { scale: 1 }
+}
 
 @keyframes tumble {
   0% {
@@ -44,7 +52,7 @@
   stroke-width: 3;
   stroke-dasharray: 5 7;
   stroke-linecap: round;
-  animation: rain .6s linear infinite;
+  animation: rain .6s linear 20;
 }
 
 @keyframes rain {

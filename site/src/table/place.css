@@ -1,7 +1,7 @@
 .place {
   display: grid;
   grid-template: calc(var(--tabletop) + var(--skirt)) var(--under) var(--floor) auto / minmax(0, 1fr);
-  --fall: calc(var(--toast) / 2 + var(--skirt) + var(--under) + var(--floor) / 2 + 14px);
+  --fall: calc(var(--toast) / 2 + var(--skirt) + var(--under) + var(--floor) / 2 + 17px);
 }
 
 .plate {

@@ -3,8 +3,8 @@
   --toast: clamp(50px, 10.5vw, 96px);
   --tabletop: calc(var(--toast) + 12px);
   --skirt: 40px;
-  --under: clamp(140px, 100vh - 610px, 220px);
-  --floor: 50px;
+  --under: clamp(140px, 100vh - 628px, 220px);
+  --floor: 54px;
   --wallpaper: repeating-linear-gradient(90deg, #cfe7de 0 30px, #c5e0d6 30px 60px);
 
   overflow: hidden;
