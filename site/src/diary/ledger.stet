@@ -86,6 +86,6 @@ pub view Ledger(breakfasts: List<Breakfast>) {
         }
       }
     </data_table.Table>
-    if @table.page_count > 1 { <data_table.Footer table={@table}/> }
+    <data_table.Footer table={@table}/>
   </section>
 }
