@@ -21,7 +21,10 @@ pub view Toast(landing: Landing? = none, is_glum: Bool = false) {
       />
     </svg>
     <svg class="back" viewBox="0 0 100 100">
-      <path class="puddle" d="M-6 30C-30 14-6-6 14 4 30-12 70-12 86 2c26-10 46 14 22 28 24 10 22 34 0 38 14 22-6 38-24 30-18 14-52 14-68 0C-6 108-24 88-8 70-32 64-30 38-6 30z"/>
+      <path
+        class="puddle"
+        d="M-6 30C-30 14-6-6 14 4 30-12 70-12 86 2c26-10 46 14 22 28 24 10 22 34 0 38 14 22-6 38-24 30-18 14-52 14-68 0C-6 108-24 88-8 70-32 64-30 38-6 30z"
+      />
       <Bread/>
       <path class="scorch" d="M28 46l22-22M29 66l42-42M37 79l34-34M58 79l13-13"/>
     </svg>

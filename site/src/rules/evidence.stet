@@ -38,6 +38,8 @@ pub fn odds(seen: Seen) -> Odds {
   // A run of luck can always mislead, so the evidence never rules a slice out.
   claim every suspect: Slice { result.weight(suspect) > 0 }
 
+  claim never panics
+
   var weights = [1; 6]
   for suspect in Slice.all { weights[Int(suspect)] = likelihood(seen, suspect) }
 
@@ -45,10 +47,13 @@ pub fn odds(seen: Seen) -> Odds {
 }
 
 fn likelihood(seen: Seen, suspect: Slice) -> Int {
-  claim result == ways(seen.luck, seen.falls, suspect) and result > 0
+  claim result == ways(seen.luck, seen.falls, suspect) and 0 < result <= max_weight
 
   var product = 1
-  for fall in seen.falls {
+  for count, fall in seen.falls {
+    invariant product == ways(seen.luck, seen.falls[..count], suspect)
+    invariant 0 < product <= seen.luck.factor.pow(count)
+
     product *= seen.luck.times(fall.slice == suspect, fall.landing)
   }
 
@@ -58,6 +63,11 @@ fn likelihood(seen: Seen, suspect: Slice) -> Int {
 // The odds before any drop, and then after each one.
 pub fn history(seen: Seen) -> List<Odds> {
   claim result.size == seen.falls.size + 1
+  claim every count in 0..result.size {
+    every suspect: Slice {
+      result[count].weight(suspect) == ways(seen.luck, seen.falls[..count], suspect)
+    }
+  }
 
   List.filled_by(seen.falls.size + 1, count => odds(seen.after(count)))
 }

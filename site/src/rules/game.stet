@@ -40,12 +40,20 @@ pub fn Game.deal(edit self, luck: Luck, unlucky: Slice) {
 
 pub fn Game.drop(edit self, slice: Slice, roll: Roll) {
   claim @breakfasts == old @breakfasts
+  claim if old @round is some(before) {
+    @round is some(after) and after.has_same_odds_as(before)
+  } else {
+    @round is none
+  }
 
   if edit @round is some(round) { round.drop(slice, roll) }
 }
 
 pub fn Game.ask_the_cat(edit self) {
   claim @breakfasts == old @breakfasts
+  claim if old @round is some(before) {
+    @round is some(after) and after.has_same_odds_as(before) and after.seen == before.seen
+  }
 
   if edit @round is some(round) { round.mark_as_practice() }
 }

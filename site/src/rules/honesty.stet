@@ -20,6 +20,7 @@ pub fn expected_payout(bet: Bet, belief: Odds) -> Int {
 // slices that lost the most by that.
 pub fn honest_bet(belief: Odds) -> Bet {
   claim is_rounding_of(result, belief)
+  claim never panics
 
   total = belief.total()
   var shares = [0; 6], owed = [0; 6]

@@ -15,10 +15,14 @@ pub fn Round.new(luck: Luck, unlucky: Slice) -> Round {
   Round { unlucky, seen: Seen { luck } }
 }
 
+pub spec fn Round.has_same_odds_as(self, other: Round) -> Bool {
+  @unlucky == other.unlucky and @seen.luck == other.seen.luck
+}
+
 // Pays a crumb to drop a slice. With no crumbs left, it does nothing.
 pub fn Round.drop(edit self, slice: Slice, roll: Roll) {
   // Every slice keeps its odds.
-  claim @unlucky == old @unlucky and @seen.luck == old @seen.luck
+  claim @has_same_odds_as(old self)
   claim @is_practice == old @is_practice
 
   // Just one fall is added, and it depends on the slice's odds and the roll, not on earlier falls.

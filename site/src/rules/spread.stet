@@ -8,7 +8,7 @@ pub type Percent = Int where 0 <= it <= 100
 data Pin { slice: Slice, percent: Percent }
 
 // The shares that were asked for, newest first.
-pub type Spread { pins: List<Pin> }
+pub type Spread { pins: List<Pin> } where pins.size < slice_count
 
 pub fn Spread.even() -> Spread { Spread { pins: [] } }
 
@@ -16,23 +16,33 @@ pub fn Spread.is_even(self) -> Bool { @pins.is_empty() }
 
 // One slice always has to be free to take what's left, so a sixth pin frees the oldest.
 pub fn Spread.set(edit self, slice: Slice, percent: Percent) {
-  @pins.retain(pin => pin.slice != slice)
-  @pins.insert(0, Pin { slice, percent })
-  @pins.truncate(slice_count - 1)
+  var pins = @pins.filter(pin => pin.slice != slice)
+  pins.insert(0, Pin { slice, percent })
+  pins.truncate(slice_count - 1)
+  @pins = pins
 }
 
 // If more than 100 was asked for, the oldest pins give way. They remember what they asked for, so
 // dragging a share too far and back again disturbs nothing.
 pub fn Spread.bet(self) -> Bet {
+  // No way of moving the shares can give a bet that doesn't add up to 100.
+  claim never panics
+
   var shares = [0; 6], left = 100
   for pin in @pins {
+    invariant left >= 0 and shares.all(share => share >= 0) and shares.sum() + left == 100
+
     share = min(pin.percent, left)
     shares[Int(pin.slice)] += share
     left -= share
   }
 
   free = Slice.all.filter(slice => not @pins.any(pin => pin.slice == slice))
-  for turn in 0..left { shares[Int(free[turn % free.size])] += 1 }
+  for turn in 0..left {
+    invariant shares.all(share => share >= 0) and shares.sum() + left - turn == 100
+
+    shares[Int(free[turn % free.size])] += 1
+  }
 
   Bet { shares }
 }
