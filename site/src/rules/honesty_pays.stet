@@ -29,8 +29,8 @@ pub proof fn no_bet_beats_the_honest_one(belief: Odds, other: Bet) {
   spec honest = honest_bet(belief)
   spec least = Slice.all.map(slice => shortfall(honest, belief, Int(slice))).min() else 0
   moving_shares(honest, other, belief, least, 6)
-  worth_by_slice(honest, belief)
-  worth_by_slice(other, belief)
+  worth_by_slice(honest, belief)  // Each bet's worth is a constant, plus its gains.
+  worth_by_slice(other, belief)   // The constant is the same for both.
 }
 
 // What one share adds to twice a bet's worth.
@@ -76,6 +76,7 @@ proof fn moving_a_share(honest: Bet, share: Int, belief: Odds, i: Int, least: In
   claim gain(share, belief, i) - gain(honest.shares[i], belief, i)
     <= (2 * least + belief.total()) * (share - honest.shares[i])
 
+  // The change is a parabola in how far the share moves, and a share moves by whole percents.
   spec moved = share - honest.shares[i]
   prove gain(share, belief, i) - gain(honest.shares[i], belief, i)
     == moved * (2 * shortfall(honest, belief, i) - belief.total() * moved)
