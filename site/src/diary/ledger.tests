@@ -1,5 +1,6 @@
 import test_tabs { css }
 import ../helpers { four_breakfasts, open_with }
+import ../rules/bet { Bet }
 
 with test_tabs
 
@@ -41,4 +42,11 @@ test "forgetting leaves a round that's under way as it is" {
 
   expect helpers.saved_game(tab).round == game.round
   expect helpers.saved_game(tab).breakfasts.is_empty()
+}
+
+test "a bet with no single favorite is listed as a tie" {
+  var game = helpers.seven_drops()
+  game.settle(Bet { shares: [0, 0, 50, 0, 50, 0] })
+
+  expect open_with(game, "/charts").texts(css("tbody td"))[3..6] == ["2-way tie", "50%", "40%"]
 }

@@ -35,6 +35,9 @@ test "an earlier step shows only what had been seen by then" {
   expect tab.texts(css(".chance")) == ["3%", "8%", "68%", "8%", "8%", "8%"]
   expect tab.texts(css(".alfie .counts, .cyril .counts")) == ["0 down, 1 up", "2 down, 0 up"]
   expect tab.attribute(css(".now.cyril"), "cy") == "32.5%"
+  expect tab.attribute(css(".cyril .so-far"), "points") == "0.0,83.3 14.3,62.5 28.6,35.7 42.9,32.5"
+  expect tab.attribute(css(".cyril .fill"), "style") == "width: 68%;"
+  expect tab.attribute(css(".cyril .notch"), "style") == "left: 80%;"
   expect tab.count(css(".drop.to-come")) == 4
   expect tab.is_visible(
     "Drop 3 of 7: Alfie landed butter side up, which divided its odds by 3. Its chance went from 7% to 3%."

@@ -17,6 +17,7 @@ test "the other slices split what's left, and each says what it would pay" {
 
   expect shares(tab) == ["2%", "2%", "80%", "2%", "12%", "2%"]
   expect tab.value("Bet on Fred") == "2"
+  expect tab.attribute(css(".edie .butter"), "style") == "height: 12%;"
   expect tab.texts(css(".payout b")) == ["1,920", "1,920", "9,720", "1,920", "2,920", "1,920"]
   expect tab.is_disabled("Drop Cyril")
 
@@ -37,6 +38,8 @@ test "a placed bet pays what it said, and is set beside the evidence" {
     expect tab.texts(css(".stick.evidence")) == ["1%", "7%", "60%", "7%", "20%", "7%"]
     expect tab.texts(css(".score strong")) == ["3,770 points", "5,842 points"]
     expect tab.texts(css(".sum")) == ["2,920 + 850 for crumbs", "4,992 + 850 for crumbs"]
+    expect tab.attribute(css(".cyril .butter"), "style") == "height: 80%;"
+    expect tab.attribute(css(".cyril .evidence"), "style") == "height: 60%;"
     tab.reload()
   }
 }
@@ -90,4 +93,30 @@ test "a bet that's begun in one tab isn't carried into a round that another tab 
 
   expect shares(first) == ["17%", "17%", "17%", "17%", "16%", "16%"]
   expect saved_game(first).breakfasts.size == 1
+}
+
+test "the cat has words for a timid tie, a stray share and an honest bet" {
+  for (cyril, edie, remark) in [
+    (
+      "30",
+      "30",
+      "Too cautious. You put 30% on each of 2 slices, and on average the evidence supported 40%.",
+    ),
+    ("55", "45", "Wide of the mark. You put 45% on Edie, and the evidence supported 20%."),
+    ("62", "18", "An honest bet. You put 62% on Cyril, and the evidence supported 60%."),
+  ] {
+    tab = open_with(seven_drops())
+    tab.click("Stop and bet")
+    tab.type("Bet on Cyril", cyril)
+    tab.type("Bet on Edie", edie)
+    tab.click("Place bet")
+    expect tab.texts(css(".bubble p")) == [remark]
+  }
+}
+
+test "the replay that's offered is of the breakfast just played" {
+  tab = open_with(helpers.four_breakfasts())
+  tab.click("See the replay")
+
+  expect tab.texts(css("h1")) == ["Breakfast 4: it was Fred"]
 }

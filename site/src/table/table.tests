@@ -56,6 +56,8 @@ test "the notice states the odds, which can be chosen until the first drop" {
   expect tab.texts(css(".rate b")) == ["3 in 4", "1 in 4"]
   tab.click("Blatant")
   expect tab.texts(css(".rate b")) == ["4 in 5", "1 in 5"]
+  expect tab.count(css(".rate:first-of-type .butter_down")) == 4
+    and tab.count(css(".rate .butter_up")) == 5
   expect tab.texts(css(".crumbs")) == ["18 crumbs left"]
   tab.click("Faint")
   expect tab.texts(css(".rate b")) == ["2 in 3", "1 in 3"]
@@ -115,4 +117,22 @@ test "until the bet is placed, nothing on the page depends on which slice is unl
   }
 
   expect screens.size == 1
+}
+
+test "a key that's held down drops its slice once" {
+  tab = open_tab("/")
+  tab.key_down("3")
+  for _ in 0..5 { tab.key_repeat("3") }
+  tab.key_up("3")
+
+  expect tab.texts(css(".crumbs")) == ["23 crumbs left"]
+}
+
+test "the game goes on, with a warning, when the browser can't save it" {
+  tab = open_with(seven_drops())
+  tab.set_storage_full(true)
+  for _ in 0..2 { tab.click("Drop Bea") }
+
+  expect tab.count(css(".bea .mark")) == 2
+  expect tab.is_visible("Your changes couldn't be saved on this device.")
 }
