@@ -2,9 +2,9 @@
 import json { Json }
 import ./bet { Bet }
 import ./breakfast { Breakfast }
-import ./falls { Seen }
+import ./falls { Fall, Seen }
 import ./round { Round }
-import ./toast { Luck, Roll, Slice }
+import ./toast { Landing, Luck, Roll, Slice }
 
 // Between a bet and the next deal there's no round, and the table shows the last breakfast.
 pub type Game { pub readonly round: Round?, pub readonly breakfasts: List<Breakfast> }
@@ -44,6 +44,17 @@ pub fn Game.drop(edit self, slice: Slice, roll: Roll) {
     @round is some(after) and after.has_same_odds_as(before)
   } else {
     @round is none
+  }
+
+  // While there's a crumb to pay with, exactly one fall is added, and it's this slice's.
+  claim if old @round is some(before) and @round is some(after) {
+    if before.seen.crumbs_left() > 0 {
+      any landing: Landing {
+        after.seen.falls == before.seen.falls + [Fall { slice, landing }]
+      }
+    } else {
+      after.seen == before.seen
+    }
   }
 
   if edit @round is some(round) { round.drop(slice, roll) }
