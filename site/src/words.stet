@@ -17,7 +17,7 @@ pub fn signed(number: Int) -> Text {
 
 pub fn judgment(breakfast: Breakfast) -> Text {
   match confidence.verdict(breakfast) {
-    :honest => "An honest bet. {about_favorite(breakfast)}"
+    :honest => "Well judged. {about_favorite(breakfast)}"
     :overconfident => "Overconfident. {about_favorite(breakfast)}"
     :underconfident => "Too cautious. {about_favorite(breakfast)}"
     :scattered => "Wide of the mark. {about_worst_share(breakfast)}"

@@ -18,7 +18,9 @@ button, .button { height: 44px }
 
 @media (max-width: 640px) {
   footer { column-gap: 12px; padding-block: 10px }
-  .score { flex: auto }
+  .score { flex: auto; font-size: .86rem }
+  .score strong { font-size: 1.2rem }
+  .score small { font-size: .76rem }
   .buttons { width: 100% }
   .buttons > * { flex: 1; padding-inline: 8px }
   .primary { min-width: 0 }

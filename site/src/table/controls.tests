@@ -103,7 +103,7 @@ test "the cat has words for a timid tie, a stray share and an honest bet" {
       "Too cautious. You put 30% on each of 2 slices, and on average the evidence supported 40%.",
     ),
     ("55", "45", "Wide of the mark. You put 45% on Edie, and the evidence supported 20%."),
-    ("62", "18", "An honest bet. You put 62% on Cyril, and the evidence supported 60%."),
+    ("62", "18", "Well judged. You put 62% on Cyril, and the evidence supported 60%."),
   ] {
     tab = open_with(seven_drops())
     tab.click("Stop and bet")
