@@ -5,12 +5,13 @@ import widgets/dialog
 import ./diary/overconfidence
 import ./help/help
 import ./replay/replay
+import ./table/dropping
 import ./table/table
 
 pub view Layout(children: view()) {
   live section = router.segments().first() else ""
 
-  <div class="page light">
+  <div class="page light" on.keydown={if @section == "" { dropping.press(event) }}>
     <header class="masthead">
       <a href="/"><img src="/toast.svg" alt="" width="34" height="34"/>"Butter Side Down"</a>
       <nav>

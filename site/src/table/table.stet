@@ -1,5 +1,4 @@
 // The breakfast table, where the game is played.
-import widgets/shortcuts
 import ../app { Layout }
 import ../rules/breakfast { Breakfast }
 import ../rules/evidence
@@ -7,6 +6,7 @@ import ../rules/toast { Slice }
 import ../saved
 import ./controls
 import ./draft
+import ./dropping
 import ./place { Place }
 import ./remarks
 import ./sticks { BetBar, BetSlider, EvidenceBar, Sticks }
@@ -31,8 +31,7 @@ live title = if saved.is_practice {
 }
 
 live odds = evidence.odds(saved.seen)
-live can_drop = @phase is :dropping and saved.seen.crumbs_left() > 0
-live shows_hint = @can_drop and saved.seen.falls.is_empty() and not saved.is_practice
+live shows_hint = dropping.is_allowed and saved.seen.falls.is_empty() and not saved.is_practice
 live can_choose_luck = saved.round is not none and saved.can_deal
 live revealed = if @phase is :settled(breakfast) { some(breakfast.unlucky) } else { none }
 
@@ -42,29 +41,12 @@ live remark = match @phase {
   :settled(breakfast) => remarks.after(breakfast)
 }
 
-const drop_keys: List<shortcuts.Command<Slice>> = Slice.all.map(slice => shortcuts.Command {
-  id: slice,
-  label: "Drop {slice.label}",
-  keys: "{Int(slice) + 1}",
-})
-
 view Table() at "/" in Layout {
-  var tumbles = [0; 6]
-  var listener = shortcuts.Listener()
-
-  fn drop(slice: Slice) {
-    saved.drop(slice)
-    @tumbles[Int(slice)] += 1
-  }
-
-  // A key that's held down would otherwise spend every crumb in a second.
-  fn press(key: KeyEvent) {
-    if key.repeat or not @can_drop { return }
-    if @listener.press(key, drop_keys) is some(slice) { drop(slice) }
-  }
+  // Without this, the slices would fall again on the way back from another screen.
+  task arrive { dropping.set_still() }
 
   <title>"Butter Side Down"</title>
-  <main class="kitchen" on.keydown={press(event)}>
+  <main class="kitchen">
     <Wall
       seen={saved.seen}
       title={@title}
@@ -79,10 +61,10 @@ view Table() at "/" in Layout {
           <Place
             slice={slice}
             seen={saved.seen}
-            tumbles={@tumbles[Int(slice)]}
-            can_drop={@can_drop}
+            tumbles={dropping.tumbles[Int(slice)]}
+            can_drop={dropping.is_allowed}
             is_revealed={@revealed == slice}
-            on.drop={drop(slice)}
+            on.drop={dropping.drop(slice)}
           >
             <UnderTheTable slice={slice}/>
           </Place>

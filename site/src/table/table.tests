@@ -136,3 +136,24 @@ test "the game goes on, with a warning, when the browser can't save it" {
   expect tab.count(css(".bea .mark")) == 2
   expect tab.is_visible("Your changes couldn't be saved on this device.")
 }
+
+test "the keys work after coming back by the link at the top" {
+  tab = open_tab("/help")
+  for _ in 0..2 {
+    tab.click("The table")
+    tab.press("4")
+  }
+
+  expect tab.count(css(".dot .mark")) == 2
+}
+
+test "no slice falls while another screen is showing, or on the way back from it" {
+  tab = open_tab("/")
+  tab.press("4")
+  expect tab.count(css("[data-landing]")) == 1
+  tab.click("How it works")
+  tab.press("4")
+  tab.click("The table")
+
+  expect tab.count(css(".dot .mark")) == 1 and tab.count(css("[data-landing]")) == 0
+}
