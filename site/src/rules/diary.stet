@@ -12,6 +12,14 @@ pub data Group { count: Int, average: Confidence }
 pub fn entries(breakfasts: [Breakfast]) -> List<Entry> {
   claim result.size == breakfasts.count(breakfast => not breakfast.is_practice)
 
+  // So each of the others is there once, under its own number and with its own figures.
+  claim every i in 1..result.size { result[i - 1].number < result[i].number }
+  claim every entry in result {
+    breakfasts.get(entry.number - 1) is some(breakfast)
+      and not breakfast.is_practice
+      and identical(entry.confidence, confidence.of(breakfast))
+  }
+
   var counted = List<Entry>()
   for i, breakfast in breakfasts {
     if breakfast.is_practice { continue }
@@ -59,4 +67,18 @@ pub fn cost_of_straying(breakfasts: [Breakfast]) -> Int {
 // How many points the player is ahead of the cat, over the breakfasts that count.
 pub fn lead_over_cat(breakfasts: [Breakfast]) -> Int {
   breakfasts.sum(it => if it.is_practice { 0 } else { it.score() - it.cat_score() })
+}
+
+// Wherever a practice breakfast comes, it moves neither of the totals against the cat.
+pub proof fn practice_counts_for_nothing(
+  earlier: [Breakfast],
+  practice: Breakfast,
+  later: [Breakfast],
+  all: [Breakfast],
+  rest: [Breakfast],
+) {
+  require practice.is_practice and all == earlier + [practice] + later and rest == earlier + later
+
+  claim lead_over_cat(all) == lead_over_cat(rest)
+  claim cost_of_straying(all) == cost_of_straying(rest)
 }

@@ -20,6 +20,12 @@ pub fn Game.new(luck: Luck, unlucky: Slice) -> Game {
 pub fn Game.seen(self) -> Seen { @round?.seen else @breakfasts[@breakfasts.size - 1].seen }
 
 pub fn Game.is_practice(self) -> Bool {
+  claim if @round is some(round) {
+    result == round.is_practice
+  } else {
+    result == @breakfasts.last()?.is_practice
+  }
+
   @round?.is_practice else @breakfasts[@breakfasts.size - 1].is_practice
 }
 
@@ -41,7 +47,9 @@ pub fn Game.deal(edit self, luck: Luck, unlucky: Slice) {
 pub fn Game.drop(edit self, slice: Slice, roll: Roll) {
   claim @breakfasts == old @breakfasts
   claim if old @round is some(before) {
-    @round is some(after) and after.has_same_odds_as(before)
+    @round is some(after)
+      and after.has_same_odds_as(before)
+      and after.is_practice == before.is_practice
   } else {
     @round is none
   }
@@ -64,7 +72,12 @@ pub fn Game.ask_the_cat(edit self) {
   claim @breakfasts == old @breakfasts
   claim if old @round is some(before) {
     @round is some(after) and after.has_same_odds_as(before) and after.seen == before.seen
+  } else {
+    @round is none
   }
+
+  // The charts leave a breakfast out by this mark.
+  claim if @round is some(round) { round.is_practice }
 
   if edit @round is some(round) { round.mark_as_practice() }
 }

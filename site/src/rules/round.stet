@@ -11,6 +11,7 @@ pub Round is Json
 
 pub fn Round.new(luck: Luck, unlucky: Slice) -> Round {
   claim result.unlucky == unlucky and result.seen.luck == luck and result.seen.falls.is_empty()
+  claim not result.is_practice
 
   Round { unlucky, seen: Seen { luck } }
 }
@@ -47,6 +48,7 @@ pub fn Round.mark_as_practice(edit self) {
 // The slice that's revealed is the one that was unlucky all along, whatever the bet.
 pub fn Round.settle(self, bet: Bet) -> Breakfast {
   claim result.unlucky == @unlucky and result.seen == @seen and result.bet == bet
+  claim result.is_practice == @is_practice
 
   Breakfast { seen: @seen, unlucky: @unlucky, bet, is_practice: @is_practice }
 }
