@@ -2,22 +2,40 @@
 import json { Json }
 import ./bet { Bet }
 import ./breakfast { Breakfast }
-import ./falls { Fall, Seen }
+import ./falls { Seen }
 import ./round { Round }
-import ./toast { Landing, Luck, Roll, Slice }
+import ./toast { Luck, Roll, Slice }
 
 // Between a bet and the next deal there's no round, and the table shows the last breakfast.
 pub type Game { pub readonly round: Round?, pub readonly breakfasts: List<Breakfast> }
   where round is not none or breakfasts.size > 0
+  // Once a slice has been dropped, no move gets out of that round except by betting on it.
+  claim every method except [settle] {
+    if old @round is some(before) and before.seen.falls.size > 0 {
+      @round is some(after) and after.carries_on(before)
+    }
+  }
+  // Only a bet adds a breakfast, and only forgetting loses one.
+  claim every method except [settle, forget_breakfasts] { @breakfasts == old @breakfasts }
 
 pub Game is Json
 
 pub fn Game.new(luck: Luck, unlucky: Slice) -> Game {
+  claim result.round == Round(luck, unlucky) and result.breakfasts.is_empty()
+
   Game { round: Round(luck, unlucky), breakfasts: [] }
 }
 
 // The falls that are on the table.
-pub fn Game.seen(self) -> Seen { @round?.seen else @breakfasts[@breakfasts.size - 1].seen }
+pub fn Game.seen(self) -> Seen {
+  claim if @round is some(round) {
+    result == round.seen
+  } else {
+    result == @breakfasts.last()?.seen
+  }
+
+  @round?.seen else @breakfasts[@breakfasts.size - 1].seen
+}
 
 pub fn Game.is_practice(self) -> Bool {
   claim if @round is some(round) {
@@ -54,12 +72,11 @@ pub fn Game.drop(edit self, slice: Slice, roll: Roll) {
     @round is none
   }
 
-  // While there's a crumb to pay with, exactly one fall is added, and it's this slice's.
+  // While there's a crumb to pay with, exactly one fall is added, and it's this slice's with this
+  // roll.
   claim if old @round is some(before) and @round is some(after) {
     if before.seen.crumbs_left() > 0 {
-      any landing: Landing {
-        after.seen.falls == before.seen.falls + [Fall { slice, landing }]
-      }
+      after.seen.falls == before.seen.falls + [before.fall_for(slice, roll)]
     } else {
       after.seen == before.seen
     }
@@ -99,7 +116,11 @@ pub fn Game.settle(edit self, bet: Bet) {
 // If the table is showing the last breakfast, it needs a new round, for which `unlucky` is used.
 pub fn Game.forget_breakfasts(edit self, unlucky: Slice) {
   claim @breakfasts.is_empty()
-  claim if old @round is some(round) { @round == round }
+  claim if old @round is some(round) {
+    @round == round
+  } else {
+    @round == Round((old self).seen().luck, unlucky)
+  }
 
   if @round is none { @deal(@seen().luck, unlucky) }
   @breakfasts.clear()

@@ -7,6 +7,8 @@ import ./toast { Luck, Roll, Slice }
 
 // `unlucky` is private, and comes out when a bet is settled.
 pub type Round { unlucky: Slice, pub readonly seen: Seen, pub readonly is_practice: Bool = false }
+  claim every method { @carries_on(old self) }
+
 pub Round is Json
 
 pub fn Round.new(luck: Luck, unlucky: Slice) -> Round {
@@ -20,16 +22,29 @@ pub spec fn Round.has_same_odds_as(self, other: Round) -> Bool {
   @unlucky == other.unlucky and @seen.luck == other.seen.luck
 }
 
+// The odds are the same, no fall has been changed or taken back, and practice is still practice.
+pub spec fn Round.carries_on(self, earlier: Round) -> Bool {
+  count = earlier.seen.falls.size
+  @has_same_odds_as(earlier)
+    and count <= @seen.falls.size
+    and @seen.falls[..count] == earlier.seen.falls
+    and (@is_practice or not earlier.is_practice)
+}
+
+// A fall depends on the slice's odds and the roll, and not on earlier falls.
+pub spec fn Round.fall_for(self, slice: Slice, roll: Roll) -> Fall {
+  Fall { slice, landing: @seen.luck.land(slice == @unlucky, roll) }
+}
+
 // Pays a crumb to drop a slice. With no crumbs left, it does nothing.
 pub fn Round.drop(edit self, slice: Slice, roll: Roll) {
   // Every slice keeps its odds.
   claim @has_same_odds_as(old self)
   claim @is_practice == old @is_practice
 
-  // Just one fall is added, and it depends on the slice's odds and the roll, not on earlier falls.
-  spec fall = Fall { slice, landing: (old @seen).luck.land(slice == old @unlucky, roll) }
+  // Just one fall is added.
   claim if old @seen.crumbs_left() > 0 {
-    @seen.falls == old @seen.falls + [fall]
+    @seen.falls == old @seen.falls + [(old self).fall_for(slice, roll)]
   } else {
     identical(self, old self)
   }
