@@ -9,6 +9,9 @@ data Pin { slice: Slice, percent: Percent }
 
 // The shares that were asked for, newest first.
 pub type Spread { pins: List<Pin> } where pins.size < slice_count
+  claim every later in 0..@pins.size {
+    every earlier in 0..later { @pins[earlier].slice != @pins[later].slice }
+  }
 
 pub fn Spread.even() -> Spread { Spread { pins: [] } }
 
@@ -16,6 +19,14 @@ pub fn Spread.is_even(self) -> Bool { @pins.is_empty() }
 
 // One slice always has to be free to take what's left, so a sixth pin frees the oldest.
 pub fn Spread.set(edit self, slice: Slice, percent: Percent) {
+  // The share that was just set is the share that's bet, whatever was set before.
+  claim @bet().on(slice) == percent
+
+  // Of the other pins, only the oldest of five can be lost.
+  claim every age, pin in old @pins {
+    pin.slice == slice or age == slice_count - 2 or @pins.has(pin)
+  }
+
   var pins = @pins.filter(pin => pin.slice != slice)
   pins.insert(0, Pin { slice, percent })
   pins.truncate(slice_count - 1)
@@ -27,10 +38,23 @@ pub fn Spread.set(edit self, slice: Slice, percent: Percent) {
 pub fn Spread.bet(self) -> Bet {
   // No way of moving the shares can give a bet that doesn't add up to 100.
   claim never panics
+  claim if @pins.first() is some(newest) { result.on(newest.slice) == newest.percent }
+
+  // A slice never gets more than was asked for it.
+  claim every pin in @pins { result.on(pin.slice) <= pin.percent }
+
+  // While there's room for them all, every pin gets just what it asked for.
+  claim if @pins.sum(pin => pin.percent) <= 100 {
+    every pin in @pins { result.on(pin.slice) == pin.percent }
+  }
 
   var shares = [0; 6], left = 100
-  for pin in @pins {
+  for done, pin in @pins {
     invariant left >= 0 and shares.all(share => share >= 0) and shares.sum() + left == 100
+    invariant if @pins[..done].sum(it => it.percent) <= 100 {
+      left == 100 - @pins[..done].sum(it => it.percent)
+        and every it in @pins[..done] { shares[Int(it.slice)] == it.percent }
+    }
 
     share = min(pin.percent, left)
     shares[Int(pin.slice)] += share
