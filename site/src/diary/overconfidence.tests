@@ -1,5 +1,7 @@
 import test_tabs { css, open_tab }
-import ../helpers { four_breakfasts, open_with, played }
+import ../helpers { four_breakfasts, open_with, played, seven_drops }
+import ../rules/bet { Bet }
+import ../rules/toast { Slice }
 
 with test_tabs
 
@@ -59,4 +61,23 @@ test "before any bet, the charts say how to begin" {
 
   expect tab.is_visible("Place a bet, and these charts will begin to tell you.")
   expect tab.count(css(".gap, .figures, .value")) == 0
+}
+
+test "every screen judges a bet the same, whichever slice it was" {
+  for unlucky in Slice.all {
+    var game = seven_drops(unlucky)
+    game.settle(Bet { shares: [2, 2, 80, 2, 12, 2] })
+    verdict = "Overconfident. You put 80% on Cyril, and the evidence supported 60%."
+    tab = open_with(game)
+    expect tab.is_visible(verdict) and tab.count(css(".cat.smug")) == 1
+    tab.click("See the replay")
+    expect tab.is_visible(verdict) and tab.texts(css("dt + dd"))[0] == "6,764"
+
+    tab.click("Your charts")
+    expect tab.texts(css("h1")) == ["You're overconfident by 20 percentage points"]
+    expect tab.is_visible("Points in all. With the luck taken out, it would be −272.")
+    expect tab.attribute(css(".gap .supported"), "cy") == "40.4%"
+    expect tab.texts(css(".sure .value"))
+      == ["80", "60", if unlucky == :cyril { "100" } else { "0" }]
+  }
 }

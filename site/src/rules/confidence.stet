@@ -55,3 +55,13 @@ pub fn verdict(breakfast: Breakfast) -> Verdict {
   if gap <= -tolerance { return :underconfident }
   if cost_of_straying(breakfast) > tolerable_cost { :scattered } else { :honest }
 }
+
+// A bet is judged by the evidence, so it's judged the same whichever slice turns out to be unlucky.
+pub proof fn luck_sways_no_judgment(breakfast: Breakfast, unlucky: Slice) {
+  spec other = Breakfast { ..breakfast, unlucky }
+  claim identical(of(other).claimed, of(breakfast).claimed)
+  claim identical(of(other).supported, of(breakfast).supported)
+  claim of(other).gap() == of(breakfast).gap()
+  claim cost_of_straying(other) == cost_of_straying(breakfast)
+  claim verdict(other) == verdict(breakfast)
+}
