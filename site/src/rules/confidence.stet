@@ -3,6 +3,7 @@
 import ./bet { Bet }
 import ./breakfast { Breakfast }
 import ./honesty { expected_payout }
+import ./honesty_pays
 import ./toast { Slice }
 
 // A gap of fewer percentage points than this counts as about right.
@@ -45,7 +46,11 @@ pub fn Confidence.gap(self) -> Int { whole_percent(@claimed) - whole_percent(@su
 
 // How many points the bet gave up on average, beside the cat's. Luck plays no part in it.
 pub fn cost_of_straying(breakfast: Breakfast) -> Int {
+  // Nobody beats the cat on average.
+  claim result >= 0
+
   odds = breakfast.odds()
+  proof honesty_pays.no_bet_shows_a_better_average(odds, breakfast.bet)
   expected_payout(breakfast.cat_bet(), odds) - expected_payout(breakfast.bet, odds)
 }
 

@@ -24,7 +24,7 @@ pub fn Odds.percent(self, slice: Slice) -> Int {
 
 // Of all the equally likely ways that these drops could have gone if `suspect` were the unlucky
 // slice, this many give the landings that were seen.
-spec fn ways(luck: Luck, falls: [Fall], suspect: Slice) -> Int {
+pub spec fn ways(luck: Luck, falls: [Fall], suspect: Slice) -> Int {
   last = falls.last() else return 1
   ways(luck, falls[..falls.size - 1], suspect) * luck.times(last.slice == suspect, last.landing)
 }

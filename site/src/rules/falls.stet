@@ -29,6 +29,10 @@ pub fn Seen.crumbs_left(self) -> Int {
 
 // How one slice has landed, oldest first.
 pub fn Seen.landings(self, slice: Slice) -> List<Landing> {
+  // The marks and the stains are drawn from these, so they agree with the tally.
+  claim result.count(landing => landing == Landing.butter_down) == @tally(slice).down
+  claim result.count(landing => landing == Landing.butter_up) == @tally(slice).up
+
   @falls.filter(fall => fall.slice == slice).map(fall => fall.landing)
 }
 

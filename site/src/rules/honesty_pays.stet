@@ -1,7 +1,7 @@
 // The proof that whatever someone believes, no bet does better on average than that belief.
 import ./bet { Bet }
 import ./evidence { Odds }
-import ./honesty { honest_bet, shortfall, worth }
+import ./honesty { expected_payout, honest_bet, shortfall, worth }
 import ./toast { Slice }
 
 // A belief in whole percents can be bet exactly, and then every other bet is strictly worse.
@@ -31,6 +31,19 @@ pub proof fn no_bet_beats_the_honest_one(belief: Odds, other: Bet) {
   moving_shares(honest, other, belief, least, 6)
   worth_by_slice(honest, belief)  // Each bet's worth is a constant, plus its gains.
   worth_by_slice(other, belief)   // The constant is the same for both.
+}
+
+// That's still so once the averages are rounded, so a replay is right to say "the best possible".
+pub proof fn no_bet_shows_a_better_average(belief: Odds, other: Bet) {
+  claim expected_payout(other, belief) <= expected_payout(honest_bet(belief), belief)
+
+  no_bet_beats_the_honest_one(belief, other)
+  rounding_keeps_order(worth(other, belief), worth(honest_bet(belief), belief), belief.total())
+}
+
+proof fn rounding_keeps_order(low: Int, high: Int, total: Int) {
+  require 0 <= low <= high and total > 0
+  claim (2 * low + total) / (2 * total) <= (2 * high + total) / (2 * total)
 }
 
 // What one share adds to twice a bet's worth.
