@@ -6,10 +6,11 @@ import ./rules/game { Game }
 import ./rules/toast { Luck, Slice, die_faces, slice_count }
 import ./table/draft
 
-var first_unlucky = random_slice()
+// What's on the table while nothing is saved.
+var fresh_game = new_game()
 
 // When another tab plays on, a bet that was begun here may be for a round that has gone.
-live slot = storage.slot("game", Game(:sneaky, @first_unlucky), on.outside_change: draft.discard())
+live slot = storage.slot("game", @fresh_game, on.outside_change: draft.discard())
 
 pub live round = @slot.value.round
 pub live breakfasts = @slot.value.breakfasts
@@ -19,24 +20,33 @@ pub live can_deal = @slot.value.can_deal()
 
 fn random_slice() -> Slice { Slice.all[Random.below(slice_count)] }
 
+fn new_game() -> Game { Game(:sneaky, random_slice()) }
+
+// A move may use up the fresh game, so another is dealt. Otherwise, clearing the browser's data
+// would bring back a round whose answer had been seen.
+fn play(move: pure fn(edit Game)) {
+  @slot.change(move)
+  @fresh_game = new_game()
+}
+
 pub fn deal(luck: Luck) {
   unlucky = random_slice()
-  @slot.change(game => game.deal(luck, unlucky))
+  play(game => game.deal(luck, unlucky))
 }
 
 pub fn drop(slice: Slice) {
   roll = Random.below(die_faces)
-  @slot.change(game => game.drop(slice, roll))
+  play(game => game.drop(slice, roll))
 }
 
-pub fn ask_the_cat() { @slot.change(game => game.ask_the_cat()) }
+pub fn ask_the_cat() { play(game => game.ask_the_cat()) }
 
 pub fn settle(bet: Bet) {
-  @slot.change(game => game.settle(bet))
+  play(game => game.settle(bet))
   draft.discard()
 }
 
 pub fn forget_breakfasts() {
   unlucky = random_slice()
-  @slot.change(game => game.forget_breakfasts(unlucky))
+  play(game => game.forget_breakfasts(unlucky))
 }
