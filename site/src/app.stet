@@ -1,12 +1,21 @@
-// The frame around every screen.
+// The frame around every screen, and the rules that all of their handlers keep.
 import calls { CallError }
 import router
 import widgets/dialog
 import ./diary/overconfidence
 import ./help/help
 import ./replay/replay
+import ./rules/round { Round }
+import ./rules/toast { die_faces }
+import ./saved
 import ./table/dropping
 import ./table/table
+
+// Every drop uses a roll of the whole die, just as it fell.
+claim before Round.drop(_, _, roll) { Random.below(die_faces) returned roll }
+
+// Every round's unlucky slice is drawn at random as it's dealt, however the deal comes about.
+claim before Round.new(_, unlucky) { saved.random_slice returned unlucky }
 
 pub view Layout(children: view()) {
   live section = router.segments().first() else ""

@@ -18,7 +18,13 @@ pub live seen = @slot.value.seen()
 pub live is_practice = @slot.value.is_practice()
 pub live can_deal = @slot.value.can_deal()
 
-fn random_slice() -> Slice { Slice.all[Random.below(slice_count)] }
+fn random_slice() -> Slice {
+  // Each slice has one face of a six-sided die.
+  claim Random.below.calls.size == 1
+  claim last Random.below(Slice.all.size) returned face and Int(result) == face
+
+  Slice.all[Random.below(slice_count)]
+}
 
 fn new_game() -> Game { Game(:sneaky, random_slice()) }
 

@@ -1,10 +1,26 @@
 // A page test can't load the page's die, so these count what it does over many tries.
-import test_tabs { open_tab }
-import ./helpers { saved_game }
+import json
+import test_tabs { BrowserTab, open_tab }
+import ./helpers { four_breakfasts, saved_game }
 
 with test_tabs
 
 const deals = 72
+
+// That's a whole number of rounds at each level of luck.
+const drops = 216
+
+// Ends the round on the table, and returns its unlucky slice.
+fn place_bet(tab: BrowserTab) -> Slice {
+  for button in ["Stop and bet", "Place bet"] { tab.click(button) }
+
+  (saved_game(tab).breakfasts.last() else panic("the bet wasn't saved")).unlucky
+}
+
+fn dealt_slice(tab: BrowserTab) -> Slice {
+  dealt = saved_game(tab).round else panic("no round has been dealt")
+  dealt.settle(Bet { shares: [100, 0, 0, 0, 0, 0] }).unlucky
+}
 
 // Pearson's test of a six-sided die, which a fair one fails about once in 10,000 times.
 fn looks_fair(throws: [Int]) -> Bool {
@@ -28,9 +44,9 @@ test "clearing the browser's data doesn't bring back a slice that was revealed" 
   var dealt = List<Slice>()
   for _ in 0..deals {
     tab.store(:local, "game", none, is_heard: is_heard)
-    for button in ["Stop and bet", "Place bet", "Next breakfast"] { tab.click(button) }
+    dealt.push(place_bet(tab))
     expect saved_game(tab).breakfasts.size == 1
-    dealt.push(saved_game(tab).breakfasts[0].unlucky)
+    tab.click("Next breakfast")
   }
 
   expect_even(dealt)
@@ -44,4 +60,65 @@ test "a first round that can't be saved isn't dealt again at each move" {
   tab.press("4")
 
   expect saved_game(tab).seen().falls.map(fall => fall.slice) == [:alfie, :bea, :cyril, :dot]
+}
+
+test "a browser's first round may have any slice" {
+  set_time_limit(2m)
+  tab = open_tab("/")
+  expect_even(List.filled_by(deals, _ => {
+    tab.store(:local, "game", none)
+    tab.reload()
+    place_bet(tab)
+  }))
+}
+
+test "the next breakfast may have any slice, whichever the last one had" {
+  set_time_limit(2m)
+  tab = open_tab("/")
+  expect_even(List.filled_by(deals, _ => {
+    unlucky = place_bet(tab)
+    tab.click("Next breakfast")
+    unlucky
+  }))
+}
+
+test "choosing the luck deals any slice" {
+  set_time_limit(2m)
+  tab = open_tab("/")
+  expect_even(List.filled_by(deals, n => {
+    tab.click(Luck.all[n % 3].label)
+    dealt_slice(tab)
+  }))
+}
+
+test "forgetting every breakfast deals any slice" {
+  set_time_limit(2m)
+  tab = open_tab("/charts")
+  expect_even(List.filled_by(deals, _ => {
+    tab.store(:local, "game", json.encode(four_breakfasts()))
+    for button in ["Forget every breakfast", "Forget them"] { tab.click(button) }
+    dealt_slice(tab)
+  }))
+}
+
+test "at each level of luck, the slices land butter down as often as the notice says" {
+  set_time_limit(2m)
+  (luck, unlucky_rate, ordinary_rate) = each(
+    (Luck.blatant, 4.0 / 5.0, 1.0 / 5.0),
+    (Luck.sneaky, 3.0 / 4.0, 1.0 / 4.0),
+    (Luck.faint, 2.0 / 3.0, 1.0 / 3.0),
+  )
+  tab = open_tab("/")
+  for (unlucky, rate) in [(Slice.dot, unlucky_rate), (Slice.bea, ordinary_rate)] {
+    var downs = 0
+    for _ in 0..drops / luck.crumbs {
+      tab.store(:local, "game", json.encode(Game(luck, unlucky)))
+      for _ in 0..luck.crumbs { tab.press("4") }
+      expect saved_game(tab).seen().crumbs_left() == 0
+      downs += saved_game(tab).seen().tally(:dot).down
+    }
+
+    // The margin is four standard deviations.
+    expect (F64(downs) - F64(drops) * rate).abs() <= 4.0 * (F64(drops) * rate * (1.0 - rate)).sqrt()
+  }
 }
