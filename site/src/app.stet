@@ -5,6 +5,7 @@ import widgets/dialog
 import ./diary/overconfidence
 import ./help/help
 import ./replay/replay
+import ./rules/game { Game }
 import ./rules/round { Round }
 import ./rules/toast { die_faces }
 import ./saved
@@ -16,6 +17,14 @@ claim before Round.drop(_, _, roll) { Random.below(die_faces) returned roll }
 
 // Every round's unlucky slice is drawn at random as it's dealt, however the deal comes about.
 claim before Round.new(_, unlucky) { saved.random_slice returned unlucky }
+
+// Nothing can peek at the unlucky slice by settling a copy of the round, or by dropping from one.
+claim never uses Round.settle except [saved.settle]
+claim never uses Round.drop except [saved.drop]
+
+// The odds are shown, and the breakfasts erased, only once the player has said yes.
+claim before Game.ask_the_cat(_) { dialog.confirm returned true }
+claim before Game.forget_breakfasts(_, _) { dialog.confirm returned true }
 
 pub view Layout(children: view()) {
   live section = router.segments().first() else ""

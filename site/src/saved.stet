@@ -12,7 +12,8 @@ var fresh_game = new_game()
 // When another tab plays on, a bet that was begun here may be for a round that has gone.
 live slot = storage.slot("game", @fresh_game, on.outside_change: draft.discard())
 
-pub live round = @slot.value.round
+// The screens get only these. The round itself holds the secret, so it stays here.
+pub live is_playing = @slot.value.is_playing()
 pub live breakfasts = @slot.value.breakfasts
 pub live seen = @slot.value.seen()
 pub live is_practice = @slot.value.is_practice()

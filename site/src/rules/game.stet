@@ -26,6 +26,8 @@ pub fn Game.new(luck: Luck, unlucky: Slice) -> Game {
   Game { round: Round(luck, unlucky), breakfasts: [] }
 }
 
+pub fn Game.is_playing(self) -> Bool { @round is not none }
+
 // The falls that are on the table.
 pub fn Game.seen(self) -> Seen {
   claim if @round is some(round) {
@@ -124,4 +126,19 @@ pub fn Game.forget_breakfasts(edit self, unlucky: Slice) {
 
   if @round is none { @deal(@seen().luck, unlucky) }
   @breakfasts.clear()
+}
+
+// Take two games in mid-round that differ only in which slice is unlucky. All that the screens are
+// given of them is the same.
+pub proof fn the_screens_are_told_no_secret(one: Game, other: Game) {
+  require one.breakfasts == other.breakfasts
+  require one.round is some(this)
+    and other.round is some(that)
+    and this.seen == that.seen
+    and this.is_practice == that.is_practice
+
+  claim one.is_playing() == other.is_playing()
+    and one.seen() == other.seen()
+    and one.is_practice() == other.is_practice()
+    and one.can_deal() == other.can_deal()
 }

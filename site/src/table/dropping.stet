@@ -15,7 +15,7 @@ var listener = shortcuts.Listener()
 // How many times each slice has been dropped since the table was last set still.
 pub var tumbles = [0; 6]
 
-pub live is_allowed = saved.round is not none and not draft.is_open and saved.seen.crumbs_left() > 0
+pub live is_allowed = saved.is_playing and not draft.is_open and saved.seen.crumbs_left() > 0
 
 pub fn drop(slice: Slice) {
   saved.drop(slice)

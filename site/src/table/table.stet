@@ -14,7 +14,7 @@ import ./wall { Wall }
 
 type Phase = dropping | betting | settled(Breakfast)
 
-live phase: Phase = if saved.round is none and saved.breakfasts.last() is some(last) {
+live phase: Phase = if not saved.is_playing and saved.breakfasts.last() is some(last) {
   :settled(last)
 } else if draft.is_open {
   :betting
@@ -22,7 +22,7 @@ live phase: Phase = if saved.round is none and saved.breakfasts.last() is some(l
   :dropping
 }
 
-live number = saved.breakfasts.size + (if saved.round is none { 0 } else { 1 })
+live number = saved.breakfasts.size + (if saved.is_playing { 1 } else { 0 })
 
 live title = if saved.is_practice {
   "Breakfast {@number}, for practice"
@@ -32,7 +32,7 @@ live title = if saved.is_practice {
 
 live odds = evidence.odds(saved.seen)
 live shows_hint = dropping.is_allowed and saved.seen.falls.is_empty() and not saved.is_practice
-live can_choose_luck = saved.round is not none and saved.can_deal
+live can_choose_luck = saved.is_playing and saved.can_deal
 live revealed = if @phase is :settled(breakfast) { some(breakfast.unlucky) } else { none }
 
 live remark = match @phase {
