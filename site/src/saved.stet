@@ -49,7 +49,9 @@ pub fn drop(slice: Slice) {
 pub fn ask_the_cat() { play(game => game.ask_the_cat()) }
 
 pub fn settle(bet: Bet) {
-  play(game => game.settle(bet))
+  // A tab that has missed another's moves would be betting on a round that it hasn't shown.
+  shown = @slot.value
+  play(game => if game == shown { game.settle(bet) })
   draft.discard()
 }
 

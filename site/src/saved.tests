@@ -44,6 +44,7 @@ test "clearing the browser's data doesn't bring back a slice that was revealed" 
   var dealt = List<Slice>()
   for _ in 0..deals {
     tab.store(:local, "game", none, is_heard: is_heard)
+    tab.press("1")
     dealt.push(place_bet(tab))
     expect saved_game(tab).breakfasts.size == 1
     tab.click("Next breakfast")

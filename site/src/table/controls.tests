@@ -1,5 +1,7 @@
+import json
 import test_tabs { BrowserTab, css, open_tab }
 import ../helpers { open_with, saved_game, seven_drops }
+import ../rules/bet { Bet }
 
 with test_tabs
 
@@ -119,4 +121,38 @@ test "the replay that's offered is of the breakfast just played" {
   tab.click("See the replay")
 
   expect tab.texts(css("h1")) == ["Breakfast 4: it was Fred"]
+}
+
+test "a tab that has missed a bet can't place a second one on that round" {
+  var game = seven_drops(unlucky: :edie)
+  tab = open_with(game)
+  spread_80_and_12(tab)
+  game.settle(Bet { shares: [100, 0, 0, 0, 0, 0] })
+  tab.store(:local, "game", json.encode(game), is_heard: false)
+  tab.click("Place bet")
+
+  expect saved_game(tab) == game and shares(tab)[0] == "100%"
+}
+
+test "a tab that has missed a deal doesn't place its old bet on the new round" {
+  var game = seven_drops()
+  tab = open_with(game)
+  spread_80_and_12(tab)
+  game.settle(Bet { shares: [100, 0, 0, 0, 0, 0] })
+  game.deal(:sneaky, :bea)
+  tab.store(:local, "game", json.encode(game), is_heard: false)
+  tab.click("Place bet")
+
+  expect saved_game(tab) == game
+  expect tab.texts(css("h1")) == ["Breakfast 2"] and tab.is_visible("Stop and bet")
+}
+
+test "a bet is still scored when the browser can't save it" {
+  tab = open_with(seven_drops())
+  tab.set_storage_full(true)
+  tab.click("Drop Bea")
+  spread_80_and_12(tab)
+  tab.click("Place bet")
+
+  expect tab.texts(css(".sum"))[0] == "9,720 + 800 for crumbs"
 }
