@@ -1,6 +1,7 @@
 import test_tabs { BrowserTab, css, open_tab, wait }
-import ../helpers { open_with, seven_drops }
+import ../helpers { butter_down, butter_up, open_with, seven_drops }
 import ../rules/bet { Bet }
+import ../rules/game { Game }
 
 with test_tabs
 
@@ -89,5 +90,24 @@ test "a breakfast with no drops has a replay, and one that isn't finished has no
   for number in [0, 2] {
     tab.visit("/breakfasts/{number}")
     expect tab.is_visible("There's no replay of breakfast {number} in this browser.")
+  }
+}
+
+// These rounds have the heaviest weights, whose sums are past what JavaScript's numbers hold
+// exactly.
+test "the most one-sided rounds are replayed exactly, and still rule no slice in or out" {
+  for (roll, chances, worth, best) in [
+    (butter_down, ">99% <1% <1% <1% <1% <1%", "9,625", "10,000"),
+    (butter_up, "<1% 20% 20% 20% 20% 20%", "2,625", "6,000"),
+  ] {
+    var game = Game(:sneaky, :bea)
+    for _ in 0..24 { game.drop(:alfie, roll) }
+
+    // That pays 9,625 on Alfie, and 2,625 on any other.
+    game.settle(Bet { shares: [75, 5, 5, 5, 5, 5] })
+    tab = open_with(game, "/breakfasts/1")
+    expect tab.texts(css(".chance")).join(" ") == chances
+    expect tab.texts(css("dt + dd"))[0] == worth
+    expect tab.has_text(css(".figures"), "The best possible was {best}.")
   }
 }

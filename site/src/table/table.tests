@@ -271,3 +271,23 @@ test "no slice falls while another screen is showing, or on the way back from it
 
   expect tab.count(css(".dot .mark")) == 1 and tab.count(css("[data-landing]")) == 0
 }
+
+test "no slice falls behind the cat's question" {
+  tab = open_tab("/")
+  tab.click("Ask the cat")
+  tab.press("1")
+  tab.click("Cancel")
+
+  expect tab.texts(css(".crumbs")) == ["24 crumbs left"]
+}
+
+test "a tab that has missed some moves takes back no fall, and can't deal the round again" {
+  for (button, crumbs) in [("Faint", 17), ("Drop Fred", 16)] {
+    tab = open_with(Game(:sneaky, :cyril))
+    tab.store(:local, "game", json.encode(seven_drops()), is_heard: false)
+    tab.click(button)
+
+    expect tab.texts(css(".crumbs")) == ["{crumbs} crumbs left"]
+    expect saved_game(tab).seen().after(7) == seven_drops().seen()
+  }
+}
