@@ -1,3 +1,4 @@
+import random
 import test_tabs { BrowserTab, css, open_blank_tab, open_tab }
 import ./helpers { open_with, played, saved_game, seven_drops }
 import ./rules/falls { Fall }
@@ -176,8 +177,6 @@ type Move =
   | reload
   | change_tabs
 
-type Moves = List<Move> where it.size <= 6
-
 fn play_beside_the_model(moves: [Move]) {
   var tab = open_tab("/"), other = open_tab("/"), model = Model {}
   for move in moves {
@@ -206,8 +205,21 @@ fn play_beside_the_model(moves: [Move]) {
   }
 }
 
-test "two tabs agree with a plain model of the game" (moves: Moves) {
+test "two tabs agree with a plain model of the game" {
   set_time_limit(2m)
+  var rng = random.new(each(1, 2, 3)), moves = List<Move>()
+  for _ in 0..60 {
+    moves.push(match rng.below(9) {
+      0..=2 => :drop(Slice.all[rng.below(6)])
+      3 => :drop_a_dozen(Slice.all[rng.below(6)])
+      4 => :choose(Luck.all[rng.below(3)])
+      5 => :ask_the_cat
+      6 => :bet(Slice.all[rng.below(6)], rng.below(101))
+      7 => :reload
+      else => :change_tabs
+    })
+  }
+
   play_beside_the_model(moves)
 }
 
