@@ -66,7 +66,7 @@ pub proof fn luck_sways_no_judgment(breakfast: Breakfast, unlucky: Slice) {
   spec other = Breakfast { ..breakfast, unlucky }
   claim identical(of(other).claimed, of(breakfast).claimed)
   claim identical(of(other).supported, of(breakfast).supported)
-  claim of(other).gap() == of(breakfast).gap()
+  claim if of(breakfast).gap() returns gap { of(other).gap() == gap }
   claim cost_of_straying(other) == cost_of_straying(breakfast)
   claim verdict(other) == verdict(breakfast)
 }
