@@ -21,23 +21,37 @@ A host has to serve it at the top of a site, and answer addresses such as /chart
 
 | Rule | Proved | Only tested |
 |-|-|-|
-| Each slice keeps its odds throughout a round. | A drop changes neither the unlucky slice nor the stated odds, and a round can't be dealt again once a slice has been dropped. The die has exactly the stated share of faces for each landing. The slice that's revealed is the one that was dealt. | That the page rolls the die and picks the slice fairly, and that a reload or a second tab takes back no fall. |
-| Tallies exactly match the drops. | While there are crumbs, a drop adds exactly one fall, for that slice, and with none it does nothing. A slice's tally is the count of its falls. | That the numbers, marks, stains and tumbling toast show those falls. |
-| Probabilities use only the stated setup and the falls that were seen. | The odds are exactly what Bayes' rule gives from an even start, for the setup and the falls, and can be worked out for any round. Each step of a replay uses just the falls up to it. A slice's percent is the nearest whole one. | That the screens show those odds, that they come true in simulated rounds, and that the table reads the same whichever slice is unlucky. |
-| Honest bets give the best expected result. | For a belief in whole percents, every other bet is strictly worse on average. For a finer belief, no bet beats that belief rounded to whole percents, as the cat rounds it. The crumb bonus doesn't depend on the bet. A bet always adds up to 100% and pays from 0 to 10,000, and a round is scored once. | That each slider sets its own share, and that the payouts shown are those of the bet. |
+| Each slice keeps its odds throughout a round. | No move changes a round's unlucky slice or its stated odds, and once a slice has been dropped, only a bet ends the round. Every drop on the page uses a fresh roll of the whole die, which has exactly the stated share of faces for each landing. The slice that's revealed is the one that was dealt. | That the slices land as often as the notice says, at each level of luck. |
+| Each round starts even. | Every round's unlucky slice is a fresh throw of a six-sided die. That covers the first round, the next one, a change of luck and forgetting. | That each of those deals comes out even, and that clearing the browser's data brings back no slice that was revealed. |
+| Tallies exactly match the drops. | While there are crumbs, a drop adds exactly one fall, for that slice, and with none it does nothing. No move changes or takes back a fall of the round. A slice's tally is the count of its falls, and the list that its marks are drawn from has the same counts. | That a press drops the right slice once, that the numbers, marks, stains and tumbling toast show those falls, and that a reload or a second tab takes back none. |
+| Probabilities use only the stated setup and the falls that were seen. | The odds are exactly what Bayes' rule gives from an even start, for the setup and the falls, and can be worked out for any round. A finished breakfast's odds use all of its falls, and each step of a replay just those up to it. A slice's percent is the nearest whole one. | That the screens show those odds, and that they come true in simulated rounds. |
+| Nothing gives the unlucky slice away before the bet. | What saved.stet tells the screens about a round is the same whichever slice is unlucky, given the same falls. No other file can read the browser's storage, and none can settle a copy of the round or drop from one. | That the table's words, elements and styles are the same for all six slices, from the deal to the last crumb, and that the odds are hidden unless you ask the cat. |
+| Honest bets give the best expected result. | For a belief in whole percents, every other bet is strictly worse on average. For a finer belief, no bet beats that belief rounded to whole percents, which is how the cat bets the evidence. A score is the payout plus a crumb bonus that doesn't depend on the bet, and the cat's is worked out in the same way. A bet always adds up to 100% and pays from 0 to 10,000, and a round is scored once. | That the payouts and scores that are shown are those of the bet, and that a bet is placed only on the round that the tab was showing. |
+| You bet the shares that you set. | The share that was just set is the share in the bet. Of the last five slices that were set, none gets more than was asked, and each gets exactly that if they add up to 100% or less. | That each slider sets its own share, that the other slices split the rest evenly, and that the bet on the sliders is the one that's placed. |
+| Practice stays off the charts. | Asking the cat marks the round as practice, and the mark lasts through its drops and its bet. The list that the charts are drawn from has each of the other breakfasts once, and no practice. Practice moves neither total against the cat. | That the charts are drawn from that list. |
+| Luck doesn't sway how a bet is judged. | A bet's overconfidence, its verdict and its cost beside the cat's are the same whichever slice turns out to be unlucky. That cost is never below zero. | The figures and verdicts themselves, the charts' averages, and that each screen shows them whichever slice it was. |
+| Breakfasts are kept until you forget them. | Only a bet adds a breakfast, and only forgetting loses one. Forgetting, like asking the cat, happens only after a yes in a dialog. | That they outlast a reload, and that the dialog asks the right question. |
 
-The verdicts, the charts' averages and everything that's drawn are only tested, against figures worked out by hand.
+**Where the proofs stop.**
+
+- No claim says what a view draws. That's tested against figures worked out by hand, and against a plain model of the game that's played in two tabs.
+- They take the browser's random numbers to be fair. They also don't rule out throwing twice and keeping the better throw, which the tests would notice only if the bias were large.
+- They cover the moves, and not the saving of them. saved.stet holds the whole game, so only tests stop it from replacing that game, or from telling the screens something new.
+- Most are about calls that don't panic. Those about the page's handlers rest on Stet's experimental model of a page.
+
+**Checked as it runs.** A saved game is checked whenever it's read. If a bet doesn't add up, or there are more falls than crumbs, the player gets a fresh table.
 
 ## What the brief left open
 
 - **The odds.** There are three levels of luck, in which the unlucky slice lands butter down 4 in 5, 3 in 4 or 2 in 3 times, and the rest the reverse. They have 18, 24 and 36 crumbs.
-- **The probabilities are hidden** until the bet is placed, unless you ask the cat. Otherwise there'd be no overconfidence to measure.
+- **The probabilities are hidden** until the bet is placed, unless you ask the cat. Otherwise there'd be no overconfidence to measure. Choosing the luck deals a new round, which isn't practice, since the cat can only have shown an even start.
 - **Overconfidence** is your biggest share, less the chance that the evidence gave that slice, so luck doesn't sway it. Shares within a percent of the biggest count as tied, and are averaged. One bet is called overconfident or too cautious at a gap of 10 points, and an average at 3.
 - **A chance is never shown as 0% or 100%,** but as <1% or >99%. Each is rounded by itself, so six may not add up to 100.
-- **The game is saved in your browser** after each move, apart from a bet that hasn't been placed. The unlucky slice is saved too, so someone who wants to cheat can look it up there.
+- **The game is saved in your browser** after each move, apart from a bet that hasn't been placed. The unlucky slice is saved too, so someone who wants to cheat can look it up there. If the browser can't save, the game goes on with a warning, and a reload loses the moves since. Two tabs that save within a few milliseconds may lose one move.
+- **A move in another tab** clears a bet that hasn't been placed. If this tab missed that move, "Place bet" places nothing, and shows the game as it now stands.
 
 ## The code
 
-site/src/rules has the rules and their proofs, with no state or views. saved.stet keeps the game and rolls the die. The screens are in table, replay, diary and help, and the drawings that they share are in art.
+site/src/rules has the rules and their proofs, with no state or views. saved.stet keeps the game and rolls the die, and app.stet has the claims that cover every handler. The screens are in table, replay, diary and help, and the drawings that they share are in art.
 
 It uses Stet's look, dialog, shortcuts, icons and data table. The look is kept light, since the kitchen is drawn for morning. It leaves out tabs, because each screen has its own address for Back to return to. It leaves out tooltips, because the one hint, on a chart's dots, is an SVG title whose figures are also in the list below it.

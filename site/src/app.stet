@@ -22,7 +22,7 @@ claim before Round.new(_, unlucky) { saved.random_slice returned unlucky }
 claim never uses Round.settle except [saved.settle]
 claim never uses Round.drop except [saved.drop]
 
-// The odds are shown, and the breakfasts erased, only once the player has said yes.
+// A round is made practice, or the breakfasts erased, only once the player has said yes.
 claim before Game.ask_the_cat(_) { dialog.confirm returned true }
 claim before Game.forget_breakfasts(_, _) { dialog.confirm returned true }
 
