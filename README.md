@@ -21,13 +21,13 @@ A host has to serve it at the top of a site, and answer addresses such as /chart
 
 | Rule | Proved | Only tested |
 |-|-|-|
-| Each slice keeps its odds throughout a round. | No move changes a round's unlucky slice or its stated odds, and once a slice has been dropped, only a bet ends the round. Every drop on the page uses a fresh roll of the whole die, which has exactly the stated share of faces for each landing. The slice that's revealed is the one that was dealt. | That the slices land as often as the notice says, at each level of luck. |
+| Each slice keeps its odds throughout a round. | Once a slice has been dropped, no move changes the unlucky slice or the stated odds, and only a bet ends the round. Every drop on the page uses a roll of the whole die that's made for that move. The die has exactly the stated share of faces for each landing. The slice that's revealed is the one that was dealt. | That the slices land as often as the notice says, at each level of luck. |
 | Each round starts even. | Every round's unlucky slice is a fresh throw of a six-sided die. That covers the first round, the next one, a change of luck and forgetting. | That each of those deals comes out even, and that clearing the browser's data brings back no slice that was revealed. |
 | Tallies exactly match the drops. | While there are crumbs, a drop adds exactly one fall, for that slice, and with none it does nothing. No move changes or takes back a fall of the round. A slice's tally is the count of its falls, and the list that its marks are drawn from has the same counts. | That a press drops the right slice once, that the numbers, marks, stains and tumbling toast show those falls, and that a reload or a second tab takes back none. |
 | Probabilities use only the stated setup and the falls that were seen. | The odds are exactly what Bayes' rule gives from an even start, for the setup and the falls, and can be worked out for any round. A finished breakfast's odds use all of its falls, and each step of a replay just those up to it. A slice's percent is the nearest whole one. | That the screens show those odds, and that they come true in simulated rounds. |
 | Nothing gives the unlucky slice away before the bet. | What saved.stet tells the screens about a round is the same whichever slice is unlucky, given the same falls. No other file can read the browser's storage, and none can settle a copy of the round or drop from one. | That the table's words, elements and styles are the same for all six slices, from the deal to the last crumb, and that the odds are hidden unless you ask the cat. |
 | Honest bets give the best expected result. | For a belief in whole percents, every other bet is strictly worse on average. For a finer belief, no bet beats that belief rounded to whole percents, which is how the cat bets the evidence. A score is the payout plus a crumb bonus that doesn't depend on the bet, and the cat's is worked out in the same way. A bet always adds up to 100% and pays from 0 to 10,000, and a round is scored once. | That the payouts and scores that are shown are those of the bet, and that a bet is placed only on the round that the tab was showing. |
-| You bet the shares that you set. | The share that was just set is the share in the bet. Of the last five slices that were set, none gets more than was asked, and each gets exactly that if they add up to 100% or less. | That each slider sets its own share, that the other slices split the rest evenly, and that the bet on the sliders is the one that's placed. |
+| You bet the shares that you set. | The share that was just set is the share in the bet. Setting one forgets no other until five are set, and then at most one. No share that's remembered gets more than was asked, and each gets exactly that if they add up to 100% or less. | That each slider sets its own share, that the other slices split the rest evenly, and that the bet on the sliders is the one that's placed. |
 | Practice stays off the charts. | Asking the cat marks the round as practice, and the mark lasts through its drops and its bet. The list that the charts are drawn from has each of the other breakfasts once, and no practice. Practice moves neither total against the cat. | That the charts are drawn from that list. |
 | Luck doesn't sway how a bet is judged. | A bet's overconfidence, its verdict and its cost beside the cat's are the same whichever slice turns out to be unlucky. That cost is never below zero. | The figures and verdicts themselves, the charts' averages, and that each screen shows them whichever slice it was. |
 | Breakfasts are kept until you forget them. | Only a bet adds a breakfast, and only forgetting loses one. Forgetting, like asking the cat, happens only after a yes in a dialog. | That they outlast a reload, and that the dialog asks the right question. |
