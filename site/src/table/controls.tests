@@ -156,3 +156,13 @@ test "a bet is still scored when the browser can't save it" {
 
   expect tab.texts(css(".sum"))[0] == "9,720 + 800 for crumbs"
 }
+
+test "a yes to the cat doesn't make practice of a round that was dealt after the question" {
+  first = open_with(seven_drops())
+  second = open_tab("/")
+  first.click("Ask the cat")
+  for button in ["Stop and bet", "Place bet", "Next breakfast", "Drop Bea"] { second.click(button) }
+  first.click("Show the odds")
+
+  expect second.texts(css("h1")) == ["Breakfast 2"] and second.count(css(".stick.evidence")) == 0
+}
