@@ -1,7 +1,7 @@
 // A page test can't load the page's die, so these count what it does over many tries.
 import json
-import test_tabs { BrowserTab, open_tab }
-import ./helpers { four_breakfasts, saved_game }
+import test_tabs { BrowserTab, css, open_tab }
+import ./helpers { butter_down, four_breakfasts, open_with, saved_game, seven_drops }
 
 with test_tabs
 
@@ -121,5 +121,49 @@ test "at each level of luck, the slices land butter down as often as the notice 
 
     // The margin is four standard deviations.
     expect (F64(downs) - F64(drops) * rate).abs() <= 4.0 * (F64(drops) * rate * (1.0 - rate)).sqrt()
+  }
+}
+
+// What another tab may have saved, once it has left behind the round or the result in `start`.
+fn later_games(start: Game) -> List<Game> {
+  var game = copy start, later = List<Game>()
+  if game.can_deal() {
+    game.deal(:faint, :edie)
+    later.push(game)
+  }
+
+  game.settle(Bet { shares: [100, 0, 0, 0, 0, 0] })
+  later.push(game)
+  game.deal(:sneaky, :bea)
+  later.push(game)
+  game.drop(:fred, butter_down)
+  later.push(game)
+
+  // Forgetting starts the numbers again, so only the falls can tell this round from the first.
+  game.forget_breakfasts(:dot)
+  if not start.seen().falls.is_empty() { later.push(game) }
+
+  later
+}
+
+test "no move reaches a round that the tab hasn't shown, and the tab then catches up" {
+  set_time_limit(2m)
+  (start, presses) = each(
+    (Game(:sneaky, :cyril), "Drop Fred"),
+    (Game(:sneaky, :cyril), "Blatant"),
+    (Game(:sneaky, :cyril), "Ask the cat, Show the odds"),
+    (Game(:sneaky, :cyril), "Stop and bet, Place bet"),
+    (seven_drops(), "Drop Fred"),
+    (seven_drops(), "Ask the cat, Show the odds"),
+    (seven_drops(), "Stop and bet, Place bet"),
+    (four_breakfasts(), "Next breakfast"),
+  )
+  for game in later_games(start) {
+    tab = open_with(start)
+    tab.store(:local, "game", json.encode(game), is_heard: false)
+    for button in presses.split_text(", ") { tab.click(button) }
+
+    expect saved_game(tab) == game
+    expect tab.screen() == open_tab("/").screen() and tab.count(css("[data-landing]")) == 0
   }
 }
