@@ -22,6 +22,10 @@ claim before Round.new(_, unlucky) { saved.random_slice returned unlucky }
 claim never uses Round.settle except [saved.settle]
 claim never uses Round.drop except [saved.drop]
 
+// A drop or a yes to the cat reaches the saved game only once it's found to be at the same round.
+claim before Game.drop(_, _, _) { Game.is_still_at returned true }
+claim before Game.ask_the_cat(_) { Game.is_still_at returned true }
+
 // A round is made practice, or the breakfasts erased, only once the player has said yes.
 claim before Game.ask_the_cat(_) { dialog.confirm returned true }
 claim before Game.forget_breakfasts(_, _) { dialog.confirm returned true }

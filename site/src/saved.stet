@@ -2,7 +2,7 @@
 // back a fall. All of the page's randomness is drawn here.
 import storage
 import ./rules/bet { Bet }
-import ./rules/game { Game }
+import ./rules/game { Game, Progress }
 import ./rules/toast { Luck, Slice, die_faces, slice_count }
 import ./table/draft
 
@@ -18,6 +18,7 @@ pub live breakfasts = @slot.value.breakfasts
 pub live seen = @slot.value.seen()
 pub live is_practice = @slot.value.is_practice()
 pub live can_deal = @slot.value.can_deal()
+pub live progress = @slot.value.progress()
 
 fn random_slice() -> Slice {
   // Each slice has one face of a six-sided die.
@@ -31,25 +32,37 @@ fn new_game() -> Game { Game(:sneaky, random_slice()) }
 
 // A move may use up the fresh game, so another is dealt. Otherwise, clearing the browser's data
 // would bring back a round whose answer had been seen.
-fn play(move: pure fn(edit Game)) {
-  @slot.change(move)
+fn play<R: Owned>(move: pure fn(edit Game) -> R) -> R {
+  outcome = @slot.change(move)
   @fresh_game = new_game()
+  outcome
 }
 
+// Another tab may have played on, unheard or while a question was open. So a deal, a drop or a yes
+// to the cat is made only if the game is still at the round that it was meant for.
 pub fn deal(luck: Luck) {
+  shown = @progress
   unlucky = random_slice()
-  play(game => game.deal(luck, unlucky))
+  play(game => if game.is_still_at(shown) { game.deal(luck, unlucky) })
 }
 
-pub fn drop(slice: Slice) {
+// Returns whether the slice fell.
+pub fn drop(slice: Slice) -> Bool {
+  shown = @progress
   roll = Random.below(die_faces)
-  play(game => game.drop(slice, roll))
+  play(game => {
+    before = game.progress()
+    if game.is_still_at(shown) { game.drop(slice, roll) }
+    game.progress() != before
+  })
 }
 
-pub fn ask_the_cat() { play(game => game.ask_the_cat()) }
+pub fn ask_the_cat(asked_at: Progress) {
+  play(game => if game.is_still_at(asked_at) { game.ask_the_cat() })
+}
 
 pub fn settle(bet: Bet) {
-  // A tab that has missed another's moves would be betting on a round that it hasn't shown.
+  // A bet is judged by all of the falls, so this tab mustn't have missed even one.
   shown = @slot.value
   play(game => if game == shown { game.settle(bet) })
   draft.discard()

@@ -158,12 +158,38 @@ test "no move reaches a round that the tab hasn't shown, and the tab then catche
     (seven_drops(), "Stop and bet, Place bet"),
     (four_breakfasts(), "Next breakfast"),
   )
+  tab = open_tab("/")
   for game in later_games(start) {
-    tab = open_with(start)
+    tab.store(:local, "game", json.encode(start))
     tab.store(:local, "game", json.encode(game), is_heard: false)
     for button in presses.split_text(", ") { tab.click(button) }
 
-    expect saved_game(tab) == game
-    expect tab.screen() == open_tab("/").screen() and tab.count(css("[data-landing]")) == 0
+    expect saved_game(tab) == game and tab.count(css("[data-landing]")) == 0
+    caught_up = tab.screen()
+    tab.reload()
+    expect tab.screen() == caught_up
+  }
+}
+
+test "a yes to the cat still counts if another tab has only dropped a slice meanwhile" {
+  first = open_with(seven_drops())
+  second = open_tab("/")
+  first.click("Ask the cat")
+  second.click("Drop Bea")
+  first.click("Show the odds")
+
+  expect second.texts(css("h1")) == ["Breakfast 1, for practice"]
+}
+
+test "a tab that catches up keeps no bet from the round that it had" {
+  for game in later_games(seven_drops())[1..] {
+    tab = open_with(seven_drops())
+    tab.click("Stop and bet")
+    tab.type("Bet on Cyril", "80")
+    tab.click("Keep dropping")
+    tab.store(:local, "game", json.encode(game), is_heard: false)
+    for button in ["Drop Bea", "Stop and bet"] { tab.click(button) }
+
+    expect tab.value("Bet on Cyril") == "17"
   }
 }

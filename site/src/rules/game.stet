@@ -51,6 +51,23 @@ pub fn Game.is_practice(self) -> Bool {
 
 pub fn Game.can_deal(self) -> Bool { (@round?.seen.falls.size else 0) == 0 }
 
+// How far a game has got, as the table shows it. A move carries one, to say which round it's for.
+pub data Progress { bets: Int, is_playing: Bool, seen: Seen }
+
+pub fn Game.progress(self) -> Progress {
+  Progress { bets: @breakfasts.size, is_playing: @is_playing(), seen: @seen() }
+}
+
+// Whether the table still has the round or the result that was shown. It may have more falls.
+pub fn Game.is_still_at(self, shown: Progress) -> Bool {
+  // A tab that's up to date is never turned away.
+  claim if shown == @progress() { result }
+
+  seen = @seen()
+  count = min(seen.falls.size, shown.seen.falls.size)
+  Progress { ..@progress(), seen: seen.after(count) } == shown
+}
+
 // Sets out fresh toast, unless a slice has been dropped. So the odds can't be changed partway
 // through a round, and a round that's going badly can't be thrown away.
 pub fn Game.deal(edit self, luck: Luck, unlucky: Slice) {
@@ -141,4 +158,5 @@ pub proof fn the_screens_are_told_no_secret(one: Game, other: Game) {
     and one.seen() == other.seen()
     and one.is_practice() == other.is_practice()
     and one.can_deal() == other.can_deal()
+    and one.progress() == other.progress()
 }

@@ -18,8 +18,7 @@ pub var tumbles = [0; 6]
 pub live is_allowed = saved.is_playing and not draft.is_open and saved.seen.crumbs_left() > 0
 
 pub fn drop(slice: Slice) {
-  saved.drop(slice)
-  @tumbles[Int(slice)] += 1
+  if saved.drop(slice) { @tumbles[Int(slice)] += 1 }
 }
 
 // A key that's held down would otherwise spend every crumb in a second.
