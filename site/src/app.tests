@@ -1,6 +1,7 @@
+import json
 import random
-import test_tabs { BrowserTab, css, open_blank_tab, open_tab }
-import ./helpers { open_with, played, saved_game, seven_drops }
+import test_tabs { BrowserTab, css, open_blank_tab, open_tab, role }
+import ./helpers { four_breakfasts, open_with, played, saved_game, seven_drops }
 import ./rules/falls { Fall }
 import ./rules/spread { Percent }
 import ./rules/toast { Luck, Slice }
@@ -45,6 +46,16 @@ test "a saved game that can't be read gives a fresh table" {
   tab.click("Drop Alfie")
 
   expect tab.texts(css(".crumbs")) == ["23 crumbs left"]
+}
+
+test "the charts don't pass off breakfasts that can't be read as never played" {
+  tab = open_tab("/charts")
+  tab.store(:local, "game", json.encode(four_breakfasts()).replace("80", "81"))
+  tab.reload()
+
+  expect tab.texts(role(:alert)) == [
+    "The game that was saved in this browser can't be read. If you play on, you start again without your earlier breakfasts.",
+  ]
 }
 
 test "an address that leads nowhere leads back to the table" {
