@@ -58,6 +58,26 @@ test "the charts don't pass off breakfasts that can't be read as never played" {
   ]
 }
 
+test "whatever is saved, every screen either has all of its breakfasts or warns that it hasn't" {
+  set_time_limit(2m)
+  whole = json.encode(four_breakfasts())
+  var texts: List<Text> = [whole, whole.replace("edie", "gus"), whole.replace("faint", "dire")]
+  for at in 1..whole.size by 37 {
+    texts.append([whole.first_bytes(at), whole.first_bytes(at) + whole[at + 1..]])
+  }
+
+  tab = open_tab("/")
+  for text in texts {
+    tab.store(:local, "game", text)
+    tab.visit("/charts")
+    is_whole = tab.count(css(".row-link")) == 4
+    for link in ["The table", "How it works", "Your charts"] {
+      tab.click(link)
+      expect tab.count(role(:alert)) == if is_whole { 0 } else { 1 }
+    }
+  }
+}
+
 test "an address that leads nowhere leads back to the table" {
   tab = open_tab("/pantry")
   tab.click("Back to the table")
