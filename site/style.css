@@ -84,6 +84,8 @@ html, body, .page {
 .masthead nav a:hover { background: #33241a14 }
 .masthead nav a[aria-current] { background: var(--butter); font-weight: 700 }
 
+.page > .alert { margin: 0 0 12px }
+
 /* The screens that are read, and not played. */
 .sheet { display: grid; grid-template-columns: minmax(0, 1fr); gap: 16px; padding-top: 8px }
 .sheet > header { display: flex; flex-wrap: wrap; align-items: center; justify-content: space-between; gap: 10px 24px }

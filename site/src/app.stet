@@ -48,6 +48,11 @@ pub view Layout(children: view()) {
         </a>
       </nav>
     </header>
+    if saved.is_unreadable {
+      <p class="alert danger" role="alert">
+        "The game that was saved in this browser can't be read. If you play on, you start again without your earlier breakfasts."
+      </p>
+    }
     children()
     <dialog.ConfirmDialog/>
   </div>

@@ -19,6 +19,7 @@ pub live seen = @slot.value.seen()
 pub live is_practice = @slot.value.is_practice()
 pub live can_deal = @slot.value.can_deal()
 pub live progress = @slot.value.progress()
+pub live is_unreadable = @slot.is_unreadable
 
 fn random_slice() -> Slice {
   // Each slice has one face of a six-sided die.
