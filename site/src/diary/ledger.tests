@@ -1,4 +1,5 @@
-import test_tabs { css }
+import json
+import test_tabs { css, open_tab }
 import ../helpers { four_breakfasts, open_with }
 import ../rules/bet { Bet }
 
@@ -42,6 +43,16 @@ test "forgetting leaves a round that's under way as it is" {
 
   expect helpers.saved_game(tab).round == game.round
   expect helpers.saved_game(tab).breakfasts.is_empty()
+}
+
+test "forgetting erases the copy that was kept of a damaged game" {
+  tab = open_tab("/")
+  tab.store(:local, "game", json.encode(four_breakfasts()).replace("80", "81"))
+  for button in ["Stop and bet", "Place bet", "Your charts"] { tab.click(button) }
+  expect tab.stored_keys(:local) == ["game", "game.unread"]
+  for button in ["Forget every breakfast", "Forget them"] { tab.click(button) }
+
+  expect tab.stored_keys(:local) == ["game"]
 }
 
 test "a bet with no single favorite is listed as a tie" {
