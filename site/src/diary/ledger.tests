@@ -1,5 +1,5 @@
 import json
-import test_tabs { css, open_tab }
+import test_tabs { BrowserTab, css, open_tab }
 import ../helpers { four_breakfasts, open_with }
 import ../rules/bet { Bet }
 
@@ -53,6 +53,25 @@ test "forgetting erases the copy that was kept of a damaged game" {
   for button in ["Forget every breakfast", "Forget them"] { tab.click(button) }
 
   expect tab.stored_keys(:local) == ["game"]
+}
+
+fn stores_a_bet(tab: BrowserTab) -> Bool {
+  tab.stored_keys(:local).any(key => (tab.stored(:local, key) else "").contains("shares"))
+}
+
+test "after forgetting, no bet is stored under any key, whatever was saved before" {
+  whole = json.encode(four_breakfasts())
+  from_a_later_version = whole.replace(`"bet":`, `"jam":true,"bet":`)
+  tab = open_tab("/")
+  tab.store(:local, "game", each(whole, whole.first_bytes(200), from_a_later_version))
+  if not tab.is_visible("Next breakfast") {
+    for button in ["Stop and bet", "Place bet"] { tab.click(button) }
+  }
+
+  tab.click("Your charts")
+  expect stores_a_bet(tab)
+  for button in ["Forget every breakfast", "Forget them"] { tab.click(button) }
+  expect not stores_a_bet(tab)
 }
 
 test "a bet with no single favorite is listed as a tie" {
