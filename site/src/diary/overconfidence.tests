@@ -1,6 +1,7 @@
 import test_tabs { css, open_tab }
-import ../helpers { four_breakfasts, open_with, played, seven_drops }
+import ../helpers { butter_down, four_breakfasts, open_with, played, seven_drops }
 import ../rules/bet { Bet }
+import ../rules/game { Game }
 import ../rules/toast { Slice }
 
 with test_tabs
@@ -80,4 +81,17 @@ test "every screen judges a bet the same, whichever slice it was" {
     expect tab.texts(css(".sure .value"))
       == ["80", "60", if unlucky == :cyril { "100" } else { "0" }]
   }
+}
+
+test "a band never says that the evidence was certain" {
+  var game = Game(:blatant, :alfie)
+  for shares in [[100, 0, 0, 0, 0, 0], [10, 50, 10, 10, 10, 10]] {
+    game.deal(:blatant, :alfie)
+    for _ in 0..8 { game.drop(:alfie, butter_down) }
+    game.settle(Bet { shares })
+  }
+
+  tab = open_with(game, "/charts")
+  expect tab.texts(css(".sure .value")) == ["100", ">99", "100"]
+  expect tab.texts(css(".leaning .value")) == ["50", "<1", "0"]
 }
