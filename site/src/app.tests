@@ -1,10 +1,14 @@
 import json
 import random
 import test_tabs { BrowserTab, css, open_blank_tab, open_tab, role }
-import ./helpers { four_breakfasts, open_with, played, saved_game, seven_drops }
+import ./helpers {
+  butter_down, butter_up, four_breakfasts, open_with, played, saved_game, seven_drops,
+}
+import ./rules/bet { Bet }
 import ./rules/falls { Fall }
+import ./rules/game { Game }
 import ./rules/spread { Percent }
-import ./rules/toast { Luck, Slice }
+import ./rules/toast { Luck, Roll, Slice }
 
 with test_tabs
 
@@ -266,4 +270,27 @@ test "they agree through every slider and level of luck, down to the last crumb"
     :drop_a_dozen(slice),
     :bet(slice, 20 * Int(slice)),
   ]))
+}
+
+// How many figures on each screen are a flat 0 or 100, after Alfie has always landed the same way.
+fn flat_figures(roll: Roll, drops: Int) -> List<Int> {
+  var game = Game(:faint, :alfie)
+  for unlucky in [Slice.alfie, :bea] {
+    game.deal(:faint, unlucky)
+    for _ in 0..drops { game.drop(:alfie, roll) }
+    game.settle(Bet { shares: [75, 5, 5, 5, 5, 5] })
+  }
+
+  tab = open_with(game)
+  ["/", "/breakfasts/1", "/charts"].map(address => {
+    tab.visit(address)
+    words = tab.screen().words().list()
+    words.count(word => ["0", "100"].has(word.replace("%", "").replace(".", "")))
+  })
+}
+
+test "however one-sided the falls, no screen rules a slice in or out" {
+  roll = each(butter_down, butter_up)
+
+  expect flat_figures(roll, drops: 12) == flat_figures(roll, drops: 2)
 }
