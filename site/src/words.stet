@@ -4,11 +4,13 @@ import ./rules/confidence { whole_percent }
 import ./rules/toast { Slice }
 
 // The evidence never rules a slice in or out, so a chance is never shown as 0% or 100%.
-pub table chance(percent: Int) -> Text {
-  0    => "<1%"
-  100  => ">99%"
-  else => "{percent}%"
+pub table chance_figure(percent: Int) -> Text {
+  0    => "<1"
+  100  => ">99"
+  else => "{percent}"
 }
+
+pub fn chance(percent: Int) -> Text { "{chance_figure(percent)}%" }
 
 pub fn signed(number: Int) -> Text {
   sign = if number > 0 { "+" } else if number < 0 { "−" } else { "" }

@@ -2,6 +2,7 @@
 import ../art/plot { Plot, across, up }
 import ../rules/confidence { whole_percent }
 import ../rules/diary { Band, Entry }
+import ../words
 
 // These are percents of the chart's width.
 const band_width = 25.0
@@ -22,7 +23,7 @@ pub view Bands(entries: List<Entry>) {
         <g class={band.name}>
           if group?.average is some(average) {
             <Bar kind="claimed" middle={middle - bar_width} percent={average.claimed}/>
-            <Bar kind="supported" middle={middle} percent={average.supported}/>
+            <Bar kind="supported" middle={middle} percent={average.supported} is_chance={true}/>
             <Bar kind="came-true" middle={middle + bar_width} percent={average.came_true}/>
           }
           <text class="tick name" x={across(middle)} y="100%" dy="20">{band.label}</text>
@@ -35,7 +36,9 @@ pub view Bands(entries: List<Entry>) {
   </section>
 }
 
-view Bar(kind: Literal, middle: F64, percent: F64) {
+view Bar(kind: Literal, middle: F64, percent: F64, is_chance: Bool = false) {
+  live whole = whole_percent(percent)
+
   <rect
     class={kind}
     x={across(middle - bar_width / 2.0)}
@@ -44,5 +47,7 @@ view Bar(kind: Literal, middle: F64, percent: F64) {
     height={across(percent)}
     rx="2"
   />
-  <text class="value" x={across(middle)} y={up(percent)} dy="-5">"{whole_percent(percent)}"</text>
+  <text class="value" x={across(middle)} y={up(percent)} dy="-5">
+    {if is_chance { words.chance_figure(@whole) } else { "{@whole}" }}
+  </text>
 }
