@@ -111,3 +111,14 @@ test "the most one-sided rounds are replayed exactly, and still rule no slice in
     expect tab.has_text(css(".figures"), "The best possible was {best}.")
   }
 }
+
+test "shares that are a percent apart are quoted as they were bet" {
+  var game = Game(:sneaky, :bea)
+  game.settle(Bet { shares: [34, 33, 33, 0, 0, 0] })
+  tab = open_with(game, "/breakfasts/1")
+
+  expect tab.texts(css("hgroup p, .claimed-label")) == [
+    "Overconfident. You put 33–34% on each of 3 slices, and on average the evidence supported 17%.",
+    "Your biggest share: 34%",
+  ]
+}
