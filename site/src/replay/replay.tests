@@ -1,3 +1,4 @@
+import json
 import test_tabs { BrowserTab, css, open_tab, wait }
 import ../helpers { butter_down, butter_up, open_with, seven_drops }
 import ../rules/bet { Bet }
@@ -121,4 +122,38 @@ test "shares that are a percent apart are quoted as they were bet" {
     "Overconfident. You put 33–34% on each of 3 slices, and on average the evidence supported 17%.",
     "Your biggest share: 34%",
   ]
+}
+
+// The lowest and highest share that a verdict says were put on a slice, and on how many slices.
+fn quoted_in(verdict: Str) -> (Int, Int, Int)? {
+  (figures, rest) = (try verdict.cut_text("You put ").1).cut_text("% on ")
+  shares = figures.split_text("–").filter_map(figure => figure.to_int())
+  count = if (try rest).strip_prefix("each of ") is some(slices) {
+    try slices.cut(' ').0.to_int()
+  } else {
+    1
+  }
+
+  (try shares.first(), try shares.last(), count)
+}
+
+test "a replay quotes only what was bet, however the shares tie" {
+  set_time_limit(2m)
+  tab = open_tab("/breakfasts/1")
+  for tied in 1..=6 {
+    for spare in 0..6 {
+      // The first slices split all but `spare` as evenly as they can, and Fred gets that.
+      var shares = [0, 0, 0, 0, 0, spare]
+      for turn in 0..100 - spare { shares[turn % tied] += 1 }
+
+      var game = seven_drops()
+      game.settle(Bet { shares })
+      tab.store(:local, "game", json.encode(game))
+
+      (low, high, count) = quoted_in(tab.texts(css("hgroup p"))[0]) else panic("nothing is quoted")
+      expect shares.has(low) and shares.has(high)
+      expect shares.count(share => low <= share <= high) >= count
+      expect tab.texts(css(".claimed-label")) == ["Your biggest share: {shares.max() else 0}%"]
+    }
+  }
 }
