@@ -27,11 +27,19 @@ pub fn judgment(breakfast: Breakfast) -> Text {
 }
 
 fn about_favorite(breakfast: Breakfast) -> Text {
-  found = confidence.of(breakfast)
-  (claimed, supported) = (whole_percent(found.claimed), chance(whole_percent(found.supported)))
   picks = confidence.favorites(breakfast.bet)
   if picks is [only] { return comparison(breakfast, only) }
-  "You put {claimed}% on each of {picks.size} slices, and on average the evidence supported {supported}."
+
+  // Favorites may be a percent apart.
+  top = breakfast.bet.biggest_share()
+  shares = if picks.all(slice => breakfast.bet.on(slice) == top) {
+    "{top}"
+  } else {
+    "{top - 1}–{top}"
+  }
+
+  supported = chance(whole_percent(confidence.of(breakfast).supported))
+  "You put {shares}% on each of {picks.size} slices, and on average the evidence supported {supported}."
 }
 
 fn about_worst_share(breakfast: Breakfast) -> Text {

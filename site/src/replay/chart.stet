@@ -1,14 +1,13 @@
 // Each slice's chance of being the unlucky one, drop by drop.
 import ../art/plot { Plot, across, up }
 import ../rules/breakfast { Breakfast }
-import ../rules/confidence { whole_percent }
 import ../rules/evidence { Odds }
 import ../rules/falls { Fall }
 import ../rules/toast { Slice }
 
 pub view Chart(breakfast: Breakfast, history: List<Odds>, step: Int) {
   live width = 100.0 / F64(max(breakfast.seen.falls.size, 1))
-  live claimed = confidence.of(breakfast).claimed
+  live claimed = breakfast.bet.biggest_share()
 
   // Lines often lie on top of each other, so the unlucky slice's is drawn last.
   live order = Slice.all.sorted_by(slice => slice == breakfast.unlucky)
@@ -29,9 +28,9 @@ pub view Chart(breakfast: Breakfast, history: List<Odds>, step: Int) {
         </g>
       }
     </svg>
-    <line class="claimed" x1="0" x2="100%" y1={up(@claimed)} y2={up(@claimed)}/>
-    <text class="claimed-label" x="6" y={up(@claimed)} dy="-6">
-      "Your biggest share: {whole_percent(@claimed)}%"
+    <line class="claimed" x1="0" x2="100%" y1={up(F64(@claimed))} y2={up(F64(@claimed))}/>
+    <text class="claimed-label" x="6" y={up(F64(@claimed))} dy="-6">
+      "Your biggest share: {@claimed}%"
     </text>
     for slice in @order {
       <circle

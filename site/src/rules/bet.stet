@@ -9,6 +9,8 @@ pub data Bet { shares: [Int; 6] }
 
 pub fn Bet.on(self, slice: Slice) -> Int { @shares[Int(slice)] }
 
+pub fn Bet.biggest_share(self) -> Int { @shares.max() else panic("there are always six shares") }
+
 pub fn Bet.sum_of_squares(self) -> Int {
   // The squares add up to an even number, as the shares do, so halving them loses nothing.
   claim result % 2 == 0
