@@ -17,6 +17,15 @@ It's written in Stet, whose pages are experimental, and it has been tried only i
 
 A host has to serve it at the top of a site, and answer addresses such as /charts with index.html.
 
+## Questions for the owner
+
+1. **Should a flat bet count as too cautious?** Tied favorites are averaged, so someone who leaves the bet even when the evidence is over 99% sure is charted "as sure as the evidence". Put 20% on that slice, and it's "too cautious by 80". The alternative is to set your biggest share beside the evidence's biggest chance, which would miss confidence in the wrong slice.
+2. **Should a bet that hasn't been placed be kept?** A reload loses it, and so does any move in another tab, even a drop in the same round. It could be saved with its round.
+3. **Should a damaged save keep its sound breakfasts?** One bad figure costs them all, after a warning. Keeping the rest would renumber the replays.
+4. **Does cheating matter?** The unlucky slice can be looked up in the browser's storage. And if a bet couldn't be saved, a reload offers the same round again with its answer known. Only a server could stop either.
+5. **Should the cat stay asked when the luck is chosen?** Any press on a level of luck, even the current one, deals a new round and hides the odds without a word.
+6. **Is it all right that a crash can cost the last minute's moves,** or two tabs saving at once one move? Guarding against those means moving everyone's saved game to another kind of storage.
+
 ## The rules that it keeps
 
 | Rule | Proved | Only tested |
@@ -24,22 +33,23 @@ A host has to serve it at the top of a site, and answer addresses such as /chart
 | Each slice keeps its odds throughout a round. | Once a slice has been dropped, no move changes the unlucky slice or the stated odds, and only a bet ends the round. Every drop on the page uses a roll of the whole die that's made for that move. The die has exactly the stated share of faces for each landing. The slice that's revealed is the one that was dealt. | That the slices land as often as the notice says, at each level of luck. |
 | Each round starts even. | Every round's unlucky slice is a fresh throw of a six-sided die. That covers the first round, the next one, a change of luck and forgetting. | That each of those deals comes out even, and that clearing the browser's data brings back no slice that was revealed. |
 | Tallies exactly match the drops. | While there are crumbs, a drop adds exactly one fall, for that slice, and with none it does nothing. No move changes or takes back a fall of the round. A slice's tally is the count of its falls, and the list that its marks are drawn from has the same counts. | That a press drops the right slice once, that the numbers, marks, stains and tumbling toast show those falls, and that a reload or a second tab takes back none. |
-| Probabilities use only the stated setup and the falls that were seen. | The odds are exactly what Bayes' rule gives from an even start, for the setup and the falls, and can be worked out for any round. A finished breakfast's odds use all of its falls, and each step of a replay just those up to it. A slice's percent is the nearest whole one. | That the screens show those odds, and that they come true in simulated rounds. |
+| Probabilities use only the stated setup and the falls that were seen. | The odds are exactly what Bayes' rule gives from an even start, for the setup and the falls, and can be worked out for any round. A finished breakfast's odds use all of its falls, and each step of a replay just those up to it. A slice's percent is the nearest whole one. | That the screens show those odds, that none rules a slice in or out, and that they come true in simulated rounds. |
 | Nothing gives the unlucky slice away before the bet. | What saved.stet tells the screens about a round is the same whichever slice is unlucky, given the same falls. No other file can read the browser's storage, and none can settle a copy of the round or drop from one. | That the table's words, elements and styles are the same for all six slices, from the deal to the last crumb, and that the odds are hidden unless you ask the cat. |
-| Honest bets give the best expected result. | For a belief in whole percents, every other bet is strictly worse on average. For a finer belief, no bet beats that belief rounded to whole percents, which is how the cat bets the evidence. A score is the payout plus a crumb bonus that doesn't depend on the bet, and the cat's is worked out in the same way. A bet always adds up to 100% and pays from 0 to 10,000, and a round is scored once. | That the payouts and scores that are shown are those of the bet, and that a bet is placed only on the round that the tab was showing. |
+| Honest bets give the best expected result. | For a belief in whole percents, every other bet is strictly worse on average. For a finer belief, no bet beats that belief rounded to whole percents, which is how the cat bets the evidence. A score is the payout plus a crumb bonus that doesn't depend on the bet, and the cat's is worked out in the same way. A bet always adds up to 100% and pays from 0 to 10,000, and a round is scored once. | That the payouts and scores that are shown are those of the bet, and that a replay quotes the shares that were bet. |
 | You bet the shares that you set. | The share that was just set is the share in the bet. Setting one forgets no other until five are set, and then at most one. No share that's remembered gets more than was asked, and each gets exactly that if they add up to 100% or less. | That each slider sets its own share, that the other slices split the rest evenly, and that the bet on the sliders is the one that's placed. |
 | Practice stays off the charts. | Asking the cat marks the round as practice, and the mark lasts through its drops and its bet. The list that the charts are drawn from has each of the other breakfasts once, and no practice. Practice moves neither total against the cat. | That the charts are drawn from that list. |
+| A move is for the round that you were shown. | A drop or a yes to the cat is made only after a check that the round is the same, and a tab that's up to date passes it. | That the check turns away any other round, and that a deal and a bet are checked too. |
 | Luck doesn't sway how a bet is judged. | A bet's overconfidence, its verdict and its cost beside the cat's are the same whichever slice turns out to be unlucky. That cost is never below zero. | The figures and verdicts themselves, the charts' averages, and that each screen shows them whichever slice it was. |
-| Breakfasts are kept until you forget them. | Only a bet adds a breakfast, and only forgetting loses one. Forgetting, like asking the cat, happens only after a yes in a dialog. | That they outlast a reload, and that the dialog asks the right question. |
+| Breakfasts are kept until you forget them. | Only a bet adds a breakfast, and only forgetting loses one. Forgetting, like asking the cat, happens only after a yes in a dialog. | That they outlast a reload, that the dialog asks the right question, and that forgetting leaves no copy in the browser. |
 
 **Where the proofs stop.**
 
 - No claim says what a view draws. That's tested against figures worked out by hand, and against a plain model of the game that's played in two tabs.
-- They take the browser's random numbers to be fair. They also don't rule out throwing twice and keeping the better throw, which the tests would notice only if the bias were large.
+- They take the browser's random numbers to be fair. They also don't rule out throwing twice and keeping the better throw. The tests would notice only a large bias, and missed one of 1 face in 60. The prover can't count the throws in a function that saves, so read saved.stet to see that there's just one.
 - They cover the moves, and not the saving of them. saved.stet holds the whole game, so only tests stop it from replacing that game, or from telling the screens something new.
 - Most are about calls that don't panic. Those about the page's handlers rest on Stet's experimental model of a page.
 
-**Checked as it runs.** A saved game is checked whenever it's read. If a bet doesn't add up, or there are more falls than crumbs, the player gets a fresh table.
+**Checked as it runs.** A saved game is checked whenever it's read. If a bet doesn't add up, or there are more falls than crumbs, the player gets a fresh table, under a warning that lasts until the first move. That move sets the old text aside in the browser, as "game.unread".
 
 ## What the brief left open
 
@@ -47,8 +57,8 @@ A host has to serve it at the top of a site, and answer addresses such as /chart
 - **The probabilities are hidden** until the bet is placed, unless you ask the cat. Otherwise there'd be no overconfidence to measure. Choosing the luck deals a new round, which isn't practice, since the cat can only have shown an even start.
 - **Overconfidence** is your biggest share, less the chance that the evidence gave that slice, so luck doesn't sway it. Shares within a percent of the biggest count as tied, and are averaged. One bet is called overconfident or too cautious at a gap of 10 points, and an average at 3.
 - **A chance is never shown as 0% or 100%,** but as <1% or >99%. Each is rounded by itself, so six may not add up to 100.
-- **The game is saved in your browser** after each move, apart from a bet that hasn't been placed. The unlucky slice is saved too, so someone who wants to cheat can look it up there. If the browser can't save, the game goes on with a warning, and a reload loses the moves since. Two tabs that save within a few milliseconds may lose one move.
-- **A move in another tab** clears a bet that hasn't been placed. If this tab missed that move, "Place bet" places nothing, and shows the game as it now stands.
+- **The game is saved in your browser** after each move, apart from a bet that hasn't been placed. The unlucky slice is saved too, so someone who wants to cheat can look it up there. If the browser can't save, the game goes on with a warning, and a reload loses the moves since. Two tabs that save within a few milliseconds may lose one move, and a browser that's killed may lose its last minute.
+- **A move in another tab** clears a bet that hasn't been placed. If this tab missed that move, "Place bet" places nothing, and shows the game as it now stands. A drop, a deal or a yes to the cat also does nothing if another tab has meanwhile bet, changed the luck or forgotten the breakfasts.
 
 ## The code
 

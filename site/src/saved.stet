@@ -73,7 +73,6 @@ pub fn forget_breakfasts() {
   unlucky = random_slice()
   play(game => game.forget_breakfasts(unlucky))
 
-  // The slot sets aside a copy of any game that it can't wholly read, and those hold breakfasts
-  // too.
+  // The slot sets aside a copy of any game that it can't wholly read, breakfasts and all.
   for key in ["game.unread", "game.replaced"] { _ = Storage.set(:local, key, none) }
 }
