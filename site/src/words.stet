@@ -27,7 +27,7 @@ pub fn judgment(breakfast: Breakfast) -> Text {
 }
 
 fn about_favorite(breakfast: Breakfast) -> Text {
-  picks = confidence.favorites(breakfast.bet)
+  picks = confidence.favorites(breakfast.bet, breakfast.odds())
   if picks is [only] { return comparison(breakfast, only) }
 
   // Favorites may be a percent apart.

@@ -24,7 +24,7 @@ Row is fields.Fields
 
 fn row_for(number: Int, breakfast: Breakfast) -> Row {
   found = confidence.of(breakfast)
-  picks = confidence.favorites(breakfast.bet)
+  picks = confidence.favorites(breakfast.bet, breakfast.odds())
   Row {
     number,
     luck: breakfast.seen.luck.label,

@@ -2,6 +2,7 @@
 // favorite. Where several slices share first place, each figure is an average over them.
 import ./bet { Bet }
 import ./breakfast { Breakfast }
+import ./evidence { Odds }
 import ./honesty { expected_payout }
 import ./honesty_pays
 import ./toast { Slice }
@@ -20,17 +21,31 @@ pub data Confidence { claimed: F64, supported: F64, came_true: F64 }
 pub type Verdict = honest | overconfident | underconfident | scattered
 
 // An even split can leave shares a percent apart, so that much still counts as a tie.
-pub fn favorites(bet: Bet) -> List<Slice> {
+spec fn is_tied_for_first(bet: Bet, slice: Slice) -> Bool {
+  Slice.all.all(other => bet.on(other) <= bet.on(slice) + 1)
+}
+
+// Of the slices that are tied for first, the ones that the falls made likeliest.
+pub fn favorites(bet: Bet, odds: Odds) -> List<Slice> {
   claim not result.is_empty()
   claim every slice: Slice {
-    result.has(slice) == Slice.all.all(other => bet.on(other) <= bet.on(slice) + 1)
+    result.has(slice)
+      == (is_tied_for_first(bet, slice) and every rival: Slice {
+        not is_tied_for_first(bet, rival) or odds.weight(rival) <= odds.weight(slice)
+      })
+  }
+
+  // So an average never waters a likely slice down with unlikely ones.
+  claim every one in result {
+    every other in result { odds.weight(one) == odds.weight(other) }
   }
 
   Slice.all.filter(slice => bet.shares.all(share => share <= bet.on(slice) + 1))
 }
 
 pub fn of(breakfast: Breakfast) -> Confidence {
-  (picks, odds) = (favorites(breakfast.bet), breakfast.odds())
+  odds = breakfast.odds()
+  picks = favorites(breakfast.bet, odds)
   count = F64(picks.size)
   Confidence {
     claimed: F64(picks.sum(slice => breakfast.bet.on(slice))) / count,

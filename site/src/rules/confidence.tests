@@ -18,7 +18,7 @@ test "joint favorites are averaged" {
   found = of(betting([0, 50, 0, 0, 0, 50]))
 
   expect found == Confidence { claimed: 50.0, supported: 250.0 / 9.0, came_true: 50.0 }
-  expect favorites(Bet { shares: [17, 17, 17, 17, 16, 16] }).size == 6
+  expect favorites(Bet { shares: [17, 17, 17, 17, 16, 16] }, Odds { weights: [1; 6] }).size == 6
 }
 
 test "the verdict goes by the evidence, and not by how things turned out" (unlucky: Slice) {
@@ -39,4 +39,24 @@ test "betting just what the evidence supports is always called honest" (
 
   expect verdict(Breakfast { ..played, bet: played.cat_bet() }) == :honest
   expect cost_of_straying(played) >= 0
+}
+
+test "spreading a bet evenly hides none of the evidence for the slices that it covers" (
+  luck: Luck,
+  falls: List<Fall>,
+  covered: List<Slice>,
+  unlucky: Slice,
+) {
+  slices = Slice.all.filter(slice => covered.is_empty() or covered.has(slice))
+  var shares = [0; 6]
+  for turn in 0..100 { shares[Int(slices[turn % slices.size])] += 1 }
+
+  seen = Seen { luck, falls: falls[..min(falls.size, luck.crumbs)] }
+  hedged = Breakfast { ..betting(shares, unlucky: unlucky), seen }
+  best =
+    slices.map(slice => 100.0 * hedged.odds().chance(slice)).max() else panic("none is covered")
+
+  expect (of(hedged).supported - best).abs() < 1e-9
+  expect (of(hedged).claimed - 100.0 / F64(slices.size)).abs() < 1.0
+  if best >= 100.0 / F64(slices.size) + 12.0 { expect verdict(hedged) == :underconfident }
 }
