@@ -55,7 +55,8 @@ A host has to serve it at the top of a site, and answer addresses such as /chart
 
 - **The odds.** There are three levels of luck, in which the unlucky slice lands butter down 4 in 5, 3 in 4 or 2 in 3 times, and the rest the reverse. They have 18, 24 and 36 crumbs.
 - **The probabilities are hidden** until the bet is placed, unless you ask the cat. Otherwise there'd be no overconfidence to measure. Choosing the luck deals a new round, which isn't practice, since the cat can only have shown an even start.
-- **Overconfidence** is your biggest share, less the chance that the evidence gave that slice, so luck doesn't sway it. Shares within a percent of the biggest count as tied, and are averaged. One bet is called overconfident or too cautious at a gap of 10 points, and an average at 3.
+- **Overconfidence** is the share on your favorite slice, less the chance that the evidence gave that slice, so luck doesn't sway it. Your favorite is the slice with your biggest share. One bet is called overconfident or too cautious at a gap of 10 points, and an average at 3.
+- **A tie goes to the likeliest slice.** Shares within a percent of the biggest count as tied. Of those slices, the favorite is the one that the falls made likeliest, by the exact odds, and if several are equally likely, just those are averaged. So a tie gets the benefit of the doubt, and the measure misses too much put on the other tied slices. Saved breakfasts are judged by this rule too, whenever they were played.
 - **A chance is never shown as 0% or 100%,** but as <1% or >99%. Each is rounded by itself, so six may not add up to 100.
 - **The game is saved in your browser** after each move, apart from a bet that hasn't been placed. The unlucky slice is saved too, so someone who wants to cheat can look it up there. If the browser can't save, the game goes on with a warning, and a reload loses the moves since. Two tabs that save within a few milliseconds may lose one move, and a browser that's killed may lose its last minute.
 - **A move in another tab** clears a bet that hasn't been placed. If this tab missed that move, "Place bet" places nothing, and shows the game as it now stands. A drop, a deal or a yes to the cat also does nothing if another tab has meanwhile bet, changed the luck or forgotten the breakfasts.

@@ -53,6 +53,15 @@ test "the favorite may have a percent less than the biggest share" {
   expect_charts(tab, "You're too cautious by 84 percentage points", "Fred", ["16", ">99", "0"])
 }
 
+test "favorites that all have less than the biggest share are quoted as they were bet" {
+  tab = open_after([:edie, :edie, :fred, :fred], even)
+
+  expect_verdict(
+    tab,
+    "Too cautious. You put 16% on each of 2 slices, and on average the evidence supported 41%.",
+  )
+}
+
 test "half each on two slices is read from the likelier one" {
   tab = open_after(List.filled(4, Slice.bea), [50, 50, 0, 0, 0, 0])
 

@@ -30,16 +30,12 @@ fn about_favorite(breakfast: Breakfast) -> Text {
   picks = confidence.favorites(breakfast.bet, breakfast.odds())
   if picks is [only] { return comparison(breakfast, only) }
 
-  // Favorites may be a percent apart.
-  top = breakfast.bet.biggest_share()
-  shares = if picks.all(slice => breakfast.bet.on(slice) == top) {
-    "{top}"
-  } else {
-    "{top - 1}–{top}"
-  }
-
+  // Favorites may be a percent apart, and none of them need have the biggest share.
+  shares = picks.map(slice => breakfast.bet.on(slice)).sorted()
+  (low, high) = (shares[0], shares[shares.size - 1])
+  quoted = if low == high { "{low}" } else { "{low}–{high}" }
   supported = chance(whole_percent(confidence.of(breakfast).supported))
-  "You put {shares}% on each of {picks.size} slices, and on average the evidence supported {supported}."
+  "You put {quoted}% on each of {picks.size} slices, and on average the evidence supported {supported}."
 }
 
 fn about_worst_share(breakfast: Breakfast) -> Text {

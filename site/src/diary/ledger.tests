@@ -76,7 +76,7 @@ test "after forgetting, no bet is stored under any key, whatever was saved befor
 
 test "a bet with no single favorite is listed as a tie" {
   var game = helpers.seven_drops()
-  game.settle(Bet { shares: [0, 0, 50, 0, 50, 0] })
+  game.settle(Bet { shares: [0, 50, 0, 50, 0, 0] })
 
-  expect open_with(game, "/charts").texts(css("tbody td"))[3..6] == ["2-way tie", "50%", "40%"]
+  expect open_with(game, "/charts").texts(css("tbody td"))[3..6] == ["2-way tie", "50%", "7%"]
 }

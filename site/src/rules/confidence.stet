@@ -1,5 +1,5 @@
 // How sure a bet was, set beside how sure it had a right to be. Confidence is read from the bet's
-// favorite. Where several slices share first place, each figure is an average over them.
+// favorite. Where it has several, each figure is an average over them.
 import ./bet { Bet }
 import ./breakfast { Breakfast }
 import ./evidence { Odds }
@@ -40,7 +40,8 @@ pub fn favorites(bet: Bet, odds: Odds) -> List<Slice> {
     every other in result { odds.weight(one) == odds.weight(other) }
   }
 
-  Slice.all.filter(slice => bet.shares.all(share => share <= bet.on(slice) + 1))
+  tied = Slice.all.filter(slice => bet.shares.all(share => share <= bet.on(slice) + 1))
+  tied.filter(slice => tied.all(rival => odds.weight(rival) <= odds.weight(slice)))
 }
 
 pub fn of(breakfast: Breakfast) -> Confidence {

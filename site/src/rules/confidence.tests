@@ -14,11 +14,19 @@ test "confidence is read from the favorite, even if the evidence prefers another
   expect found.gap() == 59
 }
 
-test "joint favorites are averaged" {
-  found = of(betting([0, 50, 0, 0, 0, 50]))
-
-  expect found == Confidence { claimed: 50.0, supported: 250.0 / 9.0, came_true: 50.0 }
+test "a tie goes to the likeliest slice, and equally likely ones are averaged" {
+  expect of(betting([0, 50, 0, 0, 0, 50]))
+    == Confidence { claimed: 50.0, supported: 400.0 / 9.0, came_true: 100.0 }
+  expect of(betting([50, 0, 0, 0, 0, 50], unlucky: :fred))
+    == Confidence { claimed: 50.0, supported: 100.0 / 9.0, came_true: 50.0 }
   expect favorites(Bet { shares: [17, 17, 17, 17, 16, 16] }, Odds { weights: [1; 6] }).size == 6
+}
+
+test "a tie goes by the exact odds, even between chances that are shown alike" {
+  odds = Odds { weights: [1, 3, 10_000, 1, 1, 1] }
+
+  expect odds.percent(:alfie) == odds.percent(:bea)
+  expect favorites(Bet { shares: [50, 50, 0, 0, 0, 0] }, odds) == [:bea]
 }
 
 test "the verdict goes by the evidence, and not by how things turned out" (unlucky: Slice) {
@@ -26,7 +34,7 @@ test "the verdict goes by the evidence, and not by how things turned out" (unluc
   expect verdict(betting([10, 54, 9, 9, 9, 9], unlucky)) == :overconfident
   expect verdict(betting([13, 35, 13, 13, 13, 13], unlucky)) == :honest
   expect verdict(betting([14, 34, 13, 13, 13, 13], unlucky)) == :underconfident
-  expect verdict(betting([17, 17, 17, 17, 16, 16], unlucky)) == :scattered
+  expect verdict(betting([17, 17, 17, 17, 16, 16], unlucky)) == :underconfident
   expect verdict(betting([40, 44, 16, 0, 0, 0], unlucky)) == :scattered
 }
 

@@ -99,11 +99,7 @@ test "a bet that's begun in one tab isn't carried into a round that another tab 
 
 test "the cat has words for a timid tie, a stray share and an honest bet" {
   for (cyril, edie, remark) in [
-    (
-      "30",
-      "30",
-      "Too cautious. You put 30% on each of 2 slices, and on average the evidence supported 40%.",
-    ),
+    ("30", "30", "Too cautious. You put 30% on Cyril, and the evidence supported 60%."),
     ("55", "45", "Wide of the mark. You put 45% on Edie, and the evidence supported 20%."),
     ("62", "18", "Well judged. You put 62% on Cyril, and the evidence supported 60%."),
   ] {
