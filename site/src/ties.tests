@@ -104,3 +104,12 @@ test "an even bet on no evidence is well judged" {
   )
   expect_charts(tab, "On average, you're as sure as the evidence", "6-way tie", ["17", "17", "17"])
 }
+
+test "the charts say how a tie is read" {
+  tab = open_after([], even)
+  tab.click("Your charts")
+
+  expect tab.is_visible(
+    "When shares tie within a percent, your favorite is the tied slice that the falls made likeliest, and equally likely ones are averaged."
+  )
+}

@@ -24,6 +24,11 @@ view Overconfidence() at "/charts" in Layout {
           {@overall.map(group => headline(group.average.gap())) else "Are you overconfident?"}
         </h1>
         <p>{basis(@entries.size, saved.breakfasts.size - @entries.size)}</p>
+        if @overall is not none {
+          <p>
+            "When shares tie within a percent, your favorite is the tied slice that the falls made likeliest, and equally likely ones are averaged."
+          </p>
+        }
       </hgroup>
       <a class="button primary" href="/">"Back to the table"</a>
     </header>

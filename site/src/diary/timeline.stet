@@ -19,12 +19,12 @@ pub view Timeline(entries: List<Entry>) {
       if entries.size > most_shown { "Your last {most_shown} bets" } else { "Bet by bet" }
     </h2>
     <p class="legend">
-      <span><i class="swatch butter"></i>"Your biggest share"</span>
+      <span><i class="swatch butter"></i>"You said"</span>
       <span><i class="swatch evidence"></i>"Evidence"</span>
       <span><i class="swatch over"></i>"Over"</span>
       <span><i class="swatch under"></i>"Under"</span>
     </p>
-    <Plot label="Your biggest share in each breakfast, and what the evidence supported">
+    <Plot label="The share on your favorite in each breakfast, and what the evidence supported">
       for i, entry in @shown key entry.number {
         <Gap
           entry={entry}

@@ -42,7 +42,7 @@ pub fn group(members: [Entry]) -> Group? {
   Group { count: members.size, average }
 }
 
-// Bets are banded by their biggest share, to show where the overconfidence sets in.
+// Bets are banded by their favorite's share, to show where the overconfidence sets in.
 pub table Band | label: Str  | top: Int {
   hunch        | "under 40%" | 39
   leaning      | "40–59%"    | 59
