@@ -291,3 +291,31 @@ test "a tab that has missed some moves takes back no fall, and can't deal the ro
     expect saved_game(tab).seen().after(7) == seven_drops().seen()
   }
 }
+
+fn expect_even_odds_for_practice(tab: BrowserTab) {
+  expect tab.texts(css("h1")) == ["Breakfast 1, for practice"]
+  expect tab.texts(css(".stick.evidence")) == List.filled(6, "17%")
+}
+
+test "the cat stays asked when the luck is chosen, and until the bet" {
+  tab = open_tab("/")
+  tab.click("Ask the cat")
+  for button in ["Show the odds", "Sneaky", "Faint"] {
+    tab.click(button)
+    expect_even_odds_for_practice(tab)
+  }
+
+  tab.reload()
+  expect_even_odds_for_practice(tab)
+  expect tab.texts(css(".crumbs")) == ["36 crumbs left"]
+
+  for button in ["Drop Dot", "Stop and bet", "Place bet", "Your charts"] { tab.click(button) }
+  expect tab.texts(css("tbody td"))[0] == "Replay 1 practice"
+  expect tab.count(css(".gap, .figures, .value")) == 0
+
+  tab.click("The table")
+  for button in ["Next breakfast", "Blatant"] {
+    tab.click(button)
+    expect tab.texts(css("h1")) == ["Breakfast 2"] and tab.count(css(".stick.evidence")) == 0
+  }
+}
