@@ -220,7 +220,7 @@ fn play_beside_the_model(moves: [Move]) {
       :drop_a_dozen(slice) => for _ in 0..12 { drop_on(tab, edit model, slice) }
       :choose(luck) => if model.falls.is_empty() {
         tab.click(luck.label)
-        model = Model { luck, bets: model.bets }
+        model.luck = luck
       }
       :ask_the_cat => if not model.is_practice {
         for button in ["Ask the cat", "Show the odds"] { tab.click(button) }
