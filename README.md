@@ -37,7 +37,7 @@ A host has to serve it at the top of a site, and answer addresses such as /chart
 | Nothing gives the unlucky slice away before the bet. | What saved.stet tells the screens about a round is the same whichever slice is unlucky, given the same falls. No other file can read the browser's storage, and none can settle a copy of the round or drop from one. | That the table's words, elements and styles are the same for all six slices, from the deal to the last crumb, and that the odds are hidden unless you ask the cat. |
 | Honest bets give the best expected result. | For a belief in whole percents, every other bet is strictly worse on average. For a finer belief, no bet beats that belief rounded to whole percents, which is how the cat bets the evidence. A score is the payout plus a crumb bonus that doesn't depend on the bet, and the cat's is worked out in the same way. A bet always adds up to 100% and pays from 0 to 10,000, and a round is scored once. | That the payouts and scores that are shown are those of the bet, and that a replay quotes the shares that were bet. |
 | You bet the shares that you set. | The share that was just set is the share in the bet. Setting one forgets no other until five are set, and then at most one. No share that's remembered gets more than was asked, and each gets exactly that if they add up to 100% or less. | That each slider sets its own share, that the other slices split the rest evenly, and that the bet on the sliders is the one that's placed. |
-| Practice stays off the charts. | Asking the cat marks the round as practice, and the mark lasts through its drops and its bet. The list that the charts are drawn from has each of the other breakfasts once, and no practice. Practice moves neither total against the cat. | That the charts are drawn from that list. |
+| Practice stays off the charts. | Asking the cat marks the round as practice, and the mark lasts through every move, including a change of luck, and goes with the breakfast at its bet. No other move marks a round, so the next one starts unasked. The list that the charts are drawn from has each of the other breakfasts once, and no practice. Practice moves neither total against the cat. | That the charts are drawn from that list. |
 | A move is for the round that you were shown. | A drop or a yes to the cat is made only after a check that the round is the same, and a tab that's up to date passes it. | That the check turns away any other round, and that a deal and a bet are checked too. |
 | Luck doesn't sway how a bet is judged. | A bet's overconfidence, its verdict and its cost beside the cat's are the same whichever slice turns out to be unlucky. That cost is never below zero. | The figures and verdicts themselves, the charts' averages, and that each screen shows them whichever slice it was. |
 | Breakfasts are kept until you forget them. | Only a bet adds a breakfast, and only forgetting loses one. Forgetting, like asking the cat, happens only after a yes in a dialog. | That they outlast a reload, that the dialog asks the right question, and that forgetting leaves no copy in the browser. |
@@ -54,7 +54,7 @@ A host has to serve it at the top of a site, and answer addresses such as /chart
 ## What the brief left open
 
 - **The odds.** There are three levels of luck, in which the unlucky slice lands butter down 4 in 5, 3 in 4 or 2 in 3 times, and the rest the reverse. They have 18, 24 and 36 crumbs.
-- **The probabilities are hidden** until the bet is placed, unless you ask the cat. Otherwise there'd be no overconfidence to measure. Choosing the luck deals a new round, which isn't practice, since the cat can only have shown an even start.
+- **The probabilities are hidden** until the bet is placed, unless you ask the cat. Otherwise there'd be no overconfidence to measure. Once asked, the cat stays asked until that breakfast's bet: choosing the luck deals afresh, but the breakfast is still practice, with its odds in view. The next breakfast starts unasked.
 - **Overconfidence** is the share on your favorite slice, less the chance that the evidence gave that slice, so luck doesn't sway it. Your favorite is the slice with your biggest share. One bet is called overconfident or too cautious at a gap of 10 points, and an average at 3.
 - **A tie goes to the likeliest slice.** Shares within a percent of the biggest count as tied. Of those slices, the favorite is the one that the falls made likeliest, by the exact odds, and if several are equally likely, just those are averaged. So a tie gets the benefit of the doubt, and the measure misses too much put on the other tied slices. Saved breakfasts are judged by this rule too, whenever they were played.
 - **A chance is never shown as 0% or 100%,** but as <1% or >99%. Each is rounded by itself, so six may not add up to 100.

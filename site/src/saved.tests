@@ -181,6 +181,16 @@ test "a yes to the cat still counts if another tab has only dropped a slice mean
   expect second.texts(css("h1")) == ["Breakfast 1, for practice"]
 }
 
+test "a tab that hasn't heard that the cat was asked can't un-ask it by choosing the luck" {
+  var game = Game(:sneaky, :cyril)
+  tab = open_with(game)
+  game.ask_the_cat()
+  tab.store(:local, "game", json.encode(game), is_heard: false)
+  tab.click("Faint")
+
+  expect tab.texts(css("h1, .crumbs")) == ["Breakfast 1, for practice", "36 crumbs left"]
+}
+
 test "a tab that catches up keeps no bet from the round that it had" {
   for game in later_games(seven_drops())[1..] {
     tab = open_with(seven_drops())

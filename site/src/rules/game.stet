@@ -18,9 +18,13 @@ pub type Game { pub readonly round: Round?, pub readonly breakfasts: List<Breakf
   // Only a bet adds a breakfast, and only forgetting loses one.
   claim every method except [settle, forget_breakfasts] { @breakfasts == old @breakfasts }
   // Once the cat is asked, it stays asked until the bet.
-  claim every method except [settle] { if (old self).is_cat_asked() { @is_cat_asked() } }
+  claim every method except [settle] {
+    if (old self).is_cat_asked() { @is_cat_asked() }
+  }
   // Nothing else makes practice of a round, so the one after a bet starts unasked.
-  claim every method except [ask_the_cat] { if @is_cat_asked() { (old self).is_cat_asked() } }
+  claim every method except [ask_the_cat] {
+    if @is_cat_asked() { (old self).is_cat_asked() }
+  }
 
 pub Game is Json
 
@@ -32,7 +36,8 @@ pub fn Game.new(luck: Luck, unlucky: Slice) -> Game {
 
 pub fn Game.is_playing(self) -> Bool { @round is not none }
 
-spec fn Game.is_cat_asked(self) -> Bool { @round is some(round) and round.is_practice }
+// Unlike `is_practice`, this is false once the bet is placed.
+fn Game.is_cat_asked(self) -> Bool { @round is some(round) and round.is_practice }
 
 // The falls that are on the table.
 pub fn Game.seen(self) -> Seen {
@@ -81,10 +86,10 @@ pub fn Game.deal(edit self, luck: Luck, unlucky: Slice) {
   claim if old @round is some(round) and round.seen.falls.size > 0 {
     @round == round
   } else {
-    @round == Round(luck, unlucky)
+    @round == Round(luck, unlucky, is_practice: (old self).is_cat_asked())
   }
 
-  if @can_deal() { @round = Round(luck, unlucky) }
+  if @can_deal() { @round = Round(luck, unlucky, is_practice: @is_cat_asked()) }
 }
 
 pub fn Game.drop(edit self, slice: Slice, roll: Roll) {

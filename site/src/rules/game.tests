@@ -48,6 +48,17 @@ test "asking the cat marks that breakfast as practice, and not the next" {
   expect game.breakfasts.map(breakfast => breakfast.is_practice) == [true, false]
 }
 
+test "forgetting keeps the cat asked before the bet, and starts unasked after it" {
+  var game = Game(:sneaky, :dot)
+  game.ask_the_cat()
+  game.forget_breakfasts(:bea)
+  expect game.is_practice()
+
+  game.settle(mostly_dot)
+  game.forget_breakfasts(:bea)
+  expect not game.is_practice()
+}
+
 test "a saved game reads back, unless it has been edited to break a rule" {
   var game = after_two_drops()
   game.settle(mostly_dot)

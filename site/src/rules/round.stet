@@ -11,11 +11,11 @@ pub type Round { unlucky: Slice, pub readonly seen: Seen, pub readonly is_practi
 
 pub Round is Json
 
-pub fn Round.new(luck: Luck, unlucky: Slice) -> Round {
+pub fn Round.new(luck: Luck, unlucky: Slice, is_practice: Bool = false) -> Round {
   claim result.unlucky == unlucky and result.seen.luck == luck and result.seen.falls.is_empty()
-  claim not result.is_practice
+  claim result.is_practice == is_practice
 
-  Round { unlucky, seen: Seen { luck } }
+  Round { unlucky, seen: Seen { luck }, is_practice }
 }
 
 pub spec fn Round.has_same_odds_as(self, other: Round) -> Bool {
