@@ -5,6 +5,9 @@ limits site
   may connect to self
 
   // The saved game holds the unlucky slice, so no screen may read it, or roll a die of its own.
-  only site/src/saved may use Storage, Random
+  only site/src/saved may use Storage, site/src/die.Die
+
+  // The fair die is the one source of chance.
+  only site/src/app may use Random
 
 ui site/

@@ -3,20 +3,44 @@ import calls { CallError }
 import router
 import widgets/dialog
 import ./diary/overconfidence
+import ./die { Die }
 import ./help/help
 import ./replay/replay
 import ./rules/game { Game }
 import ./rules/round { Round }
-import ./rules/toast { die_faces }
+import ./rules/toast { die_faces, slice_count }
 import ./saved
 import ./table/dropping
 import ./table/table
 
+// It's private, so no other file can throw it except through the port, where a test sees the throw.
+type FairDie {}
+
+FairDie is Die {
+  fn throw(self, faces: Int) -> Int {
+    // A throw is one of the browser's random numbers, just as it came.
+    claim Random.below.calls.size == 1
+    claim last Random.below(faces) returned face and result == face
+
+    Random.below(faces)
+  }
+}
+
+with Die = FairDie {}
+
+// Nothing else is left to chance.
+claim never uses Random except [Die.throw]
+
 // Every drop uses a roll of the whole die, just as it fell.
-claim before Round.drop(_, _, roll) { Random.below(die_faces) returned roll }
+claim before Round.drop(_, _, roll) { FairDie.throw(_, die_faces) returned roll }
 
 // Every round's unlucky slice is drawn at random as it's dealt, however the deal comes about.
 claim before Round.new(_, unlucky) { saved.random_slice returned unlucky }
+
+// That draw is a face of the fair die, and not of one that some other file provides.
+claim before Round.new(_, unlucky) {
+  any FairDie.throw(_, faces) returned face { faces == slice_count and face == Int(unlucky) }
+}
 
 // Nothing can peek at the unlucky slice by settling a copy of the round, or by dropping from one.
 claim never uses Round.settle except [saved.settle]

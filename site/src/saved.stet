@@ -1,6 +1,7 @@
 // The game as it's kept in the browser. Each move is saved as it's made, so a reload can't take
-// back a fall. All of the page's randomness is drawn here.
+// back a fall. All of the page's throws are made here.
 import storage
+import ./die { Die }
 import ./rules/bet { Bet }
 import ./rules/game { Game, Progress }
 import ./rules/toast { Luck, Slice, die_faces, slice_count }
@@ -23,10 +24,10 @@ pub live is_unreadable = @slot.is_unreadable
 
 fn random_slice() -> Slice {
   // Each slice has one face of a six-sided die.
-  claim Random.below.calls.size == 1
-  claim last Random.below(Slice.all.size) returned face and Int(result) == face
+  claim Die.throw.calls.size == 1
+  claim last Die.throw(Slice.all.size) returned face and Int(result) == face
 
-  Slice.all[Random.below(slice_count)]
+  Slice.all[Die.throw(slice_count)]
 }
 
 fn new_game() -> Game { Game(:sneaky, random_slice()) }
@@ -50,7 +51,7 @@ pub fn deal(luck: Luck) {
 // Returns whether the slice fell.
 pub fn drop(slice: Slice) -> Bool {
   shown = @progress
-  roll = Random.below(die_faces)
+  roll = Die.throw(die_faces)
   play(game => {
     before = game.progress()
     if game.is_still_at(shown) { game.drop(slice, roll) }

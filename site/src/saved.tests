@@ -1,4 +1,4 @@
-// A page test can't load the page's die, so these count what it does over many tries.
+// The fair die is counted here over many tries. die.tests loads it, and checks each throw.
 import json
 import test_tabs { BrowserTab, css, open_tab }
 import ./helpers { butter_down, four_breakfasts, open_with, saved_game, seven_drops }
