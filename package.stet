@@ -7,7 +7,8 @@ limits site
   // The saved game holds the unlucky slice, so no screen may read it, or roll a die of its own.
   only site/src/saved may use Storage, site/src/die.Die
 
-  // The fair die is the one source of chance.
+  // The fair die is the one source of chance, so a test that loads it controls every throw.
   only site/src/app may use Random
+  nobody may use Clock
 
 ui site/

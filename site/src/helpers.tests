@@ -20,6 +20,18 @@ pub fn saved_game(tab: BrowserTab) -> Game {
   json.decode<Game>(tab.stored(:local, "game") else panic("nothing has been saved"))
 }
 
+// Ends the round on the table, and returns its unlucky slice.
+pub fn place_bet(tab: BrowserTab) -> Slice {
+  for button in ["Stop and bet", "Place bet"] { tab.click(button) }
+
+  (saved_game(tab).breakfasts.last() else panic("the bet wasn't saved")).unlucky
+}
+
+pub fn dealt_slice(tab: BrowserTab) -> Slice {
+  dealt = saved_game(tab).round else panic("no round has been dealt")
+  dealt.settle(Bet { shares: [100, 0, 0, 0, 0, 0] }).unlucky
+}
+
 // With sneaky luck, Cyril has landed down, down, up, down, Alfie up, up, and Edie down. The weights
 // are then 1, 9, 81, 9, 27 and 9, out of 136. `unlucky` is the secret, which those falls don't fix.
 pub fn seven_drops(unlucky: Slice = :cyril) -> Game {

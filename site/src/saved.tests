@@ -1,7 +1,9 @@
 // The fair die is counted here over many tries. die.tests loads it, and checks each throw.
 import json
 import test_tabs { BrowserTab, css, open_tab }
-import ./helpers { butter_down, four_breakfasts, open_with, saved_game, seven_drops }
+import ./helpers {
+  butter_down, dealt_slice, four_breakfasts, open_with, place_bet, saved_game, seven_drops,
+}
 
 with test_tabs
 
@@ -9,18 +11,6 @@ const deals = 72
 
 // That's a whole number of rounds at each level of luck.
 const drops = 216
-
-// Ends the round on the table, and returns its unlucky slice.
-fn place_bet(tab: BrowserTab) -> Slice {
-  for button in ["Stop and bet", "Place bet"] { tab.click(button) }
-
-  (saved_game(tab).breakfasts.last() else panic("the bet wasn't saved")).unlucky
-}
-
-fn dealt_slice(tab: BrowserTab) -> Slice {
-  dealt = saved_game(tab).round else panic("no round has been dealt")
-  dealt.settle(Bet { shares: [100, 0, 0, 0, 0, 0] }).unlucky
-}
 
 // Pearson's test of a six-sided die, which a fair one fails about once in 10,000 times.
 fn looks_fair(throws: [Int]) -> Bool {
