@@ -17,37 +17,42 @@ It's written in Stet, whose pages are experimental, and it has been tried only i
 
 A host has to serve it at the top of a site, and answer addresses such as /charts with index.html.
 
-## Questions for the owner
-
-1. **Should a flat bet count as too cautious?** Tied favorites are averaged, so someone who leaves the bet even when the evidence is over 99% sure is charted "as sure as the evidence". Put 20% on that slice, and it's "too cautious by 80". The alternative is to set your biggest share beside the evidence's biggest chance, which would miss confidence in the wrong slice.
-2. **Should a bet that hasn't been placed be kept?** A reload loses it, and so does any move in another tab, even a drop in the same round. It could be saved with its round.
-3. **Should a damaged save keep its sound breakfasts?** One bad figure costs them all, after a warning. Keeping the rest would renumber the replays.
-4. **Does cheating matter?** The unlucky slice can be looked up in the browser's storage. And if a bet couldn't be saved, a reload offers the same round again with its answer known. Only a server could stop either.
-5. **Should the cat stay asked when the luck is chosen?** Any press on a level of luck, even the current one, deals a new round and hides the odds without a word.
-6. **Is it all right that a crash can cost the last minute's moves,** or two tabs saving at once one move? Guarding against those means moving everyone's saved game to another kind of storage.
-
 ## The rules that it keeps
 
 | Rule | Proved | Only tested |
 |-|-|-|
-| Each slice keeps its odds throughout a round. | Once a slice has been dropped, no move changes the unlucky slice or the stated odds, and only a bet ends the round. Every drop on the page uses a roll of the whole die that's made for that move. The die has exactly the stated share of faces for each landing. The slice that's revealed is the one that was dealt. | That the slices land as often as the notice says, at each level of luck. |
+| Each slice keeps its odds throughout a round. | Once a slice has been dropped, no move changes the unlucky slice or the stated odds, and only a bet ends the round. Every drop on the page uses a roll of the whole, fair die that's made for that move. The die has exactly the stated share of faces for each landing. The slice that's revealed is the one that was dealt. | That the slices land as often as the notice says, at each level of luck. |
 | Each round starts even. | Every round's unlucky slice is a fresh throw of a six-sided die. That covers the first round, the next one, a change of luck and forgetting. | That each of those deals comes out even, and that clearing the browser's data brings back no slice that was revealed. |
+| Each drop and each deal is settled by one fair throw. | Each throw of the page's die is one of the browser's random numbers, just as it came, and nothing else on the page draws any. Only saved.stet can throw it. | That a drop or a deal throws just once, and goes by that throw. See "What catches a second throw". |
 | Tallies exactly match the drops. | While there are crumbs, a drop adds exactly one fall, for that slice, and with none it does nothing. No move changes or takes back a fall of the round. A slice's tally is the count of its falls, and the list that its marks are drawn from has the same counts. | That a press drops the right slice once, that the numbers, marks, stains and tumbling toast show those falls, and that a reload or a second tab takes back none. |
 | Probabilities use only the stated setup and the falls that were seen. | The odds are exactly what Bayes' rule gives from an even start, for the setup and the falls, and can be worked out for any round. A finished breakfast's odds use all of its falls, and each step of a replay just those up to it. A slice's percent is the nearest whole one. | That the screens show those odds, that none rules a slice in or out, and that they come true in simulated rounds. |
 | Nothing gives the unlucky slice away before the bet. | What saved.stet tells the screens about a round is the same whichever slice is unlucky, given the same falls. No other file can read the browser's storage, and none can settle a copy of the round or drop from one. | That the table's words, elements and styles are the same for all six slices, from the deal to the last crumb, and that the odds are hidden unless you ask the cat. |
 | Honest bets give the best expected result. | For a belief in whole percents, every other bet is strictly worse on average. For a finer belief, no bet beats that belief rounded to whole percents, which is how the cat bets the evidence. A score is the payout plus a crumb bonus that doesn't depend on the bet, and the cat's is worked out in the same way. A bet always adds up to 100% and pays from 0 to 10,000, and a round is scored once. | That the payouts and scores that are shown are those of the bet, and that a replay quotes the shares that were bet. |
 | You bet the shares that you set. | The share that was just set is the share in the bet. Setting one forgets no other until five are set, and then at most one. No share that's remembered gets more than was asked, and each gets exactly that if they add up to 100% or less. | That each slider sets its own share, that the other slices split the rest evenly, and that the bet on the sliders is the one that's placed. |
-| Practice stays off the charts. | Asking the cat marks the round as practice, and the mark lasts through every move, including a change of luck, and goes with the breakfast at its bet. No other move marks a round, so the next one starts unasked. The list that the charts are drawn from has each of the other breakfasts once, and no practice. Practice moves neither total against the cat. | That the charts are drawn from that list. |
+| Practice stays off the charts. | Asking the cat marks the round as practice, and the mark lasts through every move until the bet, including a change of luck, and then stays on that breakfast. No other move turns a breakfast into practice, so the next one starts unasked. The list that the charts are drawn from has each of the other breakfasts once, and no practice. Practice moves neither total against the cat. | That the odds stay in view, and that the charts are drawn from that list. |
 | A move is for the round that you were shown. | A drop or a yes to the cat is made only after a check that the round is the same, and a tab that's up to date passes it. | That the check turns away any other round, and that a deal and a bet are checked too. |
 | Luck doesn't sway how a bet is judged. | A bet's overconfidence, its verdict and its cost beside the cat's are the same whichever slice turns out to be unlucky. That cost is never below zero. | The figures and verdicts themselves, the charts' averages, and that each screen shows them whichever slice it was. |
+| A tie is read from its likeliest slices. | The favorites are exactly those slices, within a percent of the biggest share, that no other such slice beats by the odds. There's always at least one. | That they're picked by that breakfast's own odds, and that the verdict, the charts and the list all follow them. |
+| Betting what the evidence supports is well judged. | The cat's bet, which is the evidence rounded to whole percents, gets that verdict after any falls. | That the verdict is shown as "Well judged", and that other bets get the others. |
 | Breakfasts are kept until you forget them. | Only a bet adds a breakfast, and only forgetting loses one. Forgetting, like asking the cat, happens only after a yes in a dialog. | That they outlast a reload, that the dialog asks the right question, and that forgetting leaves no copy in the browser. |
 
 **Where the proofs stop.**
 
 - No claim says what a view draws. That's tested against figures worked out by hand, and against a plain model of the game that's played in two tabs.
-- They take the browser's random numbers to be fair. They also don't rule out throwing twice and keeping the better throw. The tests would notice only a large bias, and missed one of 1 face in 60. The prover can't count the throws in a function that saves, so read saved.stet to see that there's just one.
+- They take the browser's random numbers to be fair. The prover can't count the throws in a function that saves, so it's tests that do.
 - They cover the moves, and not the saving of them. saved.stet holds the whole game, so only tests stop it from replacing that game, or from telling the screens something new.
 - Most are about calls that don't panic. Those about the page's handlers rest on Stet's experimental model of a page.
+
+**What catches a second throw.** The page throws through a port, `Die`, which only a test can load. site/src/die.tests lists every throw that a move makes, for each roll, slice and level of luck, and for each face at each kind of deal: the first round, the one after the browser's data is cleared, the next breakfast, a change of luck and forgetting. Nothing in it is left to chance. Each of these edits was tried, and fails on every run.
+
+| The edit | What catches it |
+|-|-|
+| `drop` throws again on a roll of 0. | The tests "rolls of 0 and 59 land butter down and then butter up…" and "a drop is settled by one throw…". |
+| `deal` throws again for Fred, one time in ten. So does the first round, or forgetting. | The test "every deal is settled by one throw…", whether the die or a count of the deals picks the one in ten. |
+| Either goes around the die, to `Random` or the clock. | The page doesn't build, because of a claim in app.stet and the limits in package.stet. |
+| The fair die itself throws again. | Its claims in app.stet. |
+
+Each move also makes one spare throw, which deals the round to start from if the browser's data is cleared. A second throw that's made only in some state that these tests don't reach, such as the hundredth breakfast, would still get past them.
 
 **Checked as it runs.** A saved game is checked whenever it's read. If a bet doesn't add up, or there are more falls than crumbs, the player gets a fresh table, under a warning that lasts until the first move. That move sets the old text aside in the browser, as "game.unread".
 
@@ -58,11 +63,18 @@ A host has to serve it at the top of a site, and answer addresses such as /chart
 - **Overconfidence** is the share on your favorite slice, less the chance that the evidence gave that slice, so luck doesn't sway it. Your favorite is the slice with your biggest share. One bet is called overconfident or too cautious at a gap of 10 points, and an average at 3.
 - **A tie goes to the likeliest slice.** Shares within a percent of the biggest count as tied. Of those slices, the favorite is the one that the falls made likeliest, by the exact odds, and if several are equally likely, just those are averaged. So a tie gets the benefit of the doubt, and the measure misses too much put on the other tied slices. Saved breakfasts are judged by this rule too, whenever they were played.
 - **A chance is never shown as 0% or 100%,** but as <1% or >99%. Each is rounded by itself, so six may not add up to 100.
-- **The game is saved in your browser** after each move, apart from a bet that hasn't been placed. The unlucky slice is saved too, so someone who wants to cheat can look it up there. If the browser can't save, the game goes on with a warning, and a reload loses the moves since. Two tabs that save within a few milliseconds may lose one move, and a browser that's killed may lose its last minute.
+- **The game is saved in your browser** after each move. If the browser can't save, the game goes on with a warning, and a reload loses the moves since, even a yes to the cat.
 - **A move in another tab** clears a bet that hasn't been placed. If this tab missed that move, "Place bet" places nothing, and shows the game as it now stands. A drop, a deal or a yes to the cat also does nothing if another tab has meanwhile bet, changed the luck or forgotten the breakfasts.
+
+## Limits
+
+- **A bet that isn't placed may be lost.** It isn't saved, so a reload loses it, and so does any move in another tab.
+- **A damaged save costs all of its breakfasts,** after the warning, and not just the damaged one.
+- **Nothing stops cheating.** The unlucky slice can be looked up in the browser's storage. And if a bet couldn't be saved, a reload offers the same round again with its answer known.
+- **A crash or two tabs may cost the last moves.** A browser that's killed may lose its last minute, and two tabs that save within a few milliseconds may lose one move.
 
 ## The code
 
-site/src/rules has the rules and their proofs, with no state or views. saved.stet keeps the game and rolls the die, and app.stet has the claims that cover every handler. The screens are in table, replay, diary and help, and the drawings that they share are in art.
+site/src/rules has the rules and their proofs, with no state or views. saved.stet keeps the game and throws the die, whose port is in die.stet. app.stet has the fair die, and the claims that cover every handler. The screens are in table, replay, diary and help, and the drawings that they share are in art.
 
 It uses Stet's look, dialog, shortcuts, icons and data table. The look is kept light, since the kitchen is drawn for morning. It leaves out tabs, because each screen has its own address for Back to return to. It leaves out tooltips, because the one hint, on a chart's dots, is an SVG title whose figures are also in the list below it.

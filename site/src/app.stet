@@ -1,4 +1,4 @@
-// The frame around every screen, and the rules that all of their handlers keep.
+// The frame around every screen, the fair die, and the rules that all of their handlers keep.
 import calls { CallError }
 import router
 import widgets/dialog

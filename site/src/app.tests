@@ -174,7 +174,7 @@ fn drop_on(tab: BrowserTab, edit model: Model, slice: Slice) {
   tab.press("{Int(slice) + 1}")
   if model.crumbs() == 0 { return }
 
-  // The die is the page's own, so the model takes the cat's word for the landing.
+  // The die isn't loaded here, so the model takes the cat's word for the landing.
   is_down = tab.is_visible("{slice.label} landed butter side down.")
   model.falls.push(Fall { slice, landing: if is_down { :butter_down } else { :butter_up } })
 }
