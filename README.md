@@ -23,7 +23,7 @@ A host has to serve it at the top of a site, and answer addresses such as /chart
 |-|-|-|
 | Each slice keeps its odds throughout a round. | Once a slice has been dropped, no move changes the unlucky slice or the stated odds, and only a bet ends the round. Every drop on the page uses a roll of the whole, fair die that's made for that move. The die has exactly the stated share of faces for each landing. The slice that's revealed is the one that was dealt. | That the slices land as often as the notice says, at each level of luck. |
 | Each round starts even. | Every round's unlucky slice is a fresh throw of a six-sided die. That covers the first round, the next one, a change of luck and forgetting. | That each of those deals comes out even, and that clearing the browser's data brings back no slice that was revealed. |
-| Each drop and each deal is settled by one fair throw. | Each throw of the page's die is one of the browser's random numbers, just as it came, and nothing else on the page draws any. Only saved.stet can throw it. | That a drop or a deal throws just once, and goes by that throw. See "What catches a second throw". |
+| Each drop and each deal is settled by one fair throw. | Each throw of the page's die is one of the browser's random numbers, just as it came, and nothing else on the page draws any. No file but saved.stet can use its port. | That a drop or a deal throws just once, and goes by that throw. See "What catches a second throw". |
 | Tallies exactly match the drops. | While there are crumbs, a drop adds exactly one fall, for that slice, and with none it does nothing. No move changes or takes back a fall of the round. A slice's tally is the count of its falls, and the list that its marks are drawn from has the same counts. | That a press drops the right slice once, that the numbers, marks, stains and tumbling toast show those falls, and that a reload or a second tab takes back none. |
 | Probabilities use only the stated setup and the falls that were seen. | The odds are exactly what Bayes' rule gives from an even start, for the setup and the falls, and can be worked out for any round. A finished breakfast's odds use all of its falls, and each step of a replay just those up to it. A slice's percent is the nearest whole one. | That the screens show those odds, that none rules a slice in or out, and that they come true in simulated rounds. |
 | Nothing gives the unlucky slice away before the bet. | What saved.stet tells the screens about a round is the same whichever slice is unlucky, given the same falls. No other file can read the browser's storage, and none can settle a copy of the round or drop from one. | That the table's words, elements and styles are the same for all six slices, from the deal to the last crumb, and that the odds are hidden unless you ask the cat. |

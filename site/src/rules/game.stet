@@ -37,7 +37,7 @@ pub fn Game.new(luck: Luck, unlucky: Slice) -> Game {
 pub fn Game.is_playing(self) -> Bool { @round is not none }
 
 // Unlike `is_practice`, this is false once the bet is placed.
-fn Game.is_cat_asked(self) -> Bool { @round is some(round) and round.is_practice }
+spec fn Game.is_cat_asked(self) -> Bool { @round is some(round) and round.is_practice }
 
 // The falls that are on the table.
 pub fn Game.seen(self) -> Seen {
@@ -89,7 +89,9 @@ pub fn Game.deal(edit self, luck: Luck, unlucky: Slice) {
     @round == Round(luck, unlucky, is_practice: (old self).is_cat_asked())
   }
 
-  if @can_deal() { @round = Round(luck, unlucky, is_practice: @is_cat_asked()) }
+  if @can_deal() {
+    @round = Round(luck, unlucky, is_practice: @is_playing() and @is_practice())
+  }
 }
 
 pub fn Game.drop(edit self, slice: Slice, roll: Roll) {
