@@ -56,6 +56,24 @@ Each move also makes one spare throw, which deals the round to start from if the
 
 **Checked as it runs.** A saved game is checked whenever it's read. If a bet doesn't add up, or there are more falls than crumbs, the player gets a fresh table, under a warning that lasts until the first move. That move sets the old text aside in the browser, as "game.unread".
 
+## Best play, par and the costs
+
+**Best play** is the way of dropping and stopping with the highest average score, crumbs included, ending in the cat's bet. It knows only the stated luck, the falls so far and the crumbs left, and looks ahead to the last crumb. **Par** is its average from a round's start.
+
+A move is a drop or the final stop. Its **cost** is best play's average from just before it, less the average from making that move and then playing best. Par and each cost are rounded to the nearest point, with halves going up, and every move that then costs 0 is a best move. A breakfast has four costs, which are worked out afresh for saved breakfasts too.
+
+1. **Your choice of slices:** the drops made when stopping wasn't a best move.
+2. **Going on too long:** the other drops.
+3. **Stopping too soon:** the final stop.
+4. **Your bet:** its cost beside the cat's.
+
+- **After the bet,** the table and the replay name the biggest, and a tie goes to the earliest in that list. If it's under 50, they say "That was close to best play."
+- **The replay** gives each move's cost and the best moves at that point, and marks the drops that cost something. Its account is par, less the four costs, plus luck, which is your score. Luck is the remainder, in two parts: which slice it was, and the falls. So the falls' part also takes up any rounding.
+- **Once asked, the cat names every best move,** until the bet is placed. Unasked, nothing hints at best play before the bet.
+- **The charts** average each cost, with halves going up, and name the biggest of those rounded averages in the same way. They draw the costs of the last 30 breakfasts. With twenty or more, they compare the average total cost of the last ten with the ten before. Practice stays out.
+- **A choice of All, Blatant, Sneaky or Faint** narrows every figure and chart there, and the list. It starts at All each time that the charts are opened. Breakfasts keep their numbers, and "Forget every breakfast" forgets those of every level.
+- **Must always hold:** a move is judged only by what had been seen before it. No cost is below zero, there's always a best move, and the account adds up to the score exactly.
+
 ## What the brief left open
 
 - **The odds.** There are three levels of luck, in which the unlucky slice lands butter down 4 in 5, 3 in 4 or 2 in 3 times, and the rest the reverse. They have 18, 24 and 36 crumbs.
