@@ -1,0 +1,151 @@
+// Best play, which is worked out backward from the last crumb, and what any other move costs.
+import ./breakfast { crumb_points }
+import ./evidence { Odds }
+import ./falls { Seen }
+import ./honesty
+import ./position { Position }
+import ./toast { Landing, Luck, Slice }
+
+pub type Move = drop(Slice) | stop
+
+// What each move would cost at one point in a round. With no crumbs left, there are no drops.
+pub type Prices { stop: Int, drops: List<Int> }
+  claim @drops.size == 0 or @drops.size == 6
+  // No move costs less than nothing, and there's always one that costs nothing.
+  claim @stop >= 0 and @drops.all(cost => cost >= 0)
+  claim @stop == 0 or @drops.has(0)
+
+pub fn Prices.of(self, move: Move) -> Int {
+  claim result >= 0
+
+  match move {
+    :drop(slice) => @drops[Int(slice)]
+    :stop => @stop
+  }
+}
+
+// Every move that can be made and costs nothing, with the drops first.
+pub fn Prices.best_moves(self) -> List<Move> {
+  var best = List<Move>()
+  for i, cost in @drops {
+    if cost == 0 { best.push(:drop(Slice.all[i])) }
+  }
+
+  if @stop == 0 { best.push(:stop) }
+  best
+}
+
+// A drop, with the numbers of the two positions that it can lead to.
+data Branch { chance_of_down: F64, if_down: Int, if_up: Int }
+
+// Best play at one level of luck. Positions are numbered in the order that drops first reach them.
+pub type Plan {
+  pub readonly luck: Luck,
+  // A position's number, by its key.
+  numbers: Map<Int, Int>,
+  // What the cat's bet pays on average in each position.
+  payouts: List<F64>,
+  // Six for each position, by rank, except for those that only the last crumb reaches.
+  branches: List<Branch>,
+  // Best play's average score, by the crumbs left and then by position.
+  averages: List<List<F64>>,
+}
+
+// This looks at every position, which is about 100,000 at faint luck. So make it once, and keep it.
+pub fn Plan.new(luck: Luck) -> Plan {
+  var plan = Plan { luck, numbers: Map(), payouts: [], branches: [], averages: [] }
+  reached = plan.explore()
+  for crumbs in 0..=luck.crumbs {
+    averages = List.filled_by(reached[luck.crumbs - crumbs], at => plan.best_average(at, crumbs))
+    plan.averages.push(averages)
+  }
+
+  plan
+}
+
+// Returns how many positions are in reach of no drops, of one drop, and so on.
+fn Plan.explore(edit self) -> List<Int> {
+  var positions = List<Position>(), reached: List<Int> = [1]
+  _ = @number_for(position.level, edit positions)
+  for _ in 0..@luck.crumbs {
+    for at in @branches.size / 6..positions.size {
+      from = copy positions[at]
+      odds = from.odds(@luck)
+      for rank in 0..6 {
+        if_down = @number_for(from.after(rank, :butter_down), edit positions)
+        if_up = @number_for(from.after(rank, :butter_up), edit positions)
+        chance = chance_of_down(@luck, odds.chance(Slice.all[rank]))
+        @branches.push(Branch { chance_of_down: chance, if_down, if_up })
+      }
+    }
+
+    reached.push(positions.size)
+  }
+
+  @payouts = positions.map(it => cats_average_payout(it.odds(@luck)))
+  reached
+}
+
+fn Plan.number_for(edit self, found: Position, edit positions: List<Position>) -> Int {
+  number = copy @numbers.get_or_insert(found.key(@luck), positions.size)
+  if number == positions.size { positions.push(found) }
+  number
+}
+
+fn chance_of_down(luck: Luck, chance_unlucky: F64) -> F64 {
+  times = chance_unlucky * F64(luck.times(true, :butter_down))
+    + (1.0 - chance_unlucky) * F64(luck.times(false, :butter_down))
+  times / F64(luck.out_of())
+}
+
+// Unlike the figure that's shown for a bet, this isn't rounded.
+fn cats_average_payout(odds: Odds) -> F64 {
+  bet = honesty.honest_bet(odds)
+  Slice.all.sum(slice => odds.chance(slice) * F64(bet.payout(slice)))
+}
+
+fn Plan.average_of_stopping(self, at: Int, crumbs: Int) -> F64 {
+  @payouts[at] + F64(crumb_points * crumbs)
+}
+
+fn Plan.average_of_dropping(self, at: Int, rank: Int, crumbs: Int) -> F64 {
+  branch = @branches[6 * at + rank]
+  later = @averages[crumbs - 1]
+  branch.chance_of_down * later[branch.if_down]
+    + (1.0 - branch.chance_of_down) * later[branch.if_up]
+}
+
+fn Plan.best_average(self, at: Int, crumbs: Int) -> F64 {
+  var best = @average_of_stopping(at, crumbs)
+  if crumbs == 0 { return best }
+  for rank in 0..6 { best = max(best, @average_of_dropping(at, rank, crumbs)) }
+
+  best
+}
+
+pub fn Plan.par(self) -> Int { nearest_point(in_billionths(@averages[@luck.crumbs][0])) }
+
+// It's given only what has been seen, so it can't go by how a drop will land, or by who it is.
+pub fn Plan.prices(self, seen: Seen) -> Prices {
+  require seen.luck == @luck
+
+  (found, ranks) = position.of(seen)
+  at = @numbers.get(found.key(@luck)) else panic("the plan has every position")
+  crumbs = seen.crumbs_left()
+  stop = in_billionths(@average_of_stopping(at, crumbs))
+  if crumbs == 0 { return Prices { stop: 0, drops: [] } }
+
+  drops = ranks.map(rank => in_billionths(@average_of_dropping(at, rank, crumbs)))
+  best = max(stop, drops.max() else panic("there are always six slices"))
+  Prices { stop: nearest_point(best - stop), drops: drops.map(it => nearest_point(best - it)) }
+}
+
+// Averages are compared in billionths of a point. That's coarse enough to lose the floats' error,
+// so a cost of exactly 85.5 goes up, and fine enough to tell every other cost from a half.
+const billion = 1_000_000_000
+
+fn in_billionths(points: F64) -> Int {
+  (points * F64(billion)).round().to_int() else panic("not a score")
+}
+
+fn nearest_point(billionths: Int) -> Int { (billionths + billion / 2) / billion }
