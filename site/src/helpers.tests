@@ -3,7 +3,9 @@ import json
 import random
 import test_tabs { BrowserTab, open_tab }
 import ./rules/bet { Bet }
+import ./rules/breakfast { Breakfast }
 import ./rules/evidence { Odds }
+import ./rules/falls { Fall, Seen }
 import ./rules/game { Game }
 import ./rules/honesty { honest_bet }
 import ./rules/toast { Luck, Slice }
@@ -84,4 +86,36 @@ pub fn played(count: Int, boldness: Int) -> Game {
   }
 
   game
+}
+
+pub fn down(slice: Slice) -> Fall { Fall { slice, landing: :butter_down } }
+
+pub fn up(slice: Slice) -> Fall { Fall { slice, landing: :butter_up } }
+
+const even_bet = [17, 17, 17, 17, 16, 16]
+const all_on_bea = [0, 100, 0, 0, 0, 0]
+
+fn breakfast(luck: Luck, falls: [Fall], shares: [Int; 6], unlucky: Slice = :bea) -> Breakfast {
+  Breakfast { seen: Seen { luck, falls }, unlucky, bet: Bet { shares }, is_practice: false }
+}
+
+// These five breakfasts have costs that the owner worked out.
+pub fn no_drops(luck: Luck = :sneaky) -> Breakfast { breakfast(luck, [], even_bet) }
+
+pub fn one_drop_each(unlucky: Slice = :alfie) -> Breakfast {
+  falls = Slice.all.map(slice => if slice == :alfie { down(slice) } else { up(slice) })
+  breakfast(:sneaky, falls, [80, 4, 4, 4, 4, 4], unlucky: unlucky)
+}
+
+// Bea is dropped seven times, and lands down on all but the last `ups` of them.
+pub fn bea_seven_times(ups: Int = 0) -> Breakfast {
+  breakfast(:sneaky, List.filled(7 - ups, down(:bea)) + List.filled(ups, up(:bea)), all_on_bea)
+}
+
+pub fn nearly_best() -> Breakfast {
+  breakfast(:blatant, List.filled(2, up(:alfie)) + List.filled(4, down(:bea)), all_on_bea)
+}
+
+pub fn all_butter_up() -> Breakfast {
+  breakfast(:faint, List.filled_by(36, n => up(Slice.all[n % 6])), even_bet)
 }

@@ -1,9 +1,6 @@
 import random
+import ../helpers { down, up }
 import ./falls { Fall }
-
-fn down(slice: Slice) -> Fall { Fall { slice, landing: :butter_down } }
-
-fn up(slice: Slice) -> Fall { Fall { slice, landing: :butter_up } }
 
 fn drops_of(slices: [Slice]) -> List<Move> { slices.map(slice => Move.drop(slice)) }
 

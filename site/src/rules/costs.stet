@@ -1,0 +1,90 @@
+// Where a breakfast fell short of best play, and the account that leads from par to its score.
+import ./best_play { Move, Plan, Prices }
+import ./breakfast { Breakfast }
+import ./confidence
+import ./falls { Seen }
+import ./honesty { expected_payout }
+
+// A breakfast whose biggest cost is under this was close to best play.
+const noticeable = 50
+
+// A tie for the biggest cost goes to the earliest of these.
+pub table Cause | label: Str {
+  slices        | "Your choice of slices"
+  going_on      | "Going on too long"
+  stopping      | "Stopping too soon"
+  bet           | "Your bet"
+}
+
+pub data Costs { points: [Int; 4] } where points.all(cost => cost >= 0)
+
+pub fn Costs.of(self, cause: Cause) -> Int { @points[Int(cause)] }
+
+pub fn Costs.total(self) -> Int { @points.sum() }
+
+// This is none if the play was close to best.
+pub fn Costs.biggest(self) -> Cause? {
+  claim (result is none) == @points.all(cost => cost < 50)
+  claim if result is some(biggest) {
+    every other: Cause {
+      @of(other) < @of(biggest) or (@of(other) == @of(biggest) and Int(other) >= Int(biggest))
+    }
+  }
+
+  var biggest = Cause.slices
+  for cause in Cause.all {
+    if @of(cause) > @of(biggest) { biggest = cause }
+  }
+
+  if @of(biggest) < noticeable { none } else { biggest }
+}
+
+// A move that was made, and what each move would have cost just before it.
+pub data Turn { move: Move, prices: Prices }
+
+pub fn Turn.cost(self) -> Int { @prices.of(@move) }
+
+pub fn Turn.cause(self) -> Cause {
+  if @move == :stop { return :stopping }
+  if @prices.of(:stop) > 0 { :slices } else { :going_on }
+}
+
+// The move that came after `count` drops. The last is the stop.
+fn turn(plan: Plan, seen: Seen, count: Int) -> Turn {
+  move = if seen.falls.get(count) is some(fall) { Move.drop(fall.slice) } else { Move.stop }
+  Turn { move, prices: plan.prices(seen.after(count)) }
+}
+
+pub fn turns(plan: Plan, seen: Seen) -> List<Turn> {
+  List.filled_by(seen.falls.size + 1, count => turn(plan, seen, count))
+}
+
+pub fn of(plan: Plan, breakfast: Breakfast) -> Costs {
+  made = turns(plan, breakfast.seen)
+  points = [
+    due_to(made, :slices),
+    due_to(made, :going_on),
+    due_to(made, :stopping),
+    confidence.cost_of_straying(breakfast),
+  ]
+  Costs { points }
+}
+
+fn due_to(made: [Turn], cause: Cause) -> Int {
+  made.sum(it => if it.cause() == cause { it.cost() } else { 0 })
+}
+
+pub data Account { par: Int, costs: Costs, luck_of_the_slice: Int, luck_of_the_falls: Int }
+
+pub fn Account.luck(self) -> Int { @luck_of_the_slice + @luck_of_the_falls }
+
+pub fn account(plan: Plan, breakfast: Breakfast) -> Account {
+  claim result.par - result.costs.points.sum() + result.luck_of_the_slice + result.luck_of_the_falls
+    == breakfast.score()
+
+  (par, costs) = (plan.par(), of(plan, breakfast))
+  luck = breakfast.score() - (par - costs.total())
+  bet = breakfast.bet
+  luck_of_the_slice = bet.payout(breakfast.unlucky) - expected_payout(bet, breakfast.odds())
+  Account { par, costs, luck_of_the_slice, luck_of_the_falls: luck - luck_of_the_slice }
+}
