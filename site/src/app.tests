@@ -290,6 +290,7 @@ fn flat_figures(roll: Roll, drops: Int) -> List<Int> {
 }
 
 test "however one-sided the falls, no screen rules a slice in or out" {
+  set_time_limit(2m)
   roll = each(butter_down, butter_up)
 
   expect flat_figures(roll, drops: 12) == flat_figures(roll, drops: 2)

@@ -119,3 +119,19 @@ pub fn nearly_best() -> Breakfast {
 pub fn all_butter_up() -> Breakfast {
   breakfast(:faint, List.filled_by(36, n => up(Slice.all[n % 6])), even_bet)
 }
+
+// A game whose bet has just been placed on the last of these.
+pub fn game_of(breakfasts: [Breakfast]) -> Game {
+  var game = Game(:sneaky, :alfie)
+  for it in breakfasts {
+    game.deal(it.seen.luck, it.unlucky)
+    if it.is_practice { game.ask_the_cat() }
+    for fall in it.seen.falls {
+      game.drop(fall.slice, if fall.landing == :butter_down { butter_down } else { butter_up })
+    }
+
+    game.settle(it.bet)
+  }
+
+  game
+}

@@ -19,9 +19,9 @@ fn open_after(downs: [Slice], shares: [Int; 6], unlucky: Slice = :bea) -> Browse
 
 // The cat and the replay give the same verdict.
 fn expect_verdict(tab: BrowserTab, verdict: Str) {
-  expect tab.texts(css(".bubble p")) == [verdict]
+  expect tab.texts(css(".bubble .aside")) == [verdict]
   tab.click("See the replay")
-  expect tab.texts(css("hgroup p")) == [verdict]
+  expect tab.texts(css("hgroup .verdict")) == [verdict]
 }
 
 // `figures` are what was said, what the evidence said, and what came true.

@@ -1,6 +1,7 @@
 // Wording that several screens share.
 import ./rules/breakfast { Breakfast }
 import ./rules/confidence { whole_percent }
+import ./rules/costs { Costs }
 import ./rules/toast { Slice }
 
 // The evidence never rules a slice in or out, so a chance is never shown as 0% or 100%.
@@ -15,6 +16,15 @@ pub fn chance(percent: Int) -> Text { "{chance_figure(percent)}%" }
 pub fn signed(number: Int) -> Text {
   sign = if number > 0 { "+" } else if number < 0 { "−" } else { "" }
   "{sign}{number.abs().with_commas()}"
+}
+
+pub fn points(count: Int) -> Text {
+  "{count.with_commas()} {if count == 1 { "point" } else { "points" }}"
+}
+
+pub fn biggest_cost(found: Costs) -> Text {
+  cause = found.biggest() else return "That was close to best play."
+  "{cause.label} cost you {points(found.of(cause))}."
 }
 
 pub fn judgment(breakfast: Breakfast) -> Text {
@@ -50,4 +60,5 @@ fn comparison(breakfast: Breakfast, slice: Slice) -> Text {
 }
 
 expect [0, 1, 99, 100].map(chance) == ["<1%", "1%", "99%", ">99%"]
+expect [0, 1, 2_656].map(points) == ["0 points", "1 point", "2,656 points"]
 expect [-1_200, 0, 5].map(signed) == ["−1,200", "0", "+5"]

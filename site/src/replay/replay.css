@@ -1,3 +1,4 @@
+hgroup .lesson { color: inherit; font-weight: 700 }
 .player { display: grid; grid-template-columns: minmax(0, 1fr) 320px; gap: 20px 36px; --plot-height: 230px }
 .transport { display: flex; align-items: center; gap: 8px; margin-top: 10px }
 .transport input { flex: 1; min-width: 0 }

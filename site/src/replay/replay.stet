@@ -1,6 +1,7 @@
 // A finished breakfast, played back to show what the evidence supported after each drop.
 import icons { Icon }
 import ../app { Layout }
+import ../judge
 import ../rules/breakfast { Breakfast }
 import ../rules/evidence { Odds }
 import ../rules/honesty { expected_payout }
@@ -19,7 +20,8 @@ view Replay(number: Size) at "/breakfasts/{number}" in Layout {
       <header>
         <hgroup>
           <h1>"Breakfast {number}: it was {breakfast.unlucky.label}"</h1>
-          <p>{words.judgment(breakfast)}</p>
+          <p class="verdict">{words.judgment(breakfast)}</p>
+          <p class="lesson">{words.biggest_cost(judge.costs_of(breakfast))}</p>
         </hgroup>
         <a class="button primary" href="/">"Back to the table"</a>
       </header>

@@ -118,7 +118,7 @@ test "shares that are a percent apart are quoted as they were bet" {
   game.settle(Bet { shares: [34, 33, 33, 0, 0, 0] })
   tab = open_with(game, "/breakfasts/1")
 
-  expect tab.texts(css("hgroup p, .claimed-label")) == [
+  expect tab.texts(css("hgroup .verdict, .claimed-label")) == [
     "Overconfident. You put 33–34% on each of 3 slices, and on average the evidence supported 17%.",
     "Your biggest share: 34%",
   ]
@@ -150,7 +150,8 @@ test "a replay quotes only what was bet, however the shares tie" {
       game.settle(Bet { shares })
       tab.store(:local, "game", json.encode(game))
 
-      (low, high, count) = quoted_in(tab.texts(css("hgroup p"))[0]) else panic("nothing is quoted")
+      (low, high, count) =
+        quoted_in(tab.texts(css("hgroup .verdict"))[0]) else panic("nothing is quoted")
       expect shares.has(low) and shares.has(high)
       expect shares.count(share => low <= share <= high) >= count
       expect tab.texts(css(".claimed-label")) == ["Your biggest share: {shares.max() else 0}%"]

@@ -108,7 +108,7 @@ test "the cat has words for a timid tie, a stray share and an honest bet" {
     tab.type("Bet on Cyril", cyril)
     tab.type("Bet on Edie", edie)
     tab.click("Place bet")
-    expect tab.texts(css(".bubble p")) == [remark]
+    expect tab.texts(css(".bubble .aside")) == [remark]
   }
 }
 

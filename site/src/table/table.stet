@@ -1,9 +1,11 @@
 // The breakfast table, where the game is played.
 import ../app { Layout }
+import ../judge
 import ../rules/breakfast { Breakfast }
 import ../rules/evidence
 import ../rules/toast { Slice }
 import ../saved
+import ../words
 import ./controls
 import ./draft
 import ./dropping
@@ -41,6 +43,12 @@ live remark = match @phase {
   :settled(breakfast) => remarks.after(breakfast)
 }
 
+live lesson: Text? = if @phase is :settled(breakfast) {
+  words.biggest_cost(judge.costs_of(breakfast))
+} else {
+  none
+}
+
 view Table() at "/" in Layout {
   // Without this, the slices would fall again on the way back from another screen.
   task arrive { dropping.set_still() }
@@ -51,6 +59,7 @@ view Table() at "/" in Layout {
       seen={saved.seen}
       title={@title}
       remark={@remark}
+      lesson={@lesson}
       can_choose={@can_choose_luck}
       on.choose={saved.deal(value)}
     />

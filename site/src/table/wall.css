@@ -53,6 +53,7 @@ h1 { margin: 0 0 4px; font-size: 1.25rem }
 .bubble { border-radius: 18px }
 .bubble strong { font: 700 1.25rem/1.2 var(--font-heading) }
 .bubble p { margin: 4px 0 0 }
+.lesson { color: var(--cat); font-weight: 700 }
 
 .bubble::before {
   content: "";

@@ -4,7 +4,15 @@ import ../rules/falls { Seen }
 import ../rules/toast { Luck }
 import ./remarks { Remark }
 
-pub view Wall(seen: Seen, title: Str, remark: Remark, can_choose: Bool, on.choose: Luck) {
+// `lesson` is what the cat adds about best play, when it may.
+pub view Wall(
+  seen: Seen,
+  title: Str,
+  remark: Remark,
+  lesson: Text?,
+  can_choose: Bool,
+  on.choose: Luck,
+) {
   live gaze = seen.falls.last().map(fall => F64(Int(fall.slice)) / 2.5 - 1.0) else 0.0
 
   <div class="wall">
@@ -12,7 +20,8 @@ pub view Wall(seen: Seen, title: Str, remark: Remark, can_choose: Bool, on.choos
     <div class="seat"><Cat mood={remark.mood} gaze={@gaze}/></div>
     <div class="bubble" role="status">
       <strong>{remark.headline}</strong>
-      <p>{remark.aside}</p>
+      <p class="aside">{remark.aside}</p>
+      if lesson is some(sentence) { <p class="lesson">{sentence}</p> }
     </div>
   </div>
 }

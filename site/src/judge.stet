@@ -1,0 +1,22 @@
+// Best play, as the screens ask about it. Each level's plan is made when it's first needed, and
+// then kept, so no drop has to wait for one.
+import ./rules/best_play { Plan }
+import ./rules/breakfast { Breakfast }
+import ./rules/costs { Costs }
+import ./rules/toast { Luck }
+
+live blatant = Plan(:blatant)
+live sneaky = Plan(:sneaky)
+live faint = Plan(:faint)
+
+fn plan_for(luck: Luck) -> Plan {
+  match luck {
+    :blatant => @blatant
+    :sneaky => @sneaky
+    :faint => @faint
+  }
+}
+
+pub fn costs_of(breakfast: Breakfast) -> Costs {
+  costs.of(plan_for(breakfast.seen.luck), breakfast)
+}
