@@ -272,7 +272,12 @@ test "they agree through every slider and level of luck, down to the last crumb"
   ]))
 }
 
+fn count_flat(text: Str) -> Int {
+  text.words().list().count(word => ["0", "100"].has(word.replace("%", "").replace(".", "")))
+}
+
 // How many figures on each screen are a flat 0 or 100, after Alfie has always landed the same way.
+// Costs and luck are in points, and may well be 0.
 fn flat_figures(roll: Roll, drops: Int) -> List<Int> {
   var game = Game(:faint, :alfie)
   for unlucky in [Slice.alfie, :bea] {
@@ -284,8 +289,7 @@ fn flat_figures(roll: Roll, drops: Int) -> List<Int> {
   tab = open_with(game)
   ["/", "/breakfasts/1", "/charts"].map(address => {
     tab.visit(address)
-    words = tab.screen().words().list()
-    words.count(word => ["0", "100"].has(word.replace("%", "").replace(".", "")))
+    count_flat(tab.screen()) - tab.texts(css(".account dd")).sum(figure => count_flat(figure))
   })
 }
 

@@ -2,7 +2,7 @@
 // then kept, so no drop has to wait for one.
 import ./rules/best_play { Plan }
 import ./rules/breakfast { Breakfast }
-import ./rules/costs { Costs }
+import ./rules/costs { Account, Costs }
 import ./rules/toast { Luck }
 
 live blatant = Plan(:blatant)
@@ -19,4 +19,8 @@ fn plan_for(luck: Luck) -> Plan {
 
 pub fn costs_of(breakfast: Breakfast) -> Costs {
   costs.of(plan_for(breakfast.seen.luck), breakfast)
+}
+
+pub fn account_of(breakfast: Breakfast) -> Account {
+  costs.account(plan_for(breakfast.seen.luck), breakfast)
 }

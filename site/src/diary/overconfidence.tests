@@ -72,7 +72,8 @@ test "every screen judges a bet the same, whichever slice it was" {
     tab = open_with(game)
     expect tab.is_visible(verdict) and tab.count(css(".cat.smug")) == 1
     tab.click("See the replay")
-    expect tab.is_visible(verdict) and tab.texts(css("dt + dd"))[0] == "6,764"
+    expect tab.is_visible(verdict)
+      and tab.texts(css(".account .cost dd")) == ["−88", "0", "−1,823", "−272"]
 
     tab.click("Your charts")
     expect tab.texts(css("h1")) == ["You're overconfident by 20 percentage points"]

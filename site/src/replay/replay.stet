@@ -4,10 +4,10 @@ import ../app { Layout }
 import ../judge
 import ../rules/breakfast { Breakfast }
 import ../rules/evidence { Odds }
-import ../rules/honesty { expected_payout }
 import ../rules/toast { Luck }
 import ../saved
 import ../words
+import ./account { Account }
 import ./chart { Chart }
 import ./standings { Standings }
 
@@ -26,7 +26,7 @@ view Replay(number: Size) at "/breakfasts/{number}" in Layout {
         <a class="button primary" href="/">"Back to the table"</a>
       </header>
       <Player key={breakfast} breakfast={breakfast}/>
-      <SkillAndLuck breakfast={breakfast}/>
+      <Account breakfast={breakfast}/>
     } else {
       <h1>"There's no replay of breakfast {number} in this browser."</h1>
       <a href="/">"Back to the table"</a>
@@ -123,36 +123,4 @@ fn caption(breakfast: Breakfast, history: [Odds], step: Int) -> Text {
   before = words.chance(history[step - 1].percent(slice))
   after = words.chance(history[step].percent(slice))
   "Drop {step} of {seen.falls.size}: {slice.label} landed butter side {effect} its odds by {seen.luck.factor}. Its chance went from {before} to {after}."
-}
-
-// A payout is what the bet was worth, given the evidence, plus or minus how things fell out.
-view SkillAndLuck(breakfast: Breakfast) {
-  live worth = expected_payout(breakfast.bet, breakfast.odds())
-  live best = expected_payout(breakfast.cat_bet(), breakfast.odds())
-  live luck = breakfast.bet.payout(breakfast.unlucky) - @worth
-
-  <dl class="figures">
-    <div>
-      <dt>"Judgment"</dt>
-      <dd>{@worth.with_commas()}</dd>
-      <dd>
-        "Your bet's average payout on this evidence. The best possible was {@best.with_commas()}."
-      </dd>
-    </div>
-    <div>
-      <dt>"Luck"</dt>
-      <dd>{words.signed(@luck)}</dd>
-      <dd>"How far the payout was from that average, since it was {breakfast.unlucky.label}."</dd>
-    </div>
-    <div>
-      <dt>"Thrift"</dt>
-      <dd>{words.signed(breakfast.crumb_bonus())}</dd>
-      <dd>"For {breakfast.seen.crumbs_left().with_noun("crumb", "crumbs")} left over."</dd>
-    </div>
-    <div>
-      <dt>"Your score"</dt>
-      <dd>{breakfast.score().with_commas()}</dd>
-      <dd>"The cat scored {breakfast.cat_score().with_commas()}."</dd>
-    </div>
-  </dl>
 }

@@ -1,6 +1,9 @@
 import json
 import test_tabs { BrowserTab, css, open_tab, wait }
-import ../helpers { butter_down, butter_up, open_with, seven_drops }
+import ../helpers {
+  all_butter_up, bea_seven_times, butter_down, butter_up, game_of, nearly_best, no_drops,
+  one_drop_each, open_with, seven_drops,
+}
 import ../rules/bet { Bet }
 import ../rules/game { Game }
 
@@ -13,6 +16,8 @@ fn open_replay() -> BrowserTab {
   tab.click("See the replay")
   tab
 }
+
+fn account_on(tab: BrowserTab) -> Text { tab.texts(css(".account dd")).join(" ") }
 
 test "a replay opens on the last drop, with the bet beside the evidence" {
   tab = open_replay()
@@ -70,14 +75,37 @@ test "playing starts from the top, can be paused or overtaken, and stops at the 
   expect tab.value("Drop") == "7" and tab.is_visible("Play") and tab.is_disabled("Next drop")
 }
 
-test "judgment, luck and thrift add up to the score" {
+test "par, less the four costs, plus luck, is the score" {
   tab = open_replay()
 
   // The bet's worth is (81 × 9,720 + 27 × 2,920 + 28 × 1,920) / 136. The cat's is
   // 2,992 + 100 × (1 + 9 × 20 + 81 × 59 + 27 × 20) / 136.
-  expect tab.texts(css("dt + dd")) == ["6,764", "−3,844", "+850", "3,770"]
-  expect tab.has_text(css(".figures"), "The best possible was 7,036.")
-  expect tab.is_visible("The cat scored 5,842.")
+  // So the bet cost 7,036 less 6,764, and it paid 2,920.
+  expect tab.texts(css(".account dt")) == [
+    "Par", "Your choice of slices", "Going on too long", "Stopping too soon", "Your bet", "Luck",
+    "from which slice it was", "from the falls", "Your score",
+  ]
+  expect account_on(tab) == "9,688 −88 0 −1,823 −272 −3,735 −3,844 +109 3,770"
+  expect tab.is_visible("The cat scored 5,842.") and tab.count(css(".figures")) == 0
+}
+
+test "each of the owner's breakfasts has the account that was worked out for it" {
+  set_time_limit(2m)
+  cases = [
+    (no_drops(), "9,688 0 0 −2,656 0 +34 +33 +1 7,066"),
+    (no_drops(luck: :blatant), "9,757 0 0 −3,024 0 +33 +33 0 6,766"),
+    (no_drops(luck: :faint), "9,051 0 0 −1,418 0 +33 +33 0 7,666"),
+    (one_drop_each(), "9,688 −69 0 −1,594 −148 +2,783 +2,714 +69 10,660"),
+    (one_drop_each(unlucky: :fred), "9,688 −69 0 −1,594 −148 −4,817 −4,886 +69 3,060"),
+    (bea_seven_times(), "9,688 0 −56 0 0 +1,218 +23 +1,195 10,850"),
+    (nearly_best(), "9,757 −43 0 −2 −1 +889 +156 +733 10,600"),
+    (all_butter_up(), "9,051 0 0 0 0 −3,185 +33 −3,218 5,866"),
+  ]
+  tab = open_with(game_of(cases.map(it => it.0)))
+  for i, (_, account) in cases {
+    tab.visit("/breakfasts/{i + 1}")
+    expect account_on(tab) == account
+  }
 }
 
 test "a breakfast with no drops has a replay, and one that isn't finished has none" {
@@ -97,19 +125,19 @@ test "a breakfast with no drops has a replay, and one that isn't finished has no
 // These rounds have the heaviest weights, whose sums are past what JavaScript's numbers hold
 // exactly.
 test "the most one-sided rounds are replayed exactly, and still rule no slice in or out" {
-  for (roll, chances, worth, best) in [
-    (butter_down, ">99% <1% <1% <1% <1% <1%", "9,625", "10,000"),
-    (butter_up, "<1% 20% 20% 20% 20% 20%", "2,625", "6,000"),
+  for (roll, chances, bet_cost, luck) in [
+    (butter_down, ">99% <1% <1% <1% <1% <1%", "−375", "−7,000"),
+    (butter_up, "<1% 20% 20% 20% 20% 20%", "−3,375", "0"),
   ] {
     var game = Game(:sneaky, :bea)
     for _ in 0..24 { game.drop(:alfie, roll) }
 
-    // That pays 9,625 on Alfie, and 2,625 on any other.
+    // That pays 9,625 on Alfie, and 2,625 on any other. The cat's are worth 10,000 and 6,000.
     game.settle(Bet { shares: [75, 5, 5, 5, 5, 5] })
     tab = open_with(game, "/breakfasts/1")
     expect tab.texts(css(".chance")).join(" ") == chances
-    expect tab.texts(css("dt + dd"))[0] == worth
-    expect tab.has_text(css(".figures"), "The best possible was {best}.")
+    figures = tab.texts(css(".account dd"))
+    expect figures[4] == bet_cost and figures[6] == luck
   }
 }
 
