@@ -289,7 +289,8 @@ fn flat_figures(roll: Roll, drops: Int) -> List<Int> {
   tab = open_with(game)
   ["/", "/breakfasts/1", "/charts"].map(address => {
     tab.visit(address)
-    count_flat(tab.screen()) - tab.texts(css(".account dd")).sum(figure => count_flat(figure))
+    in_points = tab.texts(css(".account dd, .moves .cost, .judged"))
+    count_flat(tab.screen()) - in_points.sum(text => count_flat(text))
   })
 }
 

@@ -2,7 +2,8 @@
 // then kept, so no drop has to wait for one.
 import ./rules/best_play { Plan }
 import ./rules/breakfast { Breakfast }
-import ./rules/costs { Account, Costs }
+import ./rules/costs { Account, Costs, Turn }
+import ./rules/falls { Seen }
 import ./rules/toast { Luck }
 
 live blatant = Plan(:blatant)
@@ -24,3 +25,5 @@ pub fn costs_of(breakfast: Breakfast) -> Costs {
 pub fn account_of(breakfast: Breakfast) -> Account {
   costs.account(plan_for(breakfast.seen.luck), breakfast)
 }
+
+pub fn turns_of(seen: Seen) -> List<Turn> { costs.turns(plan_for(seen.luck), seen) }

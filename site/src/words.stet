@@ -1,4 +1,5 @@
 // Wording that several screens share.
+import ./rules/best_play { Move }
 import ./rules/breakfast { Breakfast }
 import ./rules/confidence { whole_percent }
 import ./rules/costs { Costs }
@@ -25,6 +26,19 @@ pub fn points(count: Int) -> Text {
 pub fn biggest_cost(found: Costs) -> Text {
   cause = found.biggest() else return "That was close to best play."
   "{cause.label} cost you {points(found.of(cause))}."
+}
+
+// Names every one of these moves, as in "drop Bea or Dot, or stop".
+pub fn choice_of(moves: [Move]) -> Text {
+  names = Slice.all.filter(slice => moves.has(:drop(slice))).map(slice => slice.label)
+  last = names.last() else return "stop"
+  slices = match names.size {
+    1 => "{last}"
+    6 => "any slice"
+    else => "{names[..names.size - 1].join(", ")} or {last}"
+  }
+
+  if moves.has(:stop) { "drop {slices}, or stop" } else { "drop {slices}" }
 }
 
 pub fn judgment(breakfast: Breakfast) -> Text {
@@ -62,3 +76,4 @@ fn comparison(breakfast: Breakfast, slice: Slice) -> Text {
 expect [0, 1, 99, 100].map(chance) == ["<1%", "1%", "99%", ">99%"]
 expect [0, 1, 2_656].map(points) == ["0 points", "1 point", "2,656 points"]
 expect [-1_200, 0, 5].map(signed) == ["−1,200", "0", "+5"]
+expect choice_of([:drop(:bea), :drop(:dot), :stop]) == "drop Bea or Dot, or stop"

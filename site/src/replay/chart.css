@@ -24,6 +24,7 @@ polyline {
 }
 
 .drop text { fill: var(--slice); font-size: 12px; font-weight: 700 }
+.costly { fill: var(--jam) }
 .butter_down { fill: var(--butter); stroke: var(--butter-edge); stroke-width: 1.5 }
 .butter_up { fill: none; stroke: #97877a; stroke-width: 1.5 }
 

@@ -1,11 +1,12 @@
 // Each slice's chance of being the unlucky one, drop by drop.
 import ../art/plot { Plot, across, up }
 import ../rules/breakfast { Breakfast }
+import ../rules/costs { Turn }
 import ../rules/evidence { Odds }
 import ../rules/falls { Fall }
 import ../rules/toast { Slice }
 
-pub view Chart(breakfast: Breakfast, history: List<Odds>, step: Int) {
+pub view Chart(breakfast: Breakfast, turns: List<Turn>, history: List<Odds>, step: Int) {
   live width = 100.0 / F64(max(breakfast.seen.falls.size, 1))
   live claimed = breakfast.bet.biggest_share()
 
@@ -40,24 +41,27 @@ pub view Chart(breakfast: Breakfast, history: List<Odds>, step: Int) {
         r="5"
       />
     }
-    for i, fall in breakfast.seen.falls key i {
-      <Drop fall={fall} x={across(F64(i + 1) * @width)} is_to_come={i >= step}/>
-    }
+    <g class="drops">
+      for i, fall in breakfast.seen.falls key i {
+        <Drop fall={fall} is_costly={turns[i].cost() > 0} x={across(F64(i + 1) * @width)} is_to_come={i >= step}/>
+      }
+    </g>
   </Plot>
 }
 
-// Under the chart, each drop has its mark and its slice's initial.
-view Drop(fall: Fall, x: Str, is_to_come: Bool) {
+// Under the chart, each drop has its mark and its slice's initial, and an arrowhead if it cost points.
+view Drop(fall: Fall, is_costly: Bool, x: Str, is_to_come: Bool) {
   <svg class="drop {fall.slice.name}" class.to-come={is_to_come} x={x} y="100%">
+    if is_costly { <path class="costly" d="M-5.5 3h11L0 12z"/> }
     <rect
       class={fall.landing.name}
       x="-5.5"
-      y="10"
+      y="15"
       width="11"
       height="11"
       rx={if fall.landing == :butter_down { 2.5 } else { 5.5 }}
     />
-    <text y="35" text-anchor="middle">{fall.slice.label.first_bytes(1)}</text>
+    <text y="40" text-anchor="middle">{fall.slice.label.first_bytes(1)}</text>
   </svg>
 }
 

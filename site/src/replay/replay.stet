@@ -3,12 +3,14 @@ import icons { Icon }
 import ../app { Layout }
 import ../judge
 import ../rules/breakfast { Breakfast }
+import ../rules/costs { Turn }
 import ../rules/evidence { Odds }
 import ../rules/toast { Luck }
 import ../saved
 import ../words
 import ./account { Account }
 import ./chart { Chart }
+import ./moves { Moves }
 import ./standings { Standings }
 
 const time_per_drop = 900ms
@@ -25,8 +27,12 @@ view Replay(number: Size) at "/breakfasts/{number}" in Layout {
         </hgroup>
         <a class="button primary" href="/">"Back to the table"</a>
       </header>
-      <Player key={breakfast} breakfast={breakfast}/>
-      <Account breakfast={breakfast}/>
+      turns = judge.turns_of(breakfast.seen)
+      <Player key={breakfast} breakfast={breakfast} turns={turns}/>
+      <div class="reckoning">
+        <Account breakfast={breakfast}/>
+        <Moves turns={turns}/>
+      </div>
     } else {
       <h1>"There's no replay of breakfast {number} in this browser."</h1>
       <a href="/">"Back to the table"</a>
@@ -34,7 +40,7 @@ view Replay(number: Size) at "/breakfasts/{number}" in Layout {
   </main>
 }
 
-view Player(breakfast: Breakfast) {
+view Player(breakfast: Breakfast, turns: List<Turn>) {
   var step: Int = breakfast.seen.falls.size
   var is_playing = false
 
@@ -62,8 +68,11 @@ view Player(breakfast: Breakfast) {
   <section class="panel player">
     <div class="film">
       <h2>"What the evidence supported"</h2>
-      <p class="legend">{setup(breakfast.seen.luck)}</p>
-      <Chart breakfast={breakfast} history={@history} step={@step}/>
+      <p class="legend">
+        <span>{setup(breakfast.seen.luck)}</span>
+        <span><i class="swatch costly"></i>"A drop that cost points"</span>
+      </p>
+      <Chart breakfast={breakfast} turns={turns} history={@history} step={@step}/>
       <div class="transport">
         <button class="play" disabled={@last_step == 0} on.click={play_or_pause()}>
           if @is_playing {
@@ -98,7 +107,15 @@ view Player(breakfast: Breakfast) {
           <Icon name={icons.chevron_right}/>
         </button>
       </div>
-      <p class="caption" role="status">{caption(breakfast, @history, @step)}</p>
+      <div class="caption" role="status">
+        <p>{caption(breakfast, @history, @step)}</p>
+        if @step > 0 {
+          <p class="judged">{judged("That drop", turns[@step - 1])}</p>
+        }
+        if @step == @last_step {
+          <p class="judged">{judged("Stopping here", turns[@step])}</p>
+        }
+      </div>
     </div>
     <Standings breakfast={breakfast} odds={@history[@step]} step={@step}/>
   </section>
@@ -123,4 +140,9 @@ fn caption(breakfast: Breakfast, history: [Odds], step: Int) -> Text {
   before = words.chance(history[step - 1].percent(slice))
   after = words.chance(history[step].percent(slice))
   "Drop {step} of {seen.falls.size}: {slice.label} landed butter side {effect} its odds by {seen.luck.factor}. Its chance went from {before} to {after}."
+}
+
+fn judged(what: Str, turn: Turn) -> Text {
+  best = words.choice_of(turn.prices.best_moves())
+  "{what} cost {words.points(turn.cost())}. The best move was to {best}."
 }
