@@ -29,5 +29,5 @@ polyline {
 .butter_up { fill: none; stroke: #97877a; stroke-width: 1.5 }
 
 @media (max-width: 640px) {
-  .drop > * { scale: .66 }
+  .drop > * { scale: .62 }
 }

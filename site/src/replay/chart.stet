@@ -5,10 +5,15 @@ import ../rules/costs { Turn }
 import ../rules/evidence { Odds }
 import ../rules/falls { Fall }
 import ../rules/toast { Slice }
+import ./names { Names }
 
 pub view Chart(breakfast: Breakfast, turns: List<Turn>, history: List<Odds>, step: Int) {
   live width = 100.0 / F64(max(breakfast.seen.falls.size, 1))
   live claimed = breakfast.bet.biggest_share()
+
+  // With no drops, the lines run level across the chart, so that they still end at their names.
+  live lines = if history.size == 1 { history + history } else { history }
+  live drawn = if history.size == 1 { @lines[..] } else { history[..=step] }
 
   // Lines often lie on top of each other, so the unlucky slice's is drawn last.
   live order = Slice.all.sorted_by(slice => slice == breakfast.unlucky)
@@ -24,8 +29,8 @@ pub view Chart(breakfast: Breakfast, turns: List<Turn>, history: List<Odds>, ste
     <svg class="lines" viewBox="0 0 100 100" preserveAspectRatio="none">
       for slice in @order {
         <g class={slice.name} class.unlucky={slice == breakfast.unlucky}>
-          <polyline class="to-come" points={points(history, slice, @width)}/>
-          <polyline class="so-far" points={points(history[..=step], slice, @width)}/>
+          <polyline class="to-come" points={points(@lines, slice, @width)}/>
+          <polyline class="so-far" points={points(@drawn, slice, @width)}/>
         </g>
       }
     </svg>
@@ -33,6 +38,7 @@ pub view Chart(breakfast: Breakfast, turns: List<Turn>, history: List<Odds>, ste
     <text class="claimed-label" x="6" y={up(F64(@claimed))} dy="-6">
       "Your biggest share: {@claimed}%"
     </text>
+    <Names odds={history[history.size - 1]}/>
     for slice in @order {
       <circle
         class="now {slice.name}"

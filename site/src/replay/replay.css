@@ -1,5 +1,9 @@
 .lesson { font-weight: 700 }
 .player { display: grid; grid-template-columns: minmax(0, 1fr) 320px; gap: 20px 36px; --plot-height: 230px }
+
+/* This leaves room for the lines' names. */
+.chart { margin-right: 34px }
+
 .transport { display: flex; align-items: center; gap: 8px; margin-top: 10px }
 .transport input { flex: 1; min-width: 0 }
 .play { min-width: 92px }

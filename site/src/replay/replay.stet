@@ -72,7 +72,9 @@ view Player(breakfast: Breakfast, turns: List<Turn>) {
         <span>{setup(breakfast.seen.luck)}</span>
         <span><i class="swatch costly"></i>"A drop that cost points"</span>
       </p>
-      <Chart breakfast={breakfast} turns={turns} history={@history} step={@step}/>
+      <div class="chart">
+        <Chart breakfast={breakfast} turns={turns} history={@history} step={@step}/>
+      </div>
       <div class="transport">
         <button class="play" disabled={@last_step == 0} on.click={play_or_pause()}>
           if @is_playing {
