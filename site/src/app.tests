@@ -236,6 +236,7 @@ fn play_beside_the_model(moves: [Move]) {
       expect it.texts(css(".crumbs")) == ["{model.crumbs().with_noun("crumb", "crumbs")} left"]
       expect it.is_disabled("Faint") == not model.falls.is_empty()
       expect it.is_disabled("Ask the cat") == model.is_practice
+      expect it.screen().contains("Best move") == model.is_practice
     }
   }
 }

@@ -1,6 +1,6 @@
 // Best play, as the screens ask about it. Each level's plan is made when it's first needed, and
 // then kept, so no drop has to wait for one.
-import ./rules/best_play { Plan }
+import ./rules/best_play { Move, Plan }
 import ./rules/breakfast { Breakfast }
 import ./rules/costs { Account, Costs, Turn }
 import ./rules/falls { Seen }
@@ -27,3 +27,5 @@ pub fn account_of(breakfast: Breakfast) -> Account {
 }
 
 pub fn turns_of(seen: Seen) -> List<Turn> { costs.turns(plan_for(seen.luck), seen) }
+
+pub fn best_moves(seen: Seen) -> List<Move> { plan_for(seen.luck).prices(seen).best_moves() }

@@ -1,9 +1,12 @@
-import test_tabs { css, open_tab }
+import json
+import test_tabs { BrowserTab, css, open_tab }
 import ./helpers {
-  all_butter_up, bea_seven_times, game_of, nearly_best, no_drops, one_drop_each, open_with,
+  all_butter_up, bea_seven_times, butter_down, butter_up, game_of, nearly_best, no_drops,
+  one_drop_each, open_with,
 }
 import ./rules/bet { Bet }
 import ./rules/breakfast { Breakfast }
+import ./rules/game { Game }
 
 with test_tabs
 
@@ -39,5 +42,67 @@ test "the table and the replay name a saved breakfast's biggest cost" {
     expect tab.texts(css(".lesson")) == [sentence]
     tab.click("See the replay")
     expect tab.texts(css(".lesson")) == [sentence]
+  }
+}
+
+fn advice(tab: BrowserTab) -> List<Text> { tab.texts(css(".lesson")) }
+
+fn after_dropping_bea(rolls: [Int], is_asked: Bool) -> Game {
+  var game = Game(:sneaky, :dot)
+  if is_asked { game.ask_the_cat() }
+  for roll in rolls { game.drop(:bea, roll) }
+
+  game
+}
+
+test "once asked, the cat names the best moves after each drop" {
+  tab = open_tab("/")
+  expect advice(tab).is_empty()
+  for button in ["Ask the cat", "Show the odds"] { tab.click(button) }
+  expect advice(tab) == ["Best move: drop any slice."]
+
+  tab.click("Drop Bea")
+  is_down = tab.is_visible("Bea landed butter side down.")
+  expect advice(tab) == [if is_down { name_bea } else { name_the_rest }]
+}
+
+const name_bea = "Best move: drop Bea."
+const name_the_rest = "Best move: drop Alfie, Cyril, Dot, Edie or Fred."
+
+test "the cat leaves a slice that lands up, and stays with one until it's down five times" {
+  set_time_limit(2m)
+  tab = open_with(after_dropping_bea([butter_up], is_asked: true))
+  expect advice(tab) == [name_the_rest]
+
+  for downs in 1..=5 {
+    game = after_dropping_bea(List.filled(downs, butter_down), is_asked: true)
+    tab.store(:local, "game", json.encode(game))
+    expect advice(tab) == [if downs < 5 { name_bea } else { "Best move: stop." }]
+  }
+
+  // The advice lasts until the bet, and then the breakfast is judged like any other.
+  tab.reload()
+  tab.click("Stop and bet")
+  expect advice(tab) == ["Best move: stop."]
+  tab.type("Bet on Bea", "98")
+  tab.click("Place bet")
+  expect advice(tab) == ["That was close to best play."]
+  tab.click("See the replay")
+  expect tab.texts(css(".moves .cost")) == List.filled(6, "0")
+
+  for button in ["The table", "Next breakfast"] { tab.click(button) }
+  expect advice(tab).is_empty()
+}
+
+test "unasked, the table says nothing of best play before the bet" {
+  tab = open_tab("/")
+  for rolls in [List.filled(1, butter_up)] + List.filled_by(7, n => List.filled(n, butter_down)) {
+    tab.store(:local, "game", json.encode(after_dropping_bea(rolls, is_asked: false)))
+    dropping = tab.screen()
+    tab.click("Stop and bet")
+    said = (dropping + tab.screen()).lower_ascii()
+
+    expect advice(tab).is_empty()
+    expect ["best move", "best play", "cost"].all(hint => not said.contains(hint))
   }
 }

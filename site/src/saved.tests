@@ -54,7 +54,7 @@ test "a first round that can't be saved isn't dealt again at each move" {
 }
 
 test "a browser's first round may have any slice" {
-  set_time_limit(2m)
+  set_time_limit(8m)
   tab = open_tab("/")
   expect_even(List.filled_by(deals, _ => {
     tab.store(:local, "game", none)

@@ -8,7 +8,7 @@ import ./draft
 
 fn ask_the_cat() {
   asked_at = saved.progress
-  detail = "The cat will show the odds after every drop. This breakfast then counts as practice, and stays off your charts."
+  detail = "The cat will show the odds and name the best moves after every drop. This breakfast then counts as practice, and stays off your charts."
   if await dialog.confirm("Ask the cat?", detail: detail, accept: "Show the odds") {
     saved.ask_the_cat(asked_at)
   }

@@ -45,6 +45,8 @@ live remark = match @phase {
 
 live lesson: Text? = if @phase is :settled(breakfast) {
   words.biggest_cost(judge.costs_of(breakfast))
+} else if saved.is_practice {
+  "Best move: {words.choice_of(judge.best_moves(saved.seen))}."
 } else {
   none
 }
