@@ -290,7 +290,7 @@ fn flat_figures(roll: Roll, drops: Int) -> List<Int> {
   tab = open_with(game)
   ["/", "/breakfasts/1", "/charts"].map(address => {
     tab.visit(address)
-    in_points = tab.texts(css(".account dd, .moves .cost, .judged"))
+    in_points = tab.texts(css(".account dd, .moves .cost, .judged, .shortfall b"))
     count_flat(tab.screen()) - in_points.sum(text => count_flat(text))
   })
 }

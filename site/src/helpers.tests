@@ -135,3 +135,9 @@ pub fn game_of(breakfasts: [Breakfast]) -> Game {
 
   game
 }
+
+// Three sneaky breakfasts and a blatant one, and then a faint one for practice.
+pub fn five_breakfasts() -> Game {
+  practice = Breakfast { ..all_butter_up(), is_practice: true }
+  game_of([no_drops(), one_drop_each(), bea_seven_times(), nearly_best(), practice])
+}

@@ -6,11 +6,12 @@ import ./rules/costs { Account, Costs, Turn }
 import ./rules/falls { Seen }
 import ./rules/toast { Luck }
 
-live blatant = Plan(:blatant)
-live sneaky = Plan(:sneaky)
-live faint = Plan(:faint)
+// A plan is large, so it's frozen, or each use would copy it.
+live blatant = Frozen.of(Plan(:blatant))
+live sneaky = Frozen.of(Plan(:sneaky))
+live faint = Frozen.of(Plan(:faint))
 
-fn plan_for(luck: Luck) -> Plan {
+fn plan_for(luck: Luck) -> Frozen<Plan> {
   match luck {
     :blatant => @blatant
     :sneaky => @sneaky

@@ -1,5 +1,6 @@
 // The screen that sums up every breakfast so far.
 import ../app { Layout }
+import ../judge
 import ../rules/breakfast { Breakfast }
 import ../rules/confidence { whole_percent }
 import ../rules/diary { Group }
@@ -7,6 +8,7 @@ import ../saved
 import ../words
 import ./bands { Bands }
 import ./ledger { Ledger }
+import ./shortfall { Shortfall }
 import ./timeline { Timeline }
 
 // An average that's this close to the evidence is as good as level.
@@ -15,6 +17,8 @@ const level_gap = 2
 view Overconfidence() at "/charts" in Layout {
   live entries = diary.entries(saved.breakfasts)
   live overall = diary.group(@entries)
+  live numbers = @entries.map(entry => entry.number)
+  live spent = @numbers.map(number => judge.costs_of(saved.breakfasts[number - 1]))
 
   <title>"Your charts · Butter Side Down"</title>
   <main class="sheet">
@@ -39,6 +43,7 @@ view Overconfidence() at "/charts" in Layout {
       <Timeline entries={@entries}/>
       <Bands entries={@entries}/>
     </div>
+    <Shortfall numbers={@numbers} spent={@spent}/>
     if not saved.breakfasts.is_empty() { <Ledger breakfasts={saved.breakfasts}/> }
   </main>
 }

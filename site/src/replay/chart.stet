@@ -49,13 +49,19 @@ pub view Chart(breakfast: Breakfast, turns: List<Turn>, history: List<Odds>, ste
     }
     <g class="drops">
       for i, fall in breakfast.seen.falls key i {
-        <Drop fall={fall} is_costly={turns[i].cost() > 0} x={across(F64(i + 1) * @width)} is_to_come={i >= step}/>
+        <Drop
+          fall={fall}
+          is_costly={turns[i].cost() > 0}
+          x={across(F64(i + 1) * @width)}
+          is_to_come={i >= step}
+        />
       }
     </g>
   </Plot>
 }
 
-// Under the chart, each drop has its mark and its slice's initial, and an arrowhead if it cost points.
+// Under the chart, each drop has its mark and its slice's initial, and an arrowhead if it cost
+// points.
 view Drop(fall: Fall, is_costly: Bool, x: Str, is_to_come: Bool) {
   <svg class="drop {fall.slice.name}" class.to-come={is_to_come} x={x} y="100%">
     if is_costly { <path class="costly" d="M-5.5 3h11L0 12z"/> }

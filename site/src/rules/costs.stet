@@ -88,3 +88,42 @@ pub fn account(plan: Plan, breakfast: Breakfast) -> Account {
   luck_of_the_slice = bet.payout(breakfast.unlucky) - expected_payout(bet, breakfast.odds())
   Account { par, costs, luck_of_the_slice, luck_of_the_falls: luck - luck_of_the_slice }
 }
+
+// The mean of some points, to the nearest one, with halves going up.
+fn rounded_mean(sum: Int, count: Int) -> Int {
+  require sum >= 0 and count > 0
+  claim -count < 2 * (result * count - sum) <= count
+
+  (2 * sum + count) / (2 * count)
+}
+
+pub fn average(all: [Costs]) -> Costs? {
+  claim (result is none) == all.is_empty()
+  claim if result is some(mean) {
+    every cause: Cause {
+      -all.size < 2 * (mean.of(cause) * all.size - all.sum(it => it.of(cause))) <= all.size
+    }
+  }
+
+  if all.is_empty() { return none }
+  var points = [0; 4]
+  for cause in Cause.all {
+    points[Int(cause)] = rounded_mean(all.sum(it => it.of(cause)), all.size)
+  }
+
+  Costs { points }
+}
+
+// The average total cost of a breakfast, lately and before that.
+pub data Trend { last_ten: Int, ten_before: Int }
+
+pub fn trend(all: [Costs]) -> Trend? {
+  claim (result is none) == (all.size < 20)
+
+  if all.size < 20 { return none }
+  twenty = all[all.size - 20..]
+  Trend {
+    last_ten: rounded_mean(twenty[10..].sum(it => it.total()), 10),
+    ten_before: rounded_mean(twenty[..10].sum(it => it.total()), 10),
+  }
+}

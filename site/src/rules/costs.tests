@@ -66,3 +66,13 @@ test "over many breakfasts with a real die, the luck of the falls evens out" {
   // That's about three standard errors.
   expect (luck / breakfasts.size).abs() < 32
 }
+
+test "averages round halves up, and a trend rounds the totals and not their parts" {
+  (low, high) = (Costs { points: [0, 1, 2, 49] }, Costs { points: [1, 2, 2, 50] })
+  expect average([low, high]) == Costs { points: [1, 2, 2, 50] }
+  expect average([low, low, high]) == Costs { points: [0, 1, 2, 49] }
+
+  // The totals are 52 and 55, so these tens average 52.6 and 53.5.
+  twenty = List.filled(8, low) + List.filled(7, high) + List.filled(5, low)
+  expect trend(twenty) == Trend { last_ten: 54, ten_before: 53 } and trend(twenty[1..]) is none
+}
