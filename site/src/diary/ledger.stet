@@ -1,9 +1,11 @@
-// Every breakfast so far, each with a link to its replay.
+// Every breakfast so far at the chosen level, each with a link to its replay.
 import fields
 import extra/data_table
 import widgets/dialog
 import ../rules/breakfast { Breakfast }
 import ../rules/confidence { whole_percent }
+import ../rules/diary
+import ../rules/toast { Luck }
 import ../saved
 import ../words
 
@@ -39,8 +41,17 @@ fn row_for(number: Int, breakfast: Breakfast) -> Row {
   }
 }
 
+fn rows_at(breakfasts: [Breakfast], level: Luck?) -> List<Row> {
+  var rows = List<Row>()
+  for i, breakfast in breakfasts {
+    if diary.is_at(breakfast, level) { rows.push(row_for(i + 1, breakfast)) }
+  }
+
+  rows
+}
+
 fn forget() {
-  detail = "Your charts and replays will be erased from this browser. This can't be undone."
+  detail = "Your charts and replays, at every level of luck, will be erased from this browser. This can't be undone."
   if await dialog.confirm(
     "Forget every breakfast?",
     detail: detail,
@@ -51,8 +62,8 @@ fn forget() {
   }
 }
 
-pub view Ledger(breakfasts: List<Breakfast>) {
-  live rows = List.filled_by(breakfasts.size, i => row_for(i + 1, breakfasts[i]))
+pub view Ledger(breakfasts: List<Breakfast>, level: Luck?) {
+  live rows = rows_at(breakfasts, level)
   live columns = [
     data_table.column("number", "Breakfast"),
     data_table.column("luck", "Luck"),
@@ -71,7 +82,11 @@ pub view Ledger(breakfasts: List<Breakfast>) {
       <h2>"Replays"</h2>
       <button class="ghost small" on.click={await forget()}>"Forget every breakfast"</button>
     </header>
-    <data_table.Table table={@table} label="Breakfasts">
+    <data_table.Table
+      table={@table}
+      label="Breakfasts"
+      empty="There are no breakfasts at this luck."
+    >
       view cell(row, field) {
         match field {
           "number" => {

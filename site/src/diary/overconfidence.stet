@@ -4,6 +4,7 @@ import ../judge
 import ../rules/breakfast { Breakfast }
 import ../rules/confidence { whole_percent }
 import ../rules/diary { Group }
+import ../rules/toast { Luck }
 import ../saved
 import ../words
 import ./bands { Bands }
@@ -15,19 +16,23 @@ import ./timeline { Timeline }
 const level_gap = 2
 
 view Overconfidence() at "/charts" in Layout {
-  live entries = diary.entries(saved.breakfasts)
+  var level: Luck? = none
+
+  live breakfasts = saved.breakfasts.filter(breakfast => diary.is_at(breakfast, @level))
+  live entries = diary.entries(saved.breakfasts, level: @level)
   live overall = diary.group(@entries)
   live numbers = @entries.map(entry => entry.number)
   live spent = @numbers.map(number => judge.costs_of(saved.breakfasts[number - 1]))
 
   <title>"Your charts · Butter Side Down"</title>
   <main class="sheet">
+    <Levels level={edit @level}/>
     <header>
       <hgroup>
         <h1>
           {@overall.map(group => headline(group.average.gap())) else "Are you overconfident?"}
         </h1>
-        <p>{basis(@entries.size, saved.breakfasts.size - @entries.size)}</p>
+        <p>{basis(@entries.size, @breakfasts.size - @entries.size, @level)}</p>
         if @overall is not none {
           <p>
             "When shares tie within a percent, your favorite is the tied slice that the falls made likeliest, and equally likely ones are averaged."
@@ -37,15 +42,26 @@ view Overconfidence() at "/charts" in Layout {
       <a class="button primary" href="/">"Back to the table"</a>
     </header>
     if @overall is some(group) {
-      <Figures group={group} breakfasts={saved.breakfasts}/>
+      <Figures group={group} breakfasts={@breakfasts}/>
     }
     <div class="charts">
       <Timeline entries={@entries}/>
       <Bands entries={@entries}/>
     </div>
     <Shortfall numbers={@numbers} spent={@spent}/>
-    if not saved.breakfasts.is_empty() { <Ledger breakfasts={saved.breakfasts}/> }
+    if not saved.breakfasts.is_empty() {
+      <Ledger key={@level} breakfasts={saved.breakfasts} level={@level}/>
+    }
   </main>
+}
+
+view Levels(edit level: Luck?) {
+  <div class="segmented levels" role="group" aria-label="Which luck to show">
+    <button aria-pressed={@level is none} on.click={@level = none}>"All"</button>
+    for luck in Luck.all {
+      <button aria-pressed={@level == luck} on.click={@level = luck}>{luck.label}</button>
+    }
+  </div>
 }
 
 fn headline(gap: Int) -> Text {
@@ -54,13 +70,18 @@ fn headline(gap: Int) -> Text {
   "On average, you're as sure as the evidence"
 }
 
-fn basis(counted: Int, practice: Int) -> Text {
+fn basis(counted: Int, practice: Int, level: Luck?) -> Text {
   left_out = if practice == 0 { "" } else { " Breakfasts where you asked the cat are left out." }
+  at_level = if level is some(luck) { " at {luck.name} luck" } else { "" }
+  if counted == 0 and level is not none {
+    return "There are no breakfasts to chart{at_level}.{left_out}"
+  }
+
   if counted == 0 {
     return "Place a bet, and these charts will begin to tell you.{left_out}"
   }
 
-  "That goes by the biggest share of each bet, over {counted.with_noun("breakfast", "breakfasts")}.{left_out}"
+  "That goes by the biggest share of each bet, over {counted.with_noun("breakfast", "breakfasts")}{at_level}.{left_out}"
 }
 
 view Figures(group: Group, breakfasts: List<Breakfast>) {

@@ -54,7 +54,7 @@ view Chart(numbers: List<Int>, spent: List<Costs>, title: Str) {
       for i, number in numbers key number {
         <svg class="stack" x={across((F64(i) + 0.15) * @column)} width={across(0.7 * @column)}>
           <Stack number={number} spent={spent[i]} top={@top}/>
-          if numbers.size <= 12 or i % 3 == 0 {
+          if numbers.size <= fewest_columns or i % 5 == 0 {
             <text class="tick" x="50%" y="100%" dy="20" text-anchor="middle">"{number}"</text>
           }
         </svg>

@@ -1,6 +1,7 @@
 // What many breakfasts say about the player.
 import ./breakfast { Breakfast }
 import ./confidence { Confidence }
+import ./toast { Luck }
 
 // A breakfast that counts, and its number among all of them, which starts at 1.
 pub data Entry { number: Int, confidence: Confidence }
@@ -8,21 +9,29 @@ pub data Entry { number: Int, confidence: Confidence }
 // Some breakfasts, and their average confidence.
 pub data Group { count: Int, average: Confidence }
 
+// The charts can be narrowed to one level of luck. With none, they have every level.
+pub fn is_at(breakfast: Breakfast, level: Luck?) -> Bool {
+  claim result == (level is none or level == breakfast.seen.luck)
+
+  if level is some(luck) { breakfast.seen.luck == luck } else { true }
+}
+
 // Practice is left out, since a bet that copies the cat says nothing about the player.
-pub fn entries(breakfasts: [Breakfast]) -> List<Entry> {
-  claim result.size == breakfasts.count(breakfast => not breakfast.is_practice)
+pub fn entries(breakfasts: [Breakfast], level: Luck? = none) -> List<Entry> {
+  claim result.size == breakfasts.count(it => is_at(it, level) and not it.is_practice)
 
   // So each of the others is there once, under its own number and with its own figures.
   claim every i in 1..result.size { result[i - 1].number < result[i].number }
   claim every entry in result {
     breakfasts.get(entry.number - 1) is some(breakfast)
+      and is_at(breakfast, level)
       and not breakfast.is_practice
       and identical(entry.confidence, confidence.of(breakfast))
   }
 
   var counted = List<Entry>()
   for i, breakfast in breakfasts {
-    if breakfast.is_practice { continue }
+    if breakfast.is_practice or not is_at(breakfast, level) { continue }
     counted.push(Entry { number: i + 1, confidence: confidence.of(breakfast) })
   }
 
