@@ -85,6 +85,7 @@ pub view Ledger(breakfasts: List<Breakfast>, level: Luck?) {
     <data_table.Table
       table={@table}
       label="Breakfasts"
+      cards={false}
       empty="There are no breakfasts at this luck."
     >
       view cell(row, field) {
