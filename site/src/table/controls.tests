@@ -2,6 +2,8 @@ import json
 import test_tabs { BrowserTab, css, open_tab }
 import ../helpers { open_with, saved_game, seven_drops }
 import ../rules/bet { Bet }
+import ../rules/game { Game }
+import ../rules/toast { Slice }
 
 with test_tabs
 
@@ -161,4 +163,22 @@ test "a yes to the cat doesn't make practice of a round that was dealt after the
   first.click("Show the odds")
 
   expect second.texts(css("h1")) == ["Breakfast 2"] and second.count(css(".stick.evidence")) == 0
+}
+
+test "what a bet would pay covers no stain and no tally" {
+  set_time_limit(2m)
+  var game = Game(:faint, :bea)
+  for _ in 0..30 { game.drop(:cyril, helpers.butter_down) }
+  for slice in Slice.all { game.drop(slice, helpers.butter_down) }
+
+  tab = open_with(game)
+  tab.set_reduced_motion(true)
+  tab.click("Stop and bet")
+  for width in [390, 700, 1280] {
+    tab.resize(width, 750)
+    (payouts, others) =
+      (tab.bounding_boxes(css(".payout")), tab.bounding_boxes(css(".stains, .tally")))
+    expect payouts.size == 6 and others.size == 12
+    expect payouts.all(payout => others.all(other => not payout.overlaps(other)))
+  }
 }

@@ -1,6 +1,6 @@
 .place {
   display: grid;
-  grid-template: calc(var(--tabletop) + var(--skirt)) var(--under) var(--floor) auto / minmax(0, 1fr);
+  grid-template: calc(var(--tabletop) + var(--skirt)) var(--under) calc(var(--floor) + var(--front)) auto / minmax(0, 1fr);
   --fall: calc(var(--toast) / 2 + var(--skirt) + var(--under) + var(--floor) / 2 + 17px);
 }
 
@@ -56,7 +56,7 @@
 }
 
 .under { position: relative }
-.stains { position: relative; width: 100%; height: 100% }
+.stains { position: relative; top: 3px; width: 100%; height: calc(var(--floor) - 3px) }
 
 .stains path {
   fill: var(--butter);

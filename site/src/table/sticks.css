@@ -71,11 +71,11 @@ input::-moz-range-thumb { width: 76px; height: 24px; border: 0; opacity: 0 }
 .payout {
   position: absolute;
   z-index: 1;
-  top: calc(100% + var(--floor) / 2 + 3px);
+  top: calc(100% + var(--floor));
   left: 50%;
-  translate: -50% -50%;
+  translate: -50%;
   margin: 0;
-  padding: 2px 10px;
+  padding: 1px 10px;
   border-radius: 6px;
   background: var(--paper);
   font-size: .85rem;

@@ -1,10 +1,12 @@
-/* The scenery and the six places are laid over each other, and share these heights. */
+/* The scenery and the six places are laid over each other, and share these heights. The stains
+   lie on --floor, and what a bet would pay is in front of them, on --front. */
 .kitchen {
   --toast: clamp(50px, 10.5vw, 96px);
   --tabletop: calc(var(--toast) + 12px);
   --skirt: 40px;
-  --under: clamp(140px, 100vh - 628px, 220px);
-  --floor: 54px;
+  --under: clamp(140px, 100vh - 650px, 220px);
+  --floor: 50px;
+  --front: 26px;
   --wallpaper: repeating-linear-gradient(90deg, #cfe7de 0 30px, #c5e0d6 30px 60px);
 
   overflow: hidden;
@@ -39,7 +41,7 @@
   position: absolute;
   inset: 0 0 auto;
   display: grid;
-  grid-template-rows: var(--tabletop) var(--skirt) var(--under) var(--floor);
+  grid-template-rows: var(--tabletop) var(--skirt) var(--under) calc(var(--floor) + var(--front));
   background: var(--wallpaper);
 }
 
@@ -73,7 +75,11 @@
   background: repeating-linear-gradient(-62deg, #0000 0 88px, #0000001a 88px 90px), #b9a58f;
 }
 
+@media (max-width: 760px) {
+  .kitchen { --front: 28px }
+}
+
 @media (max-width: 640px) {
-  .kitchen { --tabletop: calc(var(--toast) + 14px); --skirt: 36px; --under: 150px; --floor: 34px }
+  .kitchen { --tabletop: calc(var(--toast) + 14px); --skirt: 36px; --under: 150px; --floor: 26px }
   .places { padding: 0 2% }
 }
