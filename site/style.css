@@ -113,8 +113,12 @@ html, body, .page {
   .panel, .figures > div { padding: 12px }
   .figures { grid-template-columns: repeat(2, minmax(0, 1fr)); gap: 8px }
   .sheet h1 { font-size: 1.5rem }
-  .page { padding-inline: 8px }
-  .masthead { justify-content: center }
+  .page { padding: 0 8px 4px }
+  .masthead { gap: 0; padding: 4px 0 }
+  .masthead > a { gap: 4px; width: 98px; font-size: .8rem; line-height: 1 }
+  .masthead img { width: 26px; height: 26px }
+  .masthead nav { gap: 0; font-size: .82rem }
+  .masthead nav a { padding: 7px }
 }
 
 @media (prefers-reduced-motion: reduce) {

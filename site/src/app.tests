@@ -29,6 +29,42 @@ test "every screen fits a phone" {
   }
 }
 
+// Nothing needs scrolling to, and the cat's words are clear of the plates.
+fn expect_all_in_view(tab: BrowserTab) {
+  (page, bubble) = (tab.bounding_box(css(".page")), tab.bounding_box(css(".bubble")))
+  expect page.y == 0.0 and page.height <= 750.0 and fits(tab)
+  expect tab.bounding_boxes(css(".plate")).all(plate => not plate.overlaps(bubble))
+  for box in tab.bounding_boxes(css("#main-button, .score, .crumbs")) {
+    expect box.y + box.height <= 750.0
+  }
+}
+
+test "the table fits a phone of 390 by 750, with the longest tallies and remarks" {
+  set_time_limit(4m)
+  tab = open_tab("/")
+  tab.resize(390, 750)
+  expect_all_in_view(tab)
+  plates = tab.bounding_boxes(css(".plate"))
+  tab.click("Faint")
+
+  // The cat names five slices, and then quotes a range of shares and the longest of the costs.
+  for drops in [0, 10, 21, 35, 36] {
+    var game = Game(:faint, :bea)
+    game.ask_the_cat()
+    for n in 0..drops {
+      game.drop(:bea, if n % 3 == 1 { butter_down } else { butter_up })
+    }
+
+    tab.store(:local, "game", json.encode(game))
+    expect_all_in_view(tab)
+    expect tab.bounding_boxes(css(".plate")) == plates
+    for button in ["Stop and bet", "Place bet"] {
+      tab.click(button)
+      expect_all_in_view(tab)
+    }
+  }
+}
+
 test "a stick of butter follows the pointer" {
   set_time_limit(2m)
   tab = open_with(seven_drops())

@@ -55,6 +55,10 @@
   animation: rain .6s linear 20;
 }
 
+@media (max-width: 640px) {
+  .rain-cloud { bottom: 58% }
+}
+
 @keyframes rain {
   to { stroke-dashoffset: -12 }
 }

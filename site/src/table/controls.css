@@ -17,7 +17,8 @@ button, .button { height: 44px }
 .primary { min-width: 150px; font-weight: 700 }
 
 @media (max-width: 640px) {
-  footer { column-gap: 12px; padding-block: 10px }
+  footer { gap: 4px 12px; padding-block: 5px 8px }
+  .purse :global(svg) { width: 44px; height: 44px }
   .score { flex: auto; font-size: .86rem }
   .score strong { font-size: 1.2rem }
   .score small { font-size: .76rem }

@@ -83,7 +83,7 @@ input::-moz-range-thumb { width: 76px; height: 24px; border: 0; opacity: 0 }
 }
 
 @media (max-width: 760px) {
-  .sticks { inset-inline: 5px; gap: 1px }
+  .sticks { inset: 28px 5px 0; gap: 1px }
   .slider { flex-basis: 84% }
   .stick b { font-size: .66rem; letter-spacing: -.04em }
   .slider b { font-size: .9rem }

@@ -80,6 +80,9 @@
 }
 
 @media (max-width: 640px) {
-  .kitchen { --tabletop: calc(var(--toast) + 14px); --skirt: 36px; --under: 150px; --floor: 26px }
+  .kitchen { --tabletop: calc(var(--toast) + 14px); --skirt: 34px; --floor: 24px }
+
+  /* The space under the table takes what's left of the screen, after the tallest of all else. */
+  .kitchen { --under: clamp(110px, 100svh - 620px, 220px) }
   .places { padding: 0 2% }
 }

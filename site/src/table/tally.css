@@ -19,7 +19,13 @@ p {
 }
 
 @media (max-width: 640px) {
-  .counts { flex-direction: column; align-items: center; font-size: .78rem; line-height: 1.25 }
-  .marks { gap: 2px }
+  .tally { padding: 4px 1px }
+  .counts { flex-direction: column; align-items: center; font-size: .78rem; line-height: 1.15 }
+  .marks { align-content: start; gap: 1px; min-height: 30px; padding-top: 3px }
   .mark { width: 10px; height: 10px }
+
+  /* A long run has smaller marks, so that it doesn't push the buttons off the screen. */
+  .marks:has(:nth-child(11)) .mark { width: 7px; height: 7px; border-width: 1px }
+  .marks:has(:nth-child(22)) .mark { width: 5px; height: 5px }
+  .marks:has(:nth-child(11)) .butter_down { border-radius: 1px }
 }

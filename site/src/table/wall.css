@@ -50,7 +50,8 @@ h1 { margin: 0 0 4px; font-size: 1.25rem }
 .segmented button { flex: 1 }
 .segmented button[aria-pressed="true"] { opacity: 1; font-weight: 700 }
 
-.bubble { border-radius: 18px }
+/* A tall bubble is in front of the rain cloud, which would otherwise cover its last line. */
+.bubble { z-index: 3; border-radius: 18px }
 .bubble strong { font: 700 1.25rem/1.2 var(--font-heading) }
 .bubble p { margin: 4px 0 0 }
 .lesson { color: var(--cat); font-weight: 700 }
@@ -73,4 +74,14 @@ h1 { margin: 0 0 4px; font-size: 1.25rem }
   .seat { margin-bottom: -6px }
   .bubble { margin: 8px 0 10px; padding: 8px 12px; font-size: .85rem; line-height: 1.3 }
   h1, .bubble strong { font-size: 1.05rem }
+}
+
+@media (max-width: 640px) {
+  .wall { grid-template: auto minmax(124px, auto) / 76px minmax(0, 1fr); padding: 0 2% }
+  .notice { margin-top: 8px; padding: 5px 10px 6px; line-height: 1.3 }
+  .notice::before { top: -7px; left: 75% }
+  h1 { margin: 0 }
+  .segmented { margin-top: 4px }
+  .bubble { margin: 4px 0 7px; padding: 4px 10px 5px; border-radius: 14px; font-size: .82rem; line-height: 1.2 }
+  .bubble p { margin-top: 2px }
 }
