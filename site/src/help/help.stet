@@ -1,6 +1,7 @@
 // The screen that explains the game.
 import ../app { Layout }
 import ../rules/breakfast { crumb_points }
+import ../rules/costs { Cause }
 import ../rules/toast { Luck }
 import ./honesty_curve { HonestyCurve }
 
@@ -21,6 +22,7 @@ view Help() at "/help" in Layout {
       <Betting/>
       <Learning/>
     </div>
+    <ParAndCosts/>
     <HonestyCurve/>
   </main>
 }
@@ -63,5 +65,41 @@ view Learning() {
       "The cat sees just what you see, and doesn't know the answer. It starts the slices level. With sneaky luck, it triples a slice's odds for each butter down, and divides them by three for each butter up. That's Bayes' rule, and it's what \"the evidence\" means here."
     </p>
     <p>"You can beat the cat by luck, but not on average."</p>
+  </section>
+}
+
+table what_it_counts(cause: Cause) -> Str {
+  :slices   => "the drops made when stopping wasn't a best move."
+  :going_on => "the other drops."
+  :stopping => "the final stop."
+  :bet      => "what it gave up on average, beside the cat's."
+}
+
+// This can be read in the middle of a round, so it doesn't say how best play goes about it.
+view ParAndCosts() {
+  <section class="panel par">
+    <div>
+      <h2>"Par and the costs"</h2>
+      <p>
+        <b>"Best play"</b>
+        " is the way of dropping and stopping with the highest average score, crumbs included, ending in the cat's bet. It knows only the stated luck, the falls so far and the crumbs left. "
+        <b>"Par"</b>
+        " is its average from the start of a breakfast."
+      </p>
+      <p>
+        "A move is a drop or the final stop. Its "
+        <b>"cost"</b>
+        " is how far it lowers that average, to the nearest point, even if you play best from then on. How the toast lands makes no difference to it. Any move that costs 0 is a best move, and the cat names them all if you ask it."
+      </p>
+    </div>
+    <div>
+      <p>"A breakfast has four costs."</p>
+      <ul>
+        for cause in Cause.all { <li><b>"{cause.label}: "</b>{what_it_counts(cause)}</li> }
+      </ul>
+      <p>
+        "Par, less the four costs, plus luck, is your score. Some of that luck is in which slice it was, and the rest is in the falls."
+      </p>
+    </div>
   </section>
 }

@@ -24,3 +24,15 @@ test "a half-made bet is still there after a look at the help" {
 
   expect tab.value("Bet on Cyril") == "70"
 }
+
+test "the help explains par and the four costs" {
+  tab = open_tab("/help")
+
+  expect tab.has_text(css(".par"), "Par is its average from the start of a breakfast.")
+  expect tab.texts(css(".par li")) == [
+    "Your choice of slices: the drops made when stopping wasn't a best move.",
+    "Going on too long: the other drops.",
+    "Stopping too soon: the final stop.",
+    "Your bet: what it gave up on average, beside the cat's.",
+  ]
+}
