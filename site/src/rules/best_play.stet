@@ -26,6 +26,10 @@ pub fn Prices.of(self, move: Move) -> Int {
 
 // Every move that can be made and costs nothing, with the drops first.
 pub fn Prices.best_moves(self) -> List<Move> {
+  claim not result.is_empty()
+  claim result.has(:stop) == (@stop == 0)
+  claim every slice: Slice { result.has(:drop(slice)) == (@drops.get(Int(slice)) == 0) }
+
   var best = List<Move>()
   for i, cost in @drops {
     if cost == 0 { best.push(:drop(Slice.all[i])) }
@@ -128,6 +132,9 @@ pub fn Plan.par(self) -> Int { nearest_point(in_billionths(@averages[@luck.crumb
 // It's given only what has been seen, so it can't go by how a drop will land, or by who it is.
 pub fn Plan.prices(self, seen: Seen) -> Prices {
   require seen.luck == @luck
+
+  // The cat never names a drop that can't be paid for.
+  claim result.drops.is_empty() == (seen.falls.size == seen.luck.crumbs)
 
   (found, ranks) = position.of(seen)
   at = @numbers.get(found.key(@luck)) else panic("the plan has every position")

@@ -4,6 +4,7 @@ import ./breakfast { Breakfast }
 import ./confidence
 import ./falls { Seen }
 import ./honesty { expected_payout }
+import ./toast { Slice }
 
 // A breakfast whose biggest cost is under this was close to best play.
 const noticeable = 50
@@ -56,10 +57,22 @@ fn turn(plan: Plan, seen: Seen, count: Int) -> Turn {
 }
 
 pub fn turns(plan: Plan, seen: Seen) -> List<Turn> {
+  claim result.size == seen.falls.size + 1 and result[seen.falls.size].move == :stop
+  claim every count, fall in seen.falls { result[count].move == :drop(fall.slice) }
+  claim every count, it in result { identical(it.prices, plan.prices(seen.after(count))) }
+
   List.filled_by(seen.falls.size + 1, count => turn(plan, seen, count))
 }
 
 pub fn of(plan: Plan, breakfast: Breakfast) -> Costs {
+  spec moves = turns(plan, breakfast.seen)
+  claim result.of(:slices)
+    == moves.sum(it => if it.move != :stop and it.prices.of(:stop) != 0 { it.cost() } else { 0 })
+  claim result.of(:going_on)
+    == moves.sum(it => if it.move != :stop and it.prices.of(:stop) == 0 { it.cost() } else { 0 })
+  claim result.of(:stopping) == moves.sum(it => if it.move == :stop { it.cost() } else { 0 })
+  claim result.of(:bet) == confidence.cost_of_straying(breakfast)
+
   made = turns(plan, breakfast.seen)
   points = [
     due_to(made, :slices),
@@ -81,12 +94,29 @@ pub fn Account.luck(self) -> Int { @luck_of_the_slice + @luck_of_the_falls }
 pub fn account(plan: Plan, breakfast: Breakfast) -> Account {
   claim result.par - result.costs.points.sum() + result.luck_of_the_slice + result.luck_of_the_falls
     == breakfast.score()
+  claim result.par == plan.par() and result.costs == of(plan, breakfast)
 
   (par, costs) = (plan.par(), of(plan, breakfast))
   luck = breakfast.score() - (par - costs.total())
   bet = breakfast.bet
   luck_of_the_slice = bet.payout(breakfast.unlucky) - expected_payout(bet, breakfast.odds())
   Account { par, costs, luck_of_the_slice, luck_of_the_falls: luck - luck_of_the_slice }
+}
+
+// Take two rounds that are alike up to a move. It's judged the same in both, however it landed and
+// whatever came after it.
+pub proof fn hindsight_sways_no_move(plan: Plan, one: Seen, other: Seen, count: Int) {
+  require 0 <= count <= one.falls.size and count <= other.falls.size
+  require one.luck == other.luck and one.falls[..count] == other.falls[..count]
+  require one.falls.get(count)?.slice == other.falls.get(count)?.slice
+
+  claim if turns(plan, one) returns these and turns(plan, other) returns those {
+    identical(these[count], those[count])
+  }
+}
+
+pub proof fn who_it_was_sways_no_cost(plan: Plan, breakfast: Breakfast, unlucky: Slice) {
+  claim of(plan, Breakfast { ..breakfast, unlucky }) == of(plan, breakfast)
 }
 
 // The mean of some points, to the nearest one, with halves going up.
@@ -119,11 +149,15 @@ pub data Trend { last_ten: Int, ten_before: Int }
 
 pub fn trend(all: [Costs]) -> Trend? {
   claim (result is none) == (all.size < 20)
+  claim if result is some(found) {
+    spec end = all.size
+    -10 < 2 * (10 * found.last_ten - all[end - 10..].sum(it => it.total())) <= 10
+      and -10 < 2 * (10 * found.ten_before - all[end - 20..end - 10].sum(it => it.total())) <= 10
+  }
 
   if all.size < 20 { return none }
-  twenty = all[all.size - 20..]
   Trend {
-    last_ten: rounded_mean(twenty[10..].sum(it => it.total()), 10),
-    ten_before: rounded_mean(twenty[..10].sum(it => it.total()), 10),
+    last_ten: rounded_mean(all[all.size - 10..].sum(it => it.total()), 10),
+    ten_before: rounded_mean(all[all.size - 20..all.size - 10].sum(it => it.total()), 10),
   }
 }
