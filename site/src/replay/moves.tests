@@ -1,6 +1,7 @@
 import test_tabs { BrowserTab, css }
 import ../helpers {
-  all_butter_up, bea_seven_times, game_of, nearly_best, no_drops, one_drop_each, open_with,
+  all_butter_up, bea_seven_times, down, game_of, nearly_best, no_drops, one_drop_each, open_with,
+  up,
 }
 import ../rules/breakfast { Breakfast }
 
@@ -79,4 +80,14 @@ test "the longest round lists all of its moves, and ends with no choice but to s
 
   expect tab.texts(css(".moves .cost")) == List.filled(37, "0") and marked(tab).is_empty()
   expect rows(tab)[36] == "Stop | 0 | stop"
+}
+
+// The rules' own tests don't run in a browser, whose arithmetic could differ.
+test "the one cost that's exactly a half goes up in the page too" {
+  set_time_limit(2m)
+  var breakfast = all_butter_up()
+  breakfast.seen.falls = [up(:alfie), up(:bea), down(:fred), down(:fred), down(:fred)]
+  for _ in 0..15 { breakfast.seen.falls.append([down(:dot), up(:dot)]) }
+
+  expect rows(replay_of(breakfast))[35] == "Stop | 86 | drop Fred"
 }
