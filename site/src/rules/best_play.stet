@@ -39,9 +39,6 @@ pub fn Prices.best_moves(self) -> List<Move> {
   best
 }
 
-// A drop, with the numbers of the two positions that it can lead to.
-data Branch { chance_of_down: F64, if_down: Int, if_up: Int }
-
 // Best play at one level of luck. Positions are numbered in the order that drops first reach them.
 pub type Plan {
   pub readonly luck: Luck,
@@ -49,15 +46,26 @@ pub type Plan {
   numbers: Map<Int, Int>,
   // What the cat's bet pays on average in each position.
   payouts: List<F64>,
-  // Six for each position, by rank, except for those that only the last crumb reaches.
-  branches: List<Branch>,
+  // A position has six drops, by rank, unless only the last crumb reaches it. Each drop has a
+  // chance, and two positions that it leads to, butter down first. They're in flat lists, since
+  // half a million records are slow in a browser.
+  chances_of_down: List<F64>,
+  leads_to: List<i32>,
   // Best play's average score, by the crumbs left and then by position.
   averages: List<List<F64>>,
 }
 
 // This looks at every position, which is about 100,000 at faint luck. So make it once, and keep it.
 pub fn Plan.new(luck: Luck) -> Plan {
-  var plan = Plan { luck, numbers: Map(), payouts: [], branches: [], averages: [] }
+  var plan = Plan {
+    luck,
+    numbers: Map(),
+    payouts: [],
+    chances_of_down: [],
+    leads_to: [],
+    averages: [],
+  }
+
   reached = plan.explore()
   for crumbs in 0..=luck.crumbs {
     averages = List.filled_by(reached[luck.crumbs - crumbs], at => plan.best_average(at, crumbs))
@@ -69,31 +77,32 @@ pub fn Plan.new(luck: Luck) -> Plan {
 
 // Returns how many positions are in reach of no drops, of one drop, and so on.
 fn Plan.explore(edit self) -> List<Int> {
-  var positions = List<Position>(), reached: List<Int> = [1]
-  _ = @number_for(position.level, edit positions)
-  for _ in 0..@luck.crumbs {
-    for at in @branches.size / 6..positions.size {
-      from = copy positions[at]
+  var found: List<Position> = [position.level], reached = List<Int>()
+  @numbers[position.level.key()] = 0
+  for drops in 0..=@luck.crumbs {
+    reached.push(found.size)
+    for at in @payouts.size..found.size {
+      from = copy found[at]
       odds = from.odds(@luck)
-      for rank in 0..6 {
-        if_down = @number_for(from.after(rank, :butter_down), edit positions)
-        if_up = @number_for(from.after(rank, :butter_up), edit positions)
-        chance = chance_of_down(@luck, odds.chance(Slice.all[rank]))
-        @branches.push(Branch { chance_of_down: chance, if_down, if_up })
-      }
+      @payouts.push(cats_average_payout(odds))
+      if drops < @luck.crumbs { @add_drops(from, odds, edit found) }
     }
-
-    reached.push(positions.size)
   }
 
-  @payouts = positions.map(it => cats_average_payout(it.odds(@luck)))
   reached
 }
 
-fn Plan.number_for(edit self, found: Position, edit positions: List<Position>) -> Int {
-  number = copy @numbers.get_or_insert(found.key(@luck), positions.size)
-  if number == positions.size { positions.push(found) }
-  number
+// Adds each drop from this position, and numbers the positions that are new.
+fn Plan.add_drops(edit self, from: Position, odds: Odds, edit found: List<Position>) {
+  key = from.key()
+  for rank in 0..6 {
+    @chances_of_down.push(chance_of_down(@luck, odds.chance(Slice.all[rank])))
+    for landing in Landing.all {
+      number = copy @numbers.get_or_insert(key + from.change_in_key(rank, landing), found.size)
+      if number == found.size { found.push(from.after(rank, landing)) }
+      @leads_to.push(i32(number))
+    }
+  }
 }
 
 fn chance_of_down(luck: Luck, chance_unlucky: F64) -> F64 {
@@ -113,10 +122,10 @@ fn Plan.average_of_stopping(self, at: Int, crumbs: Int) -> F64 {
 }
 
 fn Plan.average_of_dropping(self, at: Int, rank: Int, crumbs: Int) -> F64 {
-  branch = @branches[6 * at + rank]
+  drop = 6 * at + rank
   later = @averages[crumbs - 1]
-  branch.chance_of_down * later[branch.if_down]
-    + (1.0 - branch.chance_of_down) * later[branch.if_up]
+  chance = @chances_of_down[drop]
+  chance * later[@leads_to[2 * drop]] + (1.0 - chance) * later[@leads_to[2 * drop + 1]]
 }
 
 fn Plan.best_average(self, at: Int, crumbs: Int) -> F64 {
@@ -137,7 +146,7 @@ pub fn Plan.prices(self, seen: Seen) -> Prices {
   claim result.drops.is_empty() == (seen.falls.size == seen.luck.crumbs)
 
   (found, ranks) = position.of(seen)
-  at = @numbers.get(found.key(@luck)) else panic("the plan has every position")
+  at = @numbers.get(found.key()) else panic("the plan has every position")
   crumbs = seen.crumbs_left()
   stop = in_billionths(@average_of_stopping(at, crumbs))
   if crumbs == 0 { return Prices { stop: 0, drops: [] } }

@@ -35,12 +35,29 @@ pub fn Position.odds(self, luck: Luck) -> Odds {
   Odds { weights }
 }
 
-// A number that no other position has, since a lead is never more than a round's crumbs.
-pub fn Position.key(self, luck: Luck) -> Int {
+// A key has the five upper leads as its digits, in base 64, which is more than a round's crumbs.
+// The lowest slice's place is minus the rest, since a step up for it is a step down for them.
+const places = [-0x1041041, 0x1000000, 0x40000, 0x1000, 0x40, 1]
+
+expect places.sum() == 0 and Luck.all.all(luck => luck.crumbs < 64)
+
+// A number that no other position has.
+pub fn Position.key(self) -> Int {
   var key = 0
-  for lead in @leads { key = key * (luck.crumbs + 1) + lead }
+  for rank, lead in @leads { key += lead * places[rank] }
 
   key
+}
+
+// What a fall adds to the key. That's much quicker than making the next position to ask it.
+pub fn Position.change_in_key(self, rank: Int, landing: Landing) -> Int {
+  way = step(landing)
+
+  // Of several level slices, the one that moves is on that side of them, which keeps the order.
+  var mover = rank
+  while 0 <= mover + way < 6 and @leads[mover + way] == @leads[rank] { mover += way }
+
+  way * places[mover]
 }
 
 table step(landing: Landing) -> Int {
