@@ -4,14 +4,15 @@ Six slices of toast look alike, but one lands butter side down more often than t
 
 1. **Drop** a slice by picking it, or with the keys 1 to 6. Each drop costs a crumb.
 2. **Stop and bet** whenever you like, by spreading 100% across the slices. A bet pays up to 10,000 points by Brier's rule, and each crumb that you kept adds 50.
-3. **See the replay** of what the evidence supported after each drop, and how much of your score was luck. **Your charts** show your overconfidence over all your breakfasts.
+3. **See the replay** of what the evidence supported after each drop, what each move cost beside best play, and how much of your score was luck. **Your charts** show your overconfidence and those costs over all your breakfasts.
 
-The cat sees the same falls, bets just what they support, and is scored beside you. You can ask it for the odds during a round, which makes that breakfast practice and keeps it off the charts.
+The cat sees the same falls, bets just what they support, and is scored beside you. You can ask it for the odds and the best moves during a round, which makes that breakfast practice and keeps it off the charts.
 
 It's written in Stet, whose pages are experimental, and it has been tried only in Chromium.
 
     stet run --watch    # serves it at http://127.0.0.1:8080, with Node 22.15 or later
     stet test           # runs the tests, some of which need Chromium
+    stet test --scripts # also times the built site in Chromium, with 2,000 breakfasts
     stet prove          # proves the claims
     stet release        # writes the site to site/dist
 
@@ -26,12 +27,15 @@ A host has to serve it at the top of a site, and answer addresses such as /chart
 | Each drop and each deal is settled by one fair throw. | Each throw of the page's die is one of the browser's random numbers, just as it came, and nothing else on the page draws any. No file but saved.stet can use its port. | That a drop or a deal throws just once, and goes by that throw. See "What catches a second throw". |
 | Tallies exactly match the drops. | While there are crumbs, a drop adds exactly one fall, for that slice, and with none it does nothing. No move changes or takes back a fall of the round. A slice's tally is the count of its falls, and the list that its marks are drawn from has the same counts. | That a press drops the right slice once, that the numbers, marks, stains and tumbling toast show those falls, and that a reload or a second tab takes back none. |
 | Probabilities use only the stated setup and the falls that were seen. | The odds are exactly what Bayes' rule gives from an even start, for the setup and the falls, and can be worked out for any round. A finished breakfast's odds use all of its falls, and each step of a replay just those up to it. A slice's percent is the nearest whole one. | That the screens show those odds, that none rules a slice in or out, and that they come true in simulated rounds. |
-| Nothing gives the unlucky slice away before the bet. | What saved.stet tells the screens about a round is the same whichever slice is unlucky, given the same falls. No other file can read the browser's storage, and none can settle a copy of the round or drop from one. | That the table's words, elements and styles are the same for all six slices, from the deal to the last crumb, and that the odds are hidden unless you ask the cat. |
+| Nothing gives the unlucky slice away before the bet. | What saved.stet tells the screens about a round is the same whichever slice is unlucky, given the same falls. No other file can read the browser's storage, and none can settle a copy of the round or drop from one. | That the table's words, elements and styles are the same for all six slices, from the deal to the last crumb, and that the odds and the best moves are hidden unless you ask the cat. |
 | Honest bets give the best expected result. | For a belief in whole percents, every other bet is strictly worse on average. For a finer belief, no bet beats that belief rounded to whole percents, which is how the cat bets the evidence. A score is the payout plus a crumb bonus that doesn't depend on the bet, and the cat's is worked out in the same way. A bet always adds up to 100% and pays from 0 to 10,000, and a round is scored once. | That the payouts and scores that are shown are those of the bet, and that a replay quotes the shares that were bet. |
 | You bet the shares that you set. | The share that was just set is the share in the bet. Setting one forgets no other until five are set, and then at most one. No share that's remembered gets more than was asked, and each gets exactly that if they add up to 100% or less. | That each slider sets its own share, that the other slices split the rest evenly, and that the bet on the sliders is the one that's placed. |
-| Practice stays off the charts. | Asking the cat marks the round as practice, and the mark lasts through every move until the bet, including a change of luck, and then stays on that breakfast. No other move turns a breakfast into practice, so the next one starts unasked. The list that the charts are drawn from has each of the other breakfasts once, and no practice. Practice moves neither total against the cat. | That the odds stay in view, and that the charts are drawn from that list. |
+| Practice stays off the charts. | Asking the cat marks the round as practice, and the mark lasts through every move until the bet, including a change of luck, and then stays on that breakfast. No other move turns a breakfast into practice, so the next one starts unasked. The list that the charts are drawn from has each of the other breakfasts at the chosen level once, under its own number, and no practice. Practice moves neither total against the cat. | That the odds and the advice stay in view, that the charts are drawn from that list, and that a level narrows the other figures and the list of replays. |
 | A move is for the round that you were shown. | A drop or a yes to the cat is made only after a check that the round is the same, and a tab that's up to date passes it. | That the check turns away any other round, and that a deal and a bet are checked too. |
 | Luck doesn't sway how a bet is judged. | A bet's overconfidence, its verdict and its cost beside the cat's are the same whichever slice turns out to be unlucky. That cost is never below zero. | The figures and verdicts themselves, the charts' averages, and that each screen shows them whichever slice it was. |
+| A move is judged only by what you had seen before it. | Two rounds that are alike up to a move give it the same cost and the same best moves, however it landed and whatever came later. The four costs are the same whichever slice was unlucky. | That the screens show each move's own cost, from the plan for that breakfast's luck. |
+| No cost is below zero, and there's always a best move. | That holds of every move and of the four costs. The best moves are exactly those that cost 0, and none is a drop once the crumbs are gone. | That par and the costs are those of best play, and that working them out never fails. Every position that a round can reach is compared with an exact, slow model. |
+| The account adds up to your score. | Par, less the four costs, plus both parts of the luck, is exactly the score. Each move's cost is counted once, under the cause that the list below gives it. The biggest cost, each average and the last ten against the ten before follow the rules below. | How the luck is split, which breakfasts are averaged, and that the screens show those figures. |
 | A tie is read from its likeliest slices. | The favorites are exactly those slices, within a percent of the biggest share, that no other such slice beats by the odds. There's always at least one. | That they're picked by that breakfast's own odds, and that the verdict, the charts and the list all follow them. |
 | Betting what the evidence supports is well judged. | The cat's bet, which is the evidence rounded to whole percents, gets that verdict after any falls. | That the verdict is shown as "Well judged", and that other bets get the others. |
 | Breakfasts are kept until you forget them. | Only a bet adds a breakfast, and only forgetting loses one. Forgetting, like asking the cat, happens only after a yes in a dialog. | That they outlast a reload, that the dialog asks the right question, and that forgetting leaves no copy in the browser. |
@@ -72,7 +76,12 @@ A move is a drop or the final stop. Its **cost** is best play's average from jus
 - **Once asked, the cat names every best move,** until the bet is placed. Unasked, nothing hints at best play before the bet.
 - **The charts** average each cost, with halves going up, and name the biggest of those rounded averages in the same way. They draw the costs of the last 30 breakfasts. With twenty or more, they compare the average total cost of the last ten with the ten before. Practice stays out.
 - **A choice of All, Blatant, Sneaky or Faint** narrows every figure and chart there, and the list. It starts at All each time that the charts are opened. Breakfasts keep their numbers, and "Forget every breakfast" forgets those of every level.
-- **Must always hold:** a move is judged only by what had been seen before it. No cost is below zero, there's always a best move, and the account adds up to the score exactly.
+
+Nothing about best play is saved. The page works out a level's plan when it first needs it, which at faint luck takes about a quarter of a second on a desktop. That happens as a screen opens, a bet is placed, the cat is asked or the luck is chosen in practice, and never on a drop. With 2,000 breakfasts at faint luck, every screen has to open within two seconds, and test/two_thousand.mjs times that.
+
+## On a phone
+
+At 390 by 750, the whole table fits without scrolling, unless the warning about an unreadable save is showing. A slice with more than ten drops gets smaller marks. Each breakfast in the list takes two lines, under a header that's folded the same way.
 
 ## What the brief left open
 
@@ -93,6 +102,6 @@ A move is a drop or the final stop. Its **cost** is best play's average from jus
 
 ## The code
 
-site/src/rules has the rules and their proofs, with no state or views. saved.stet keeps the game and throws the die, whose port is in die.stet. app.stet has the fair die, and the claims that cover every handler. The screens are in table, replay, diary and help, and the drawings that they share are in art.
+site/src/rules has the rules and their proofs, with no state or views. Of those, position, best_play and costs judge the moves, and judge.stet keeps their plans for the screens. saved.stet keeps the game and throws the die, whose port is in die.stet. app.stet has the fair die, and the claims that cover every handler. The screens are in table, replay, diary and help, and the drawings that they share are in art.
 
-It uses Stet's look, dialog, shortcuts, icons and data table. The look is kept light, since the kitchen is drawn for morning. It leaves out tabs, because each screen has its own address for Back to return to. It leaves out tooltips, because the one hint, on a chart's dots, is an SVG title whose figures are also in the list below it.
+It uses Stet's look, dialog, shortcuts, icons and data table. The look is kept light, since the kitchen is drawn for morning. It leaves out tabs, because each screen has its own address for Back to return to, and the choice of luck narrows one screen. It leaves out tooltips, because the only hints, on the charts' dots and bars, are SVG titles whose figures are also in the list or the replays. It leaves out the data table's cards on a phone, because they take a line for each column.
