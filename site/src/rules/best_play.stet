@@ -27,11 +27,17 @@ pub fn Prices.of(self, move: Move) -> Int {
 // Every move that can be made and costs nothing, with the drops first.
 pub fn Prices.best_moves(self) -> List<Move> {
   claim not result.is_empty()
-  claim result.has(:stop) == (@stop == 0)
-  claim every slice: Slice { result.has(:drop(slice)) == (@drops.get(Int(slice)) == 0) }
+  claim result.has(:stop) == (@of(:stop) == 0)
+  claim every slice: Slice {
+    result.has(:drop(slice)) == (not @drops.is_empty() and @of(:drop(slice)) == 0)
+  }
 
   var best = List<Move>()
   for i, cost in @drops {
+    invariant not best.has(:stop) and every slice: Slice {
+      best.has(:drop(slice)) == (Int(slice) < i and @drops[Int(slice)] == 0)
+    }
+
     if cost == 0 { best.push(:drop(Slice.all[i])) }
   }
 

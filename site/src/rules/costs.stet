@@ -21,7 +21,11 @@ pub data Costs { points: [Int; 4] } where points.all(cost => cost >= 0)
 
 pub fn Costs.of(self, cause: Cause) -> Int { @points[Int(cause)] }
 
-pub fn Costs.total(self) -> Int { @points.sum() }
+pub fn Costs.total(self) -> Int {
+  claim result == @of(:slices) + @of(:going_on) + @of(:stopping) + @of(:bet)
+
+  @points.sum()
+}
 
 // This is none if the play was close to best.
 pub fn Costs.biggest(self) -> Cause? {
@@ -43,7 +47,11 @@ pub fn Costs.biggest(self) -> Cause? {
 // A move that was made, and what each move would have cost just before it.
 pub data Turn { move: Move, prices: Prices }
 
-pub fn Turn.cost(self) -> Int { @prices.of(@move) }
+pub fn Turn.cost(self) -> Int {
+  claim result >= 0 and (result == 0) == @prices.best_moves().has(@move)
+
+  @prices.of(@move)
+}
 
 pub fn Turn.cause(self) -> Cause {
   if @move == :stop { return :stopping }
