@@ -101,6 +101,8 @@ await check("a drop with advice", dropLimit, () => drop(true));
 socket.close();
 server.close();
 chromium.kill();
-await once(chromium, "exit");
-fs.rmSync(profile, { recursive: true, force: true, maxRetries: 5 });
+
+// Its helpers write to the profile after it exits, and "close" waits for them too.
+await once(chromium, "close");
+await fs.promises.rm(profile, { recursive: true, force: true, maxRetries: 10 });
 process.exit();
