@@ -79,9 +79,16 @@ A move is a drop or the final stop. Its **cost** is best play's average from jus
 
 Nothing about best play is saved. The page works out a level's plan when it first needs it, which at faint luck takes about a quarter of a second on a desktop. That happens as a screen opens, a bet is placed, the cat is asked or the luck is chosen in practice, and never on a drop. With 2,000 breakfasts at faint luck, every screen has to open within two seconds, and test/two_thousand.mjs times that.
 
+## Copying the cat
+
+While a bet is being spread, **Copy the cat** sets the six sliders to the cat's bet on the falls so far. That's the bet that the cat is scored on, so it adds up to 100% even when the odds that are shown don't. It spends no crumb and places nothing.
+
+- **The sliders then behave as if they'd been set by hand,** from the biggest share to the smallest, and from Alfie to Fred among equal shares. So the biggest share is the first to give way, and "Even it out" clears the copy. A copy doesn't follow later falls.
+- **Copying counts as asking the cat.** The cat's bet gives the odds away, and on the charts it would pass for the player's own judgment. So if the cat hasn't been asked, the button asks first. A yes makes the breakfast practice and then copies, and a no changes nothing. The ticket didn't say what an unasked cat should do, so this is the owner's to confirm.
+
 ## On a phone
 
-At 390 by 750, the whole table fits without scrolling, unless the warning about an unreadable save is showing. A slice with more than ten drops gets smaller marks. Each breakfast in the list takes two lines, under a header that's folded the same way.
+At 390 by 750, the whole table fits without scrolling, with every button's label whole, unless the warning about an unreadable save is showing. A slider's figure stands clear of the cat's odds. A slice with more than ten drops gets smaller marks. Each breakfast in the list takes two lines, under a header that's folded the same way.
 
 ## What the brief left open
 
