@@ -2,8 +2,11 @@
 import json { Json }
 import ./bet { Bet }
 import ./breakfast { Breakfast }
+import ./evidence
 import ./falls { Seen }
+import ./honesty
 import ./round { Round }
+import ./spread { Spread }
 import ./toast { Luck, Roll, Slice }
 
 // Between a bet and the next deal there's no round, and the table shows the last breakfast.
@@ -58,6 +61,17 @@ pub fn Game.is_practice(self) -> Bool {
   }
 
   @round?.is_practice else @breakfasts[@breakfasts.size - 1].is_practice
+}
+
+// The cat's bet on the falls so far, for the player to copy.
+pub fn Game.bet_to_copy(self) -> Bet? {
+  // It gives the odds away, so it's offered only in a round that's already practice.
+  claim (result is not none) == @is_cat_asked()
+  claim if result is some(bet) and @round is some(round) { bet == round.settle(bet).cat_bet() }
+  claim never panics
+
+  round = try @round
+  if round.is_practice { honesty.honest_bet(evidence.odds(round.seen)) } else { none }
 }
 
 pub fn Game.can_deal(self) -> Bool { (@round?.seen.falls.size else 0) == 0 }
@@ -170,6 +184,16 @@ pub proof fn the_screens_are_told_no_secret(one: Game, other: Game) {
   claim one.is_playing() == other.is_playing()
     and one.seen() == other.seen()
     and one.is_practice() == other.is_practice()
+    and one.bet_to_copy() == other.bet_to_copy()
     and one.can_deal() == other.can_deal()
     and one.progress() == other.progress()
+}
+
+// A copy that's placed as it is scores what the cat scores, and never reaches the charts.
+pub proof fn a_copy_ties_with_the_cat(game: Game, round: Round, copied: Bet) {
+  require game.round == round and game.bet_to_copy() == copied
+
+  spec breakfast = round.settle(Spread.of(copied).bet())
+  claim breakfast.bet == breakfast.cat_bet() and breakfast.score() == breakfast.cat_score()
+  claim breakfast.is_practice
 }

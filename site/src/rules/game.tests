@@ -48,6 +48,15 @@ test "asking the cat marks that breakfast as practice, and not the next" {
   expect game.breakfasts.map(breakfast => breakfast.is_practice) == [true, false]
 }
 
+test "the cat's bet can be copied from when it's asked until the bet is placed" {
+  var game = after_two_drops()
+  expect game.bet_to_copy() is none
+  game.ask_the_cat()
+  expect game.bet_to_copy() == Bet { shares: [7, 7, 7, 65, 7, 7] }
+  game.settle(mostly_dot)
+  expect game.bet_to_copy() is none
+}
+
 test "forgetting keeps the cat asked before the bet, and starts unasked after it" {
   var game = Game(:sneaky, :dot)
   game.ask_the_cat()

@@ -15,6 +15,33 @@ pub type Spread { pins: List<Pin> } where pins.size < slice_count
 
 pub fn Spread.even() -> Spread { Spread { pins: [] } }
 
+// The spread that's left by setting all six shares, from the biggest to the smallest, and from
+// Alfie to Fred among equals. The first to be set is free again by the end.
+pub fn Spread.of(bet: Bet) -> Spread {
+  claim result.bet() == bet
+  claim never panics
+
+  // The sort is stable, so equal shares stay in the slices' order.
+  order = Slice.all.sorted_by(slice => -bet.on(slice))
+  pins = List.filled_by(slice_count - 1, age => {
+    slice = order[slice_count - 1 - age]
+    Pin { slice, percent: bet.on(slice) }
+  })
+
+  spread = Spread { pins }
+  proof five_shares_fix_the_sixth(spread, bet)
+  spread
+}
+
+proof fn five_shares_fix_the_sixth(spread: Spread, bet: Bet) {
+  require spread.pins.size == slice_count - 1
+  require every pin in spread.pins { pin.percent == bet.on(pin.slice) }
+  claim spread.bet() == bet
+
+  prove spread.pins.sum(pin => pin.percent) <= 100
+  prove every pin in spread.pins { spread.bet().on(pin.slice) == bet.on(pin.slice) }
+}
+
 pub fn Spread.is_even(self) -> Bool { @pins.is_empty() }
 
 // One slice always has to be free to take what's left, so a sixth pin frees the oldest.
@@ -105,4 +132,19 @@ test "the share that was just set is what was asked for" (
   percent: Percent,
 ) {
   expect spread_of(earlier + [(slice, percent)]).bet().on(slice) == percent
+}
+
+test "a whole bet is spread as if by hand, from the biggest share down and then from Alfie on" (
+  earlier: List<(Slice, Percent)>,
+  wanted: List<(Slice, Percent)>,
+) {
+  target = spread_of(wanted).bet()
+  var by_hand = spread_of(earlier)
+  for percent in reverse 0..=100 {
+    for slice in Slice.all {
+      if target.on(slice) == percent { by_hand.set(slice, percent) }
+    }
+  }
+
+  expect Spread.of(target) == by_hand and by_hand.bet() == target
 }
