@@ -18,6 +18,7 @@ pub live is_playing = @slot.value.is_playing()
 pub live breakfasts = @slot.value.breakfasts
 pub live seen = @slot.value.seen()
 pub live is_practice = @slot.value.is_practice()
+pub live bet_to_copy = @slot.value.bet_to_copy()
 pub live can_deal = @slot.value.can_deal()
 pub live progress = @slot.value.progress()
 pub live is_unreadable = @slot.is_unreadable

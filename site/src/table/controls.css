@@ -25,4 +25,8 @@ button, .button { height: 44px }
   .buttons { width: 100% }
   .buttons > * { flex: 1; padding-inline: 8px }
   .primary { min-width: 0 }
+
+  /* There's no room for a second row, so a label that doesn't fit takes two lines. */
+  .crowded { flex-wrap: nowrap; gap: 5px }
+  .crowded > * { flex: auto; padding: 0 4px; font-size: .86rem; line-height: 1.1; white-space: normal }
 }

@@ -14,6 +14,10 @@ fn ask_the_cat() {
   }
 }
 
+fn copy_the_cat() {
+  if saved.bet_to_copy is some(bet) { draft.set_all(bet) }
+}
+
 pub view WhileDropping(seen: Seen) {
   fn stop() {
     draft.open()
@@ -37,9 +41,10 @@ pub view WhileBetting(seen: Seen) {
 
   <footer>
     <Crumbs seen={seen}/>
-    <div class="buttons">
+    <div class="buttons crowded">
       <button disabled={seen.crumbs_left() == 0} on.click={draft.close()}>"Keep dropping"</button>
       <button disabled={draft.is_even} on.click={draft.even_out()}>"Even it out"</button>
+      <button disabled={not saved.is_practice} on.click={copy_the_cat()}>"Copy the cat"</button>
       <MainButton on.press={place_bet()}>"Place bet"</MainButton>
     </div>
   </footer>

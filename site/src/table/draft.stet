@@ -1,5 +1,6 @@
 // The bet that's being made. It outlasts a look at another screen, but isn't saved until it's
 // placed.
+import ../rules/bet { Bet }
 import ../rules/spread { Percent, Spread }
 import ../rules/toast { Slice }
 
@@ -15,6 +16,8 @@ pub fn open() { @is_open = true }
 pub fn close() { @is_open = false }
 
 pub fn set(slice: Slice, percent: Percent) { @spread.set(slice, percent) }
+
+pub fn set_all(shares: Bet) { @spread = Spread.of(shares) }
 
 pub fn even_out() { @spread = Spread.even() }
 

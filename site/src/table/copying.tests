@@ -1,0 +1,153 @@
+// "Copy the cat". The figures in the first six tests are the owner's.
+import test_tabs { BrowserTab, css }
+import ../die { Die }
+import ../helpers { butter_down, butter_up, down, open_with, saved_game, up }
+import ../rules/falls { Fall }
+import ../rules/game { Game }
+import ../rules/toast { Luck, Slice }
+
+// A slice that's dropped on the page lands butter down.
+type ButteredDie {}
+
+ButteredDie is Die {
+  fn throw(self, _faces: Int) -> Int { butter_down }
+}
+
+with test_tabs, Die = ButteredDie {}
+
+const even: List<Int> = [17, 17, 17, 17, 16, 16]
+
+// Bea is the unlucky slice.
+fn game_after(falls: [Fall], luck: Luck = :sneaky, is_asked: Bool = true) -> Game {
+  var game = Game(luck, :bea)
+  if is_asked { game.ask_the_cat() }
+  for fall in falls {
+    game.drop(fall.slice, if fall.landing == :butter_down { butter_down } else { butter_up })
+  }
+
+  game
+}
+
+fn bea_down(times: Int) -> List<Fall> { List.filled(times, down(:bea)) }
+
+fn open_bet(game: Game) -> BrowserTab {
+  tab = open_with(game)
+  tab.click("Stop and bet")
+  tab
+}
+
+fn sliders(tab: BrowserTab) -> List<Int> {
+  shares = Slice.all.map(it => tab.value("Bet on {it.label}").to_int() else panic("not a share"))
+  expect tab.texts(css(".stick.butter")) == shares.map(share => "{share}%")
+  shares
+}
+
+fn odds(tab: BrowserTab) -> Text { tab.texts(css(".stick.evidence")).join(" ") }
+
+fn scores(tab: BrowserTab) -> List<Text> { tab.texts(css(".score strong")) }
+
+test "a copy spends and places nothing, and once placed it scores what the cat scores" {
+  game = game_after(bea_down(2))
+  tab = open_bet(game)
+  tab.click("Copy the cat")
+
+  expect odds(tab) == "7% 64% 7% 7% 7% 7%" and sliders(tab) == [7, 65, 7, 7, 7, 7]
+  expect tab.texts(css(".payout b")) == ["3,465", "9,265", "3,465", "3,465", "3,465", "3,465"]
+  expect tab.texts(css(".crumbs")) == ["22 crumbs left"] and saved_game(tab) == game
+
+  tab.click("Place bet")
+  expect scores(tab) == ["10,365 points", "10,365 points"]
+  expect tab.is_visible("Well judged. You put 65% on Bea, and the evidence supported 64%.")
+  tab.click("See the replay")
+  expect tab.texts(css(".account .cost dt"))[3] == "Your bet"
+  expect tab.texts(css(".account .cost dd"))[3] == "0"
+}
+
+test "a copy replaces what was set, and its biggest share is the first to give way" {
+  tab = open_bet(game_after(bea_down(2) + [down(:dot), up(:alfie)]))
+  tab.type("Bet on Fred", "90")
+  tab.click("Copy the cat")
+  expect odds(tab) == "2% 59% 7% 20% 7% 7%" and sliders(tab) == [2, 59, 7, 20, 6, 6]
+
+  tab.type("Bet on Dot", "30")
+  expect sliders(tab) == [2, 49, 7, 30, 6, 6]
+  tab.click("Copy the cat")
+  tab.type("Bet on Bea", "70")
+  expect sliders(tab) == [2, 70, 7, 9, 6, 6]
+
+  tab.click("Place bet")
+  expect saved_game(tab).breakfasts[0].bet.shares == [2, 70, 7, 9, 6, 6]
+}
+
+test "a second press leaves a copy as it is" {
+  tab = open_bet(game_after(bea_down(5)))
+  for _ in 0..2 {
+    tab.click("Copy the cat")
+    expect sliders(tab) == [1, 98, 1, 0, 0, 0]
+  }
+
+  tab.click("Place bet")
+  expect scores(tab) == ["10,947 points", "10,947 points"]
+  expect tab.texts(css(".lesson")) == ["That was close to best play."]
+}
+
+test "a copy doesn't follow later falls, and can be evened out" {
+  tab = open_bet(game_after(bea_down(2)))
+  for button in ["Copy the cat", "Keep dropping", "Drop Bea", "Stop and bet"] { tab.click(button) }
+  expect odds(tab) == "3% 84% 3% 3% 3% 3%" and sliders(tab) == [7, 65, 7, 7, 7, 7]
+
+  tab.click("Copy the cat")
+  expect sliders(tab) == [3, 85, 3, 3, 3, 3]
+  tab.click("Even it out")
+  expect sliders(tab) == even
+}
+
+test "with nothing to tell the slices apart, the copy is even" {
+  all_up = List.filled_by(36, n => up(Slice.all[n % 6]))
+  for (game, crumbs) in [(game_after([]), 24), (game_after(all_up, luck: :faint), 0)] {
+    tab = open_bet(game)
+    tab.type("Bet on Cyril", "100")
+    tab.click("Copy the cat")
+
+    expect sliders(tab) == even and tab.texts(css(".crumbs")) == ["{crumbs} crumbs left"]
+  }
+}
+
+test "a copy isn't carried into the next breakfast" {
+  tab = open_bet(game_after([up(:alfie), up(:alfie)] + bea_down(4), luck: :blatant))
+  tab.click("Copy the cat")
+  expect sliders(tab) == [0, 99, 1, 0, 0, 0]
+  tab.click("Place bet")
+  expect scores(tab) == ["10,599 points", "10,599 points"]
+
+  for button in ["Next breakfast", "Stop and bet"] { tab.click(button) }
+  expect sliders(tab) == even
+}
+
+test "of two equal shares in a copy, the one nearer to Alfie gives way first" {
+  tab = open_bet(game_after([down(:edie), down(:bea)]))
+  tab.click("Copy the cat")
+  expect sliders(tab) == [10, 30, 10, 10, 30, 10]
+  tab.type("Bet on Fred", "50")
+
+  expect sliders(tab) == [10, 0, 10, 10, 20, 50]
+}
+
+fn expect_whole_labels(tab: BrowserTab) {
+  bar = tab.bounding_box(css(".buttons"))
+  boxes = tab.bounding_boxes(css(".buttons button"))
+  labels = tab.texts(css(".buttons button"))
+
+  expect labels == ["Keep dropping", "Even it out", "Copy the cat", "Place bet"]
+  expect labels.all(label => not tab.overflows_horizontally(label))
+  expect not tab.overflows_horizontally(css(".buttons")) and boxes.all(box => box.y == bar.y)
+}
+
+test "on a phone the four buttons share a row, with their labels whole" {
+  set_time_limit(2m)
+  tab = open_bet(game_after(bea_down(2)))
+  for width in [390, 360, 320] {
+    tab.resize(width, 750)
+    expect_whole_labels(tab)
+  }
+}
