@@ -55,6 +55,10 @@ view Betting() {
       <li>"Each share costs half its square, so a share of 60% costs 1,800."</li>
       <li>"Each crumb that you kept wins {crumb_points}."</li>
     </ul>
+    <p>
+      <b>"Copy the cat"</b>
+      " sets the sliders to the cat's bet on the falls so far, for you to adjust or place. That counts as asking the cat, so the breakfast is practice."
+    </p>
   </section>
 }
 

@@ -36,3 +36,11 @@ test "the help explains par and the four costs" {
     "Your bet: what it gave up on average, beside the cat's.",
   ]
 }
+
+test "the help says what copying the cat does, and that it's practice" {
+  tab = open_tab("/help")
+
+  expect tab.is_visible(
+    "Copy the cat sets the sliders to the cat's bet on the falls so far, for you to adjust or place. That counts as asking the cat, so the breakfast is practice."
+  )
+}

@@ -6,16 +6,23 @@ import ../rules/falls { Seen }
 import ../saved
 import ./draft
 
-fn ask_the_cat() {
+const what_asking_does = "The cat will show the odds and name the best moves after every drop. This breakfast then counts as practice, and stays off your charts."
+
+fn ask_the_cat(detail: Str = what_asking_does, accept: Str = "Show the odds") {
   asked_at = saved.progress
-  detail = "The cat will show the odds and name the best moves after every drop. This breakfast then counts as practice, and stays off your charts."
-  if await dialog.confirm("Ask the cat?", detail: detail, accept: "Show the odds") {
+  if await dialog.confirm("Ask the cat?", detail: detail, accept: accept) {
     saved.ask_the_cat(asked_at)
   }
 }
 
 fn copy_the_cat() {
-  if saved.bet_to_copy is some(bet) { draft.set_all(bet) }
+  if not saved.is_practice {
+    detail = "To copy the cat's bet, you have to ask it. {what_asking_does}"
+    await ask_the_cat(detail: detail, accept: "Ask and copy")
+  }
+
+  // If another tab has moved meanwhile, the bet that this was meant for has been cleared.
+  if draft.is_open and saved.bet_to_copy is some(bet) { draft.set_all(bet) }
 }
 
 pub view WhileDropping(seen: Seen) {
@@ -44,7 +51,7 @@ pub view WhileBetting(seen: Seen) {
     <div class="buttons crowded">
       <button disabled={seen.crumbs_left() == 0} on.click={draft.close()}>"Keep dropping"</button>
       <button disabled={draft.is_even} on.click={draft.even_out()}>"Even it out"</button>
-      <button disabled={not saved.is_practice} on.click={copy_the_cat()}>"Copy the cat"</button>
+      <button on.click={await copy_the_cat()}>"Copy the cat"</button>
       <MainButton on.press={place_bet()}>"Place bet"</MainButton>
     </div>
   </footer>

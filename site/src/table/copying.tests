@@ -1,7 +1,9 @@
 // "Copy the cat". The figures in the first six tests are the owner's.
-import test_tabs { BrowserTab, css }
+import json
+import test_tabs { BrowserTab, css, open_tab, role }
 import ../die { Die }
 import ../helpers { butter_down, butter_up, down, open_with, saved_game, up }
+import ../rules/bet { Bet }
 import ../rules/falls { Fall }
 import ../rules/game { Game }
 import ../rules/toast { Luck, Slice }
@@ -131,6 +133,89 @@ test "of two equal shares in a copy, the one nearer to Alfie gives way first" {
   tab.type("Bet on Fred", "50")
 
   expect sliders(tab) == [10, 0, 10, 10, 20, 50]
+}
+
+test "an unasked cat gives nothing away unless the player says yes" {
+  game = game_after(bea_down(2), is_asked: false)
+  tab = open_bet(game)
+  tab.type("Bet on Fred", "90")
+  before = tab.screen()
+  tab.click("Copy the cat")
+  expect tab.has_text(role(:dialog), "This breakfast then counts as practice")
+  expect tab.texts(css(".stick")) == ["2%", "2%", "2%", "2%", "2%", "90%"]
+  tab.click("Cancel")
+
+  expect tab.screen() == before and saved_game(tab) == game
+}
+
+test "a yes copies the bet, and keeps that breakfast off the charts" {
+  tab = open_bet(game_after(bea_down(2), is_asked: false))
+  for button in ["Copy the cat", "Ask and copy"] { tab.click(button) }
+  expect odds(tab) == "7% 64% 7% 7% 7% 7%" and sliders(tab) == [7, 65, 7, 7, 7, 7]
+  expect saved_game(tab) == game_after(bea_down(2))
+
+  for button in ["Place bet", "Your charts"] { tab.click(button) }
+  expect tab.texts(css("tbody td"))[0] == "Replay 1 practice"
+  expect tab.count(css(".gap, .figures, .value")) == 0
+}
+
+test "with no crumbs left and no way back to the drops, the cat can still be asked and copied" {
+  luck = each(Luck.blatant, Luck.sneaky, Luck.faint)
+  tab = open_bet(game_after(bea_down(luck.crumbs), luck: luck, is_asked: false))
+  expect tab.is_disabled("Keep dropping")
+  for button in ["Copy the cat", "Ask and copy"] { tab.click(button) }
+  expect sliders(tab) == [0, 100, 0, 0, 0, 0]
+
+  tab.click("Place bet")
+  expect scores(tab) == ["10,000 points", "10,000 points"]
+}
+
+test "the cat can be asked and copied when the browser can't save" {
+  tab = open_bet(game_after(bea_down(2), is_asked: false))
+  tab.set_storage_full(true)
+  for button in ["Copy the cat", "Ask and copy", "Place bet"] { tab.click(button) }
+
+  expect scores(tab) == ["10,365 points", "10,365 points"]
+  expect tab.texts(css("h1")) == ["Breakfast 1, for practice"]
+}
+
+test "a yes copies nothing into a round that another tab dealt after the question" {
+  set_time_limit(2m)
+  (is_heard, is_asked) = (each(true, false), each(true, false))
+  var game = game_after(bea_down(2), is_asked: false)
+  tab = open_bet(game)
+  tab.click("Copy the cat")
+  game.settle(Bet { shares: [100, 0, 0, 0, 0, 0] })
+  game.deal(:sneaky, :dot)
+  game.drop(:dot, butter_down)
+  if is_asked { game.ask_the_cat() }
+  tab.store(:local, "game", json.encode(game), is_heard: is_heard)
+  for button in ["Ask and copy", "Stop and bet"] { tab.click(button) }
+
+  expect saved_game(tab) == game and sliders(tab) == even
+}
+
+test "a drop in another tab clears a copy, even one that's still being asked for" {
+  first = open_bet(game_after(bea_down(1), is_asked: false))
+  second = open_tab("/")
+  first.click("Copy the cat")
+  second.click("Drop Bea")
+  for button in ["Ask and copy", "Stop and bet"] { first.click(button) }
+  expect sliders(first) == even
+
+  first.click("Copy the cat")
+  expect sliders(first) == [7, 65, 7, 7, 7, 7]
+  second.click("Drop Bea")
+  first.click("Stop and bet")
+  expect sliders(first) == even
+}
+
+test "a copy that missed a fall isn't placed" {
+  tab = open_bet(game_after(bea_down(2)))
+  tab.store(:local, "game", json.encode(game_after(bea_down(3))), is_heard: false)
+  for button in ["Copy the cat", "Place bet"] { tab.click(button) }
+
+  expect saved_game(tab) == game_after(bea_down(3))
 }
 
 fn expect_whole_labels(tab: BrowserTab) {
