@@ -1,5 +1,5 @@
 import json
-import test_tabs { BrowserTab, css, open_tab }
+import test_tabs { BoundingBox, BrowserTab, css, open_tab }
 import ../helpers { open_with, saved_game, seven_drops }
 import ../rules/bet { Bet }
 import ../rules/game { Game }
@@ -180,5 +180,48 @@ test "what a bet would pay covers no stain and no tally" {
       (tab.bounding_boxes(css(".payout")), tab.bounding_boxes(css(".stains, .tally")))
     expect payouts.size == 6 and others.size == 12
     expect payouts.all(payout => others.all(other => not payout.overlaps(other)))
+  }
+}
+
+// Whether there are three pixels between two boxes, across or down.
+fn are_apart(one: BoundingBox, other: BoundingBox) -> Bool {
+  not other.overlaps(BoundingBox {
+    x: one.x - 3.0,
+    y: one.y - 3.0,
+    width: one.width + 6.0,
+    height: one.height + 6.0,
+  })
+}
+
+fn expect_figures_apart(tab: BrowserTab) {
+  (yours, cats) = (tab.bounding_boxes(css(".butter b")), tab.bounding_boxes(css(".evidence b")))
+  expect yours.size == 6 and cats.size == 6
+  expect yours.all(one => cats.all(other => are_apart(one, other)))
+}
+
+test "on a phone, a share's figure stands clear of the cat's odds on either side" {
+  set_time_limit(3m)
+  tab = open_tab("/")
+  tab.set_reduced_motion(true)
+  tab.resize(390, 750)
+
+  // Bea's odds are 17%, 64% and then >99%, which is the widest figure.
+  for (downs, slice, percent) in [
+    (0, "Bea", "17"),
+    (2, "Bea", "60"),
+    (9, "Cyril", "99"),
+    (9, "Cyril", "100"),
+    (9, "Bea", "100"),
+  ] {
+    var game = Game(:sneaky, :bea)
+    game.ask_the_cat()
+    for _ in 0..downs { game.drop(:bea, helpers.butter_down) }
+
+    tab.store(:local, "game", json.encode(game))
+    tab.click("Stop and bet")
+    tab.type("Bet on {slice}", percent)
+    expect_figures_apart(tab)
+    tab.click("Place bet")
+    expect_figures_apart(tab)
   }
 }

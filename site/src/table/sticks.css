@@ -90,3 +90,20 @@ input::-moz-range-thumb { width: 76px; height: 24px; border: 0; opacity: 0 }
   .payout { padding: 0 4px; font-size: .72rem; line-height: 1.15; text-align: center }
   .payout span { display: block; font-size: .62rem }
 }
+
+/* Where a share stands beside the cat's odds, a figure that's wider than its stick grows away from
+   the other one, so the gap between them stays. */
+@media (max-width: 640px) {
+  .sticks:has(.butter):has(.evidence) {
+    inset-inline: 3px;
+    gap: 4px;
+
+    .track { flex-basis: 46px }
+    .stick b { min-width: 100%; translate: none; text-align: center }
+    .butter b { right: 0; left: auto }
+    .evidence b { left: 0 }
+    .slider b { font-size: .8rem }
+    .slider.full b { font-size: .66rem }
+    .slider .stick::before { inset-inline: -3px }
+  }
+}

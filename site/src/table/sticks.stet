@@ -12,7 +12,7 @@ pub view BetSlider(bet: Bet, slice: Slice, on.set: Percent) {
   live share: Percent = bet.on(slice)
   live payout = bet.payout(slice).with_commas()
 
-  <div class="track slider">
+  <div class="track slider" class.full={@share == 100}>
     <div class="stick butter" style.height="{@share}%"><b>"{@share}%"</b></div>
     <input
       type="range"
