@@ -56,7 +56,7 @@
 }
 
 @media (max-width: 640px) {
-  .rain-cloud { bottom: 58% }
+  .rain-cloud { bottom: 53% }
 }
 
 @keyframes rain {

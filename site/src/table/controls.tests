@@ -225,3 +225,20 @@ test "on a phone, a share's figure stands clear of the cat's odds on either side
     expect_figures_apart(tab)
   }
 }
+
+test "the cat's bubble is clear of the rain cloud, even with a long remark" {
+  set_time_limit(3m)
+  tab = open_tab("/")
+  for unlucky in [Slice.edie, :fred] {
+    tab.store(:local, "game", json.encode(Game(:sneaky, unlucky)))
+    _ = helpers.place_bet(tab)
+    for (width, height) in [(1280, 800), (900, 800), (700, 800), (390, 750)] {
+      tab.resize(width, height)
+      cloud = tab.bounding_box(css(".{unlucky.name} .rain-cloud"))
+      expect not cloud.overlaps(tab.bounding_box(css(".bubble")))
+    }
+
+    tab.resize(1280, 800)
+    expect tab.bounding_box(css(".page")).height <= 800.0
+  }
+}

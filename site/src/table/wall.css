@@ -50,8 +50,7 @@ h1 { margin: 0 0 4px; font-size: 1.25rem }
 .segmented button { flex: 1 }
 .segmented button[aria-pressed="true"] { opacity: 1; font-weight: 700 }
 
-/* A tall bubble is in front of the rain cloud, which would otherwise cover its last line. */
-.bubble { z-index: 3; border-radius: 18px }
+.bubble { z-index: 1; border-radius: 18px }
 .bubble strong { font: 700 1.25rem/1.2 var(--font-heading) }
 .bubble p { margin: 4px 0 0 }
 .lesson { color: var(--cat); font-weight: 700 }
@@ -65,6 +64,11 @@ h1 { margin: 0 0 4px; font-size: 1.25rem }
   height: 20px;
   background: inherit;
   clip-path: polygon(0 70%, 100% 0, 100% 100%);
+}
+
+/* The rain cloud rises this far up the wall, so the bubble makes way for it. */
+@media (min-width: 641px) {
+  :global(.kitchen:has(.rain-cloud)) .bubble { margin-bottom: calc(.44 * var(--toast) + 14px) }
 }
 
 /* The cat's row keeps its height, so that the plates don't move from under a finger. */
