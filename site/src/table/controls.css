@@ -29,4 +29,7 @@ button, .button { height: 44px }
   /* There's no room for a second row, so a label that doesn't fit takes two lines. */
   .crowded { flex-wrap: nowrap; gap: 5px }
   .crowded > * { flex: auto; padding: 0 4px; font-size: .86rem; line-height: 1.1; white-space: normal }
+
+  /* Nor is there room for the spinner that a button gets while its question is open. */
+  .crowded > ::before { content: none }
 }

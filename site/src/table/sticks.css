@@ -95,7 +95,6 @@ input::-moz-range-thumb { width: 76px; height: 24px; border: 0; opacity: 0 }
    the other one, so the gap between them stays. */
 @media (max-width: 640px) {
   .sticks:has(.butter):has(.evidence) {
-    inset-inline: 3px;
     gap: 4px;
 
     .track { flex-basis: 46px }
