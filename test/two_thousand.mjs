@@ -83,6 +83,17 @@ async function drop(is_practice) {
     ${shows(".bea .tally .mark")} ${painted} return performance.now() - start;`);
 }
 
+// Every crumb has gone on Bea, so the cat bets it all on her.
+async function copy() {
+  const seen = { luck: "faint", falls: Array(36).fill(2) };
+  await save({ breakfasts, round: { ...round(true), seen } });
+  await open("/", ".plate");
+  return inPage(`document.querySelector("#main-button").click(); ${shows(".slider")} ${painted}
+    const buttons = [...document.querySelectorAll("button")], start = performance.now();
+    buttons.find((button) => button.textContent === "Copy the cat").click();
+    ${shows(".bea .slider.full")} ${painted} return performance.now() - start;`);
+}
+
 async function check(name, limit, measure) {
   const best = Math.min(await measure(), await measure(), await measure());
   console.log(`${name}: ${best.toFixed(0)} ms, where the limit is ${limit}`);
@@ -97,6 +108,7 @@ await check("a replay", openLimit, () => open("/breakfasts/2000", ".account"));
 await check("the help", openLimit, () => open("/help", ".par"));
 await check("a drop", dropLimit, () => drop(false));
 await check("a drop with advice", dropLimit, () => drop(true));
+await check("a copy of the cat's bet", dropLimit, copy);
 
 socket.close();
 server.close();
