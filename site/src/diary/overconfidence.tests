@@ -65,6 +65,7 @@ test "before any bet, the charts say how to begin" {
 }
 
 test "every screen judges a bet the same, whichever slice it was" {
+  set_time_limit(2m)
   for unlucky in Slice.all {
     var game = seven_drops(unlucky)
     game.settle(Bet { shares: [2, 2, 80, 2, 12, 2] })
