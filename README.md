@@ -6,7 +6,7 @@ Six slices of toast look alike, but one lands butter side down more often than t
 2. **Stop and bet** whenever you like, by spreading 100% across the slices. A bet pays up to 10,000 points by Brier's rule, and each crumb that you kept adds 50.
 3. **See the replay** of what the evidence supported after each drop, what each move cost beside best play, and how much of your score was luck. **Your charts** show your overconfidence and those costs over all your breakfasts.
 
-The cat sees the same falls, bets just what they support, and is scored beside you. You can ask it for the odds and the best moves during a round, which makes that breakfast practice and keeps it off the charts.
+The cat sees the same falls, bets just what they support, and is scored beside you. You can ask it for the odds and the best moves during a round, and copy its bet. Asking makes that breakfast practice, and keeps it off the charts.
 
 It's written in Stet, whose pages are experimental, and it has been tried only in Chromium.
 
@@ -30,6 +30,7 @@ A host has to serve it at the top of a site, and answer addresses such as /chart
 | Nothing gives the unlucky slice away before the bet. | What saved.stet tells the screens about a round is the same whichever slice is unlucky, given the same falls. No other file can read the browser's storage, and none can settle a copy of the round or drop from one. | That the table's words, elements and styles are the same for all six slices, from the deal to the last crumb, and that the odds and the best moves are hidden unless you ask the cat. |
 | Honest bets give the best expected result. | For a belief in whole percents, every other bet is strictly worse on average. For a finer belief, no bet beats that belief rounded to whole percents, which is how the cat bets the evidence. A score is the payout plus a crumb bonus that doesn't depend on the bet, and the cat's is worked out in the same way. A bet always adds up to 100% and pays from 0 to 10,000, and a round is scored once. | That the payouts and scores that are shown are those of the bet, and that a replay quotes the shares that were bet. |
 | You bet the shares that you set. | The share that was just set is the share in the bet. Setting one forgets no other until five are set, and then at most one. No share that's remembered gets more than was asked, and each gets exactly that if they add up to 100% or less. | That each slider sets its own share, that the other slices split the rest evenly, and that the bet on the sliders is the one that's placed. |
+| A copied bet is the one that the cat is scored on. | After any falls, the bet that's offered for copying is the cat's, and spreading it over the six shares changes none of them. Placed with no more falls, it scores what the cat scores. It's offered exactly when the cat has been asked, so that breakfast is practice. | That the button puts that bet on the sliders and does nothing else, that it asks an unasked cat first, that the sliders then give way as if set by hand, and that a copy neither follows later falls nor reaches another round. |
 | Practice stays off the charts. | Asking the cat marks the round as practice, and the mark lasts through every move until the bet, including a change of luck, and then stays on that breakfast. No other move turns a breakfast into practice, so the next one starts unasked. The list that the charts are drawn from has each of the other breakfasts at the chosen level once, under its own number, and no practice. Practice moves neither total against the cat. | That the odds and the advice stay in view, that the charts are drawn from that list, and that a level narrows the other figures and the list of replays. |
 | A move is for the round that you were shown. | A drop or a yes to the cat is made only after a check that the round is the same, and a tab that's up to date passes it. | That the check turns away any other round, and that a deal and a bet are checked too. |
 | Luck doesn't sway how a bet is judged. | A bet's overconfidence, its verdict and its cost beside the cat's are the same whichever slice turns out to be unlucky. That cost is never below zero. | The figures and verdicts themselves, the charts' averages, and that each screen shows them whichever slice it was. |
@@ -77,7 +78,7 @@ A move is a drop or the final stop. Its **cost** is best play's average from jus
 - **The charts** average each cost, with halves going up, and name the biggest of those rounded averages in the same way. They draw the costs of the last 30 breakfasts. With twenty or more, they compare the average total cost of the last ten with the ten before. Practice stays out.
 - **A choice of All, Blatant, Sneaky or Faint** narrows every figure and chart there, and the list. It starts at All each time that the charts are opened. Breakfasts keep their numbers, and "Forget every breakfast" forgets those of every level.
 
-Nothing about best play is saved. The page works out a level's plan when it first needs it, which at faint luck takes about a quarter of a second on a desktop. That happens as a screen opens, a bet is placed, the cat is asked or the luck is chosen in practice, and never on a drop. With 2,000 breakfasts at faint luck, every screen has to open within two seconds, and test/two_thousand.mjs times that.
+Nothing about best play is saved. The page works out a level's plan when it first needs it, which at faint luck takes about a quarter of a second on a desktop. That happens as a screen opens, a bet is placed, the cat is asked or the luck is chosen in practice, and never on a drop. With 2,000 breakfasts at faint luck, every screen has to open within two seconds, and test/two_thousand.mjs times that, along with a drop and a copy.
 
 ## Copying the cat
 
