@@ -20,35 +20,34 @@ A host has to serve it at the top of a site, and answer addresses such as /chart
 
 ## The rules that it keeps
 
+The proofs are about the game's rules and sums. **For every rule below, it's only tested that the controls make the right move, that the screens show the right result, and that the game is saved and read back.** The last column has what else is only tested.
+
 | Rule | Proved | Only tested |
 |-|-|-|
-| Each slice keeps its odds throughout a round. | Once a slice has been dropped, no move changes the unlucky slice or the stated odds, and only a bet ends the round. Every drop on the page uses a roll of the whole, fair die that's made for that move. The die has exactly the stated share of faces for each landing. The slice that's revealed is the one that was dealt. | That the slices land as often as the notice says, at each level of luck. |
-| Each round starts even. | Every round's unlucky slice is a fresh throw of a six-sided die. That covers the first round, the next one, a change of luck and forgetting. | That each of those deals comes out even, and that clearing the browser's data brings back no slice that was revealed. |
-| Each drop and each deal is settled by one fair throw. | Each throw of the page's die is one of the browser's random numbers, just as it came, and nothing else on the page draws any. No file but saved.stet can use its port. | That a drop or a deal throws just once, and goes by that throw. See "What catches a second throw". |
-| Tallies exactly match the drops. | While there are crumbs, a drop adds exactly one fall, for that slice, and with none it does nothing. No move changes or takes back a fall of the round. A slice's tally is the count of its falls, and the list that its marks are drawn from has the same counts. | That a press drops the right slice once, that the numbers, marks, stains and tumbling toast show those falls, and that a reload or a second tab takes back none. |
-| Probabilities use only the stated setup and the falls that were seen. | The odds are exactly what Bayes' rule gives from an even start, for the setup and the falls, and can be worked out for any round. A finished breakfast's odds use all of its falls, and each step of a replay just those up to it. A slice's percent is the nearest whole one. | That the screens show those odds, that none rules a slice in or out, and that they come true in simulated rounds. |
-| Nothing gives the unlucky slice away before the bet. | What saved.stet tells the screens about a round is the same whichever slice is unlucky, given the same falls. No other file can read the browser's storage, and none can settle a copy of the round or drop from one. | That the table's words, elements and styles are the same for all six slices, from the deal to the last crumb, and that the odds and the best moves are hidden unless you ask the cat. |
-| Honest bets give the best expected result. | For a belief in whole percents, every other bet is strictly worse on average. For a finer belief, no bet beats that belief rounded to whole percents, which is how the cat bets the evidence. A score is the payout plus a crumb bonus that doesn't depend on the bet, and the cat's is worked out in the same way. A bet always adds up to 100% and pays from 0 to 10,000, and a round is scored once. | That the payouts and scores that are shown are those of the bet, and that a replay quotes the shares that were bet. |
-| You bet the shares that you set. | The share that was just set is the share in the bet. Setting one forgets no other until five are set, and then at most one. No share that's remembered gets more than was asked, and each gets exactly that if they add up to 100% or less. | That each slider sets its own share, that the other slices split the rest evenly, and that the bet on the sliders is the one that's placed. |
-| A copied bet is the one that the cat is scored on. | After any falls, the bet that's offered for copying is the cat's, and spreading it over the six shares changes none of them. Placed with no more falls, it scores what the cat scores. It's offered exactly when the cat has been asked, so that breakfast is practice. | That the button puts that bet on the sliders and does nothing else, that it asks an unasked cat first, that the sliders then give way as if set by hand, and that a copy neither follows later falls nor reaches another round. |
-| Practice stays off the charts. | Asking the cat marks the round as practice, and the mark lasts through every move until the bet, including a change of luck, and then stays on that breakfast. No other move turns a breakfast into practice, so the next one starts unasked. The list that the charts are drawn from has each of the other breakfasts at the chosen level once, under its own number, and no practice. Practice moves neither total against the cat. | That the odds and the advice stay in view, that the charts are drawn from that list, and that a level narrows the other figures and the list of replays. |
-| A move is for the round that you were shown. | A drop or a yes to the cat is made only after a check that the round is the same, and a tab that's up to date passes it. | That the check turns away any other round, and that a deal and a bet are checked too. |
-| Luck doesn't sway how a bet is judged. | A bet's overconfidence, its verdict and its cost beside the cat's are the same whichever slice turns out to be unlucky. That cost is never below zero. | The figures and verdicts themselves, the charts' averages, and that each screen shows them whichever slice it was. |
-| A move is judged only by what you had seen before it. | Two rounds that are alike up to a move give it the same cost and the same best moves, however it landed and whatever came later. The four costs are the same whichever slice was unlucky. | That the screens show each move's own cost, from the plan for that breakfast's luck. |
-| No cost is below zero, and there's always a best move. | That holds of every move and of the four costs. The best moves are exactly those that cost 0, and none is a drop once the crumbs are gone. | That par and the costs are those of best play, and that working them out never fails. Every position that a round can reach is compared with an exact, slow model. |
-| The account adds up to your score. | Par, less the four costs, plus both parts of the luck, is exactly the score. Each move's cost is counted once, under the cause that the list below gives it. The biggest cost, each average and the last ten against the ten before follow the rules below. | How the luck is split, which breakfasts are averaged, and that the screens show those figures. |
-| A tie is read from its likeliest slices. | The favorites are exactly those slices, within a percent of the biggest share, that no other such slice beats by the odds. There's always at least one. | That they're picked by that breakfast's own odds, and that the verdict, the charts and the list all follow them. |
-| Betting what the evidence supports is well judged. | The cat's bet, which is the evidence rounded to whole percents, gets that verdict after any falls. | That the verdict is shown as "Well judged", and that other bets get the others. |
-| Breakfasts are kept until you forget them. | Only a bet adds a breakfast, and only forgetting loses one. Forgetting, like asking the cat, happens only after a yes in a dialog. | That they outlast a reload, that the dialog asks the right question, and that forgetting leaves no copy in the browser. |
+| Each slice keeps its odds throughout a round. | After the first drop, nothing changes the unlucky slice or the stated odds, and only a bet ends the round. Drops are rolled on a die whose faces match those odds exactly. The slice that's revealed is the one that was dealt. | That the slices land as often as stated, over many drops. |
+| Each round starts even. | Every round's unlucky slice comes from a throw of a six-sided die. | That deals come out even, and that clearing the browser's data brings back no slice that was revealed. |
+| Each drop and each deal is settled by one fair throw. | Each throw is one of the browser's random numbers, unchanged. Nothing else on the page is random. | That a drop or a deal throws just once, and goes by that throw. See "What catches a second throw". |
+| Tallies exactly match the drops. | A drop adds one fall to its slice, or does nothing if the crumbs are gone. No move changes or takes back a fall. A slice's tally and its list of marks count its falls. | That a reload or a second tab takes back no fall. |
+| Probabilities use only the stated setup and the falls that were seen. | For any round, the odds are exactly what Bayes' rule gives from an even start, and a slice's percent is the nearest whole one. Each step of a replay uses just the falls up to it. | That no chance is shown as 0% or 100%, and that the odds come true in simulated rounds. |
+| Nothing gives the unlucky slice away before the bet. | Given the same falls, the game tells the screens the same things whichever slice is unlucky. No screen can read the browser's storage, or try a drop or a bet on a copy of the round. | That the screens are told nothing more, that the six slices look alike, and that the odds and the best moves are hidden unless you ask the cat. |
+| Honest bets give the best expected result. | If your belief is in whole percents, every other bet does worse on average. If it's finer, no bet beats rounding it, as the cat does. A bet adds up to 100%, pays from 0 to 10,000, and is scored once. The crumb bonus doesn't depend on the bet, and the cat is scored as you are. | |
+| You bet the shares that you set. | The share that you set last is always the share in the bet. Up to five shares are remembered. None gets more than you asked, and each gets just that if together they come to 100% or less. | That the oldest share gives way first, and that the slices you haven't set split the rest evenly. |
+| A copied bet is the one that the cat is scored on. | The copy is the cat's bet on the falls so far, share for share. Placed with no more falls, it scores what the cat scores. There's a bet to copy exactly when the cat has been asked. | That the button asks an unasked cat first, that the sliders then give way as if set by hand, and that a copy neither follows later falls nor reaches another round. REVIEWS.md has a case where it does reach one. |
+| Practice stays off the charts. | Asking the cat makes that breakfast practice, and no move undoes it, not even a change of luck. Nothing else makes a breakfast practice. The charts' data has every other breakfast at the chosen level once, under its own number. Practice moves neither total against the cat. | That those totals are right, and that choosing a level narrows the other figures and the list of replays. |
+| A move is for the round that you were shown, even with two tabs open. | Only that a drop or a yes to the cat has to pass a check first, and that a tab that's up to date passes it. | That the check turns away a move that was meant for another round, and that a deal and a bet are checked too. REVIEWS.md has a case that gets through. |
+| Luck doesn't sway how a bet is judged. | A bet's overconfidence, its verdict and its cost beside the cat's are the same whichever slice turns out to be unlucky. | That those figures and verdicts, and the charts' averages of them, are right. |
+| A move is judged only by what you had seen before it. | A move's cost, and the best moves at that point, don't depend on how it landed, what came later or which slice was unlucky. | |
+| Par and the costs are those of best play. | Only that no cost is below zero, and that the best moves are exactly those that cost 0. There's always one, and it's never a drop once the crumbs are gone. | That the figures are right, and that working them out never fails. Every position that a round can reach is compared with an exact, slow model. |
+| The account adds up to your score. | Par, less the four costs, plus luck, is exactly the score. Luck is just the remainder, so this doesn't show that the other figures are right. Each move's cost is counted once, under the right one of the four. The biggest cost, the average costs and the last ten against the ten before are worked out correctly from those costs. | How the luck is split, and which breakfasts are averaged. |
+| If your biggest shares tie, the likeliest of those slices is your favorite. | Among the slices within a percent of the biggest share, the favorites are exactly those with the best odds. There's always at least one. | That the verdict, the charts and the list use those favorites, picked by that breakfast's own odds. |
+| Betting what the evidence supports is "Well judged". | The cat's bet gets that verdict after any falls. | That worse bets get the other verdicts. |
+| Breakfasts are kept until you forget them. | No move but a bet adds a breakfast, and none but forgetting removes one. Forgetting, like asking the cat, needs a yes in a dialog. A save that fails or is damaged can still lose breakfasts: see "Limits". | That the dialog asks the right question, and that forgetting leaves no copy in the browser. |
 
-**Where the proofs stop.**
+**What the proofs assume.** They take the browser's random numbers to be fair. Most say nothing about code that stops with an internal error, and those about what a press may do rest on Stet's experimental model of a page.
 
-- No claim says what a view draws. That's tested against figures worked out by hand, and against a plain model of the game that's played in two tabs.
-- They take the browser's random numbers to be fair. The prover can't count the throws in a function that saves, so it's tests that do.
-- They cover the moves, and not the saving of them. saved.stet holds the whole game, so only tests stop it from replacing that game, or from telling the screens something new.
-- Most are about calls that don't panic. Those about the page's handlers rest on Stet's experimental model of a page.
+**How the screens are tested.** They're compared with figures worked out by hand, and with a plain model of the game that's played in two tabs.
 
-**What catches a second throw.** The page throws through a port, `Die`, which only a test can load. site/src/die.tests lists every throw that a move makes, for each roll, slice and level of luck, and for each face at each kind of deal: the first round, the one after the browser's data is cleared, the next breakfast, a change of luck and forgetting. Nothing in it is left to chance. Each of these edits was tried, and fails on every run.
+**What catches a second throw.** The prover can't count the throws in a function that saves, so tests do, with a die that they control. site/src/die.tests lists every throw that a move makes, for each roll, slice and level of luck, and for each face at each kind of deal: the first round, the one after the browser's data is cleared, the next breakfast, a change of luck and forgetting. Nothing in it is left to chance. Each of these edits was tried, and fails on every run.
 
 | The edit | What catches it |
 |-|-|
