@@ -1,7 +1,7 @@
 // Double taps on the page's questions. They need a real layout, so these run in Chromium.
 import json
-import test_tabs { BrowserTab, css, open_blank_tab, wait }
-import ./helpers { butter_down, saved_game }
+import test_tabs { BrowserTab, css, open_blank_tab, open_tab, wait }
+import ./helpers { butter_down, four_breakfasts, saved_game }
 import ./rules/game { Game }
 
 with test_tabs
@@ -87,4 +87,84 @@ test "a double tap on Cancel changes nothing, and a tap a second later moves a s
   wait(750ms)
   tap(tab, spot)
   expect shares(tab) == "11% 11% 47% 11% 10% 10%"
+}
+
+// Every question that the page asks, by the presses that lead up to it and its button for a yes.
+table Question | before: Str    | opener: Str              | yes: Str {
+  ask          | "The table"    | "Ask the cat"            | "Show the odds"
+  copy_bet     | "Stop and bet" | "Copy the cat"           | "Ask and copy"
+  forget       | "Your charts"  | "Forget every breakfast" | "Forget them"
+}
+
+// All that a stray tap could change: the screen, the keyboard's place on it and the saved game.
+fn state_of(tab: BrowserTab) -> (Text, Text, List<Text>, Text?) {
+  (tab.address(), tab.screen(), tab.texts(css("main :focus")), tab.stored(:local, "game"))
+}
+
+// The charts have links and sorting behind the question, and the table has plates and sliders.
+fn mid_round() -> Game {
+  var game = four_breakfasts()
+  game.deal(:sneaky, :bea)
+  game.drop(:bea, butter_down)
+  game
+}
+
+test "the second tap of a double tap does nothing, on any button of any question" {
+  set_time_limit(10m)
+  (width, height) = each((390, 750), (768, 1024))
+  question = each(Question.ask, Question.copy_bet, Question.forget)
+  tab = open_touch_screen(width, height)
+  for button in [question.opener, question.yes, "Cancel"] {
+    for (across, down) in [(0.1, 0.15), (0.4, 0.5), (0.9, 0.85)] {
+      start_from(tab, mid_round(), question.before)
+      tab.hover(question.opener)  // This scrolls to it.
+      if button != question.opener {
+        tab.click(question.opener)
+        wait(1s)
+      }
+
+      spot = spot_on(tab, button, across: across, down: down)
+      tap(tab, spot)
+      wait(300ms)
+      after_one = state_of(tab)
+      expect tab.is_visible(css("dialog")) == (button == question.opener)
+
+      // A finger never comes down on just the same pixel, and this one is slow to lift.
+      touch(tab, Spot { x: spot.x + 6.0, y: spot.y - 6.0 })
+      wait(250ms)
+      tab.finger_up()
+      wait(1s)
+      expect state_of(tab) == after_one
+    }
+  }
+}
+
+test "a double click on an answer does no more than a double tap" {
+  set_time_limit(2m)
+  tab = open_tab("/")
+  tab.resize(390, 750)
+  start_from(tab, bea_down_twice(), "Stop and bet, Copy the cat")
+  tab.point_at("Cancel", 30.0, 15.0)
+  for _ in 0..2 {
+    tab.pointer_down()
+    tab.pointer_up()
+    wait(120ms)
+  }
+
+  expect shares(tab) == "17% 17% 17% 17% 16% 16%"
+}
+
+test "the keys work straight after an answer, and so does a tap straight after a key's answer" {
+  set_time_limit(2m)
+  tab = open_touch_screen(390, 750)
+  start_from(tab, bea_down_twice(), "Ask the cat")
+  tab.tap("Cancel")
+  tab.press("4")
+  expect tab.texts(css(".crumbs")) == ["21 crumbs left"]
+
+  start_from(tab, bea_down_twice(), "Stop and bet, Copy the cat")
+  spot = spot_on(tab, "Cancel")
+  tab.press("enter")
+  tap(tab, spot)
+  expect tab.value("Bet on Cyril") != "17"
 }
