@@ -90,6 +90,8 @@ While a bet is being spread, **Copy the cat** sets the six sliders to the cat's 
 
 At 390 by 750, the whole table fits without scrolling, with every button's label whole, unless the warning about an unreadable save is showing. A slider's figure stands clear of the cat's odds. A slice with more than ten drops gets smaller marks. Each breakfast in the list takes two lines, under a header that's folded the same way.
 
+**A double tap on a question's button counts once,** and so does a double click. For 400 ms after an answer, that spot takes no press. The keys and the rest of the screen work at once. This is only tested, in Chromium with emulated touch.
+
 ## What the brief left open
 
 - **The odds.** There are three levels of luck, in which the unlucky slice lands butter down 4 in 5, 3 in 4 or 2 in 3 times, and the rest the reverse. They have 18, 24 and 36 crumbs.
@@ -109,6 +111,6 @@ At 390 by 750, the whole table fits without scrolling, with every button's label
 
 ## The code
 
-site/src/rules has the rules and their proofs, with no state or views. Of those, position, best_play and costs judge the moves, and judge.stet keeps their plans for the screens. saved.stet keeps the game and throws the die, whose port is in die.stet. app.stet has the fair die, and the claims that cover every handler. The screens are in table, replay, diary and help, and the drawings that they share are in art.
+site/src/rules has the rules and their proofs, with no state or views. Of those, position, best_play and costs judge the moves, and judge.stet keeps their plans for the screens. saved.stet keeps the game and throws the die, whose port is in die.stet. app.stet has the fair die, and the claims that cover every handler. questions.stet draws every question, with its shield against a second tap. The screens are in table, replay, diary and help, and the drawings that they share are in art.
 
 It uses Stet's look, dialog, shortcuts, icons and data table. The look is kept light, since the kitchen is drawn for morning. It leaves out tabs, because each screen has its own address for Back to return to, and the choice of luck narrows one screen. It leaves out tooltips, because the only hints, on the charts' dots and bars, are SVG titles whose figures are also in the list or the replays. It leaves out the data table's cards on a phone, because they take a line for each column.

@@ -5,6 +5,7 @@ import widgets/dialog
 import ./diary/overconfidence
 import ./die { Die }
 import ./help/help
+import ./questions { Questions }
 import ./replay/replay
 import ./rules/game { Game }
 import ./rules/round { Round }
@@ -78,7 +79,7 @@ pub view Layout(children: view()) {
       </p>
     }
     children()
-    <dialog.ConfirmDialog/>
+    <Questions/>
   </div>
 }
 
