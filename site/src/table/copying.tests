@@ -236,3 +236,23 @@ test "on a phone the four buttons share a row, with their labels whole" {
     expect_whole_labels(tab)
   }
 }
+
+test "choosing the luck clears a copy, with the sliders still in view and the cat still asked" {
+  tab = open_tab("/")
+  for button in ["Stop and bet", "Copy the cat", "Ask and copy", "Faint"] { tab.click(button) }
+  expect sliders(tab) == even and tab.is_disabled("Even it out")
+  expect tab.texts(css("h1")) == ["Breakfast 1, for practice"]
+
+  for button in ["Keep dropping", "Drop Cyril", "Stop and bet"] { tab.click(button) }
+  tab.type("Bet on Cyril", "50")
+  expect sliders(tab) == [10, 10, 50, 10, 10, 10]
+}
+
+test "choosing the luck that's already chosen clears a bet that was set by hand" {
+  tab = open_tab("/")
+  tab.click("Stop and bet")
+  tab.type("Bet on Bea", "80")
+  tab.click("Sneaky")
+
+  expect sliders(tab) == even and tab.texts(css("h1")) == ["Breakfast 1"]
+}
