@@ -242,3 +242,39 @@ test "the cat's bubble is clear of the rain cloud, even with a long remark" {
     expect tab.bounding_box(css(".page")).height <= 800.0
   }
 }
+
+// Each of these leads to a new round, in this tab or another, from one with no drops.
+const deals: List<Text> = [
+  "Blatant",
+  "Sneaky",
+  "Faint",
+  "Keep dropping, Sneaky",
+  "Place bet, Next breakfast",
+  "Place bet, Your charts, Forget every breakfast, Forget them, The table",
+]
+
+test "however a round is dealt, it starts with no share set" {
+  set_time_limit(4m)
+  (is_copied, is_elsewhere) = (each(true, false), each(true, false))
+  (tab, other) = (open_tab("/"), open_tab("/"))
+  for presses in deals {
+    var game = Game(:sneaky, :bea)
+    if is_copied { game.ask_the_cat() }
+    tab.store(:local, "game", json.encode(game))
+    for it in [tab, other] {
+      it.reload()
+      it.click("Stop and bet")
+    }
+
+    if is_copied { tab.click("Copy the cat") } else { tab.type("Bet on Bea", "80") }
+    expect not tab.is_disabled("Even it out")
+    for button in presses.split_text(", ") {
+      (if is_elsewhere { other } else { tab }).click(button)
+    }
+
+    if tab.is_visible("Stop and bet") { tab.click("Stop and bet") }
+    tab.type("Bet on Cyril", "50")
+
+    expect shares(tab) == ["10%", "10%", "50%", "10%", "10%", "10%"]
+  }
+}
