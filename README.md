@@ -31,8 +31,8 @@ The proofs are about the game's rules and sums. **For every rule below, it's onl
 | Probabilities use only the stated setup and the falls that were seen. | For any round, the odds are exactly what Bayes' rule gives from an even start, and a slice's percent is the nearest whole one. Each step of a replay uses just the falls up to it. | That no chance is shown as 0% or 100%, and that the odds come true in simulated rounds. |
 | Nothing gives the unlucky slice away before the bet. | Given the same falls, the game tells the screens the same things whichever slice is unlucky. No screen can read the browser's storage, or try a drop or a bet on a copy of the round. | That the screens are told nothing more, that the six slices look alike, and that the odds and the best moves are hidden unless you ask the cat. |
 | Honest bets give the best expected result. | If your belief is in whole percents, every other bet does worse on average. If it's finer, no bet beats rounding it, as the cat does. A bet adds up to 100%, pays from 0 to 10,000, and is scored once. The crumb bonus doesn't depend on the bet, and the cat is scored as you are. | |
-| You bet the shares that you set. | The share that you set last is always the share in the bet. Up to five shares are remembered. None gets more than you asked, and each gets just that if together they come to 100% or less. | That the oldest share gives way first, and that the slices you haven't set split the rest evenly. |
-| A copied bet is the one that the cat is scored on. | The copy is the cat's bet on the falls so far, share for share. Placed with no more falls, it scores what the cat scores. There's a bet to copy exactly when the cat has been asked. | That the button asks an unasked cat first, that the sliders then give way as if set by hand, and that a copy neither follows later falls nor reaches another round. REVIEWS.md has a case where it does reach one. |
+| You bet the shares that you set. | The share that you set last is always the share in the bet. Up to five shares are remembered. None gets more than you asked, and each gets just that if together they come to 100% or less. | That the oldest share gives way first, that the slices you haven't set split the rest evenly, and that every new round starts with no share set. |
+| A copied bet is the one that the cat is scored on. | The copy is the cat's bet on the falls so far, share for share. Placed with no more falls, it scores what the cat scores. There's a bet to copy exactly when the cat has been asked. | That the button asks an unasked cat first, that the sliders then give way as if set by hand, and that a copy neither follows later falls nor reaches another round. |
 | Practice stays off the charts. | Asking the cat makes that breakfast practice, and no move undoes it, not even a change of luck. Nothing else makes a breakfast practice. The charts' data has every other breakfast at the chosen level once, under its own number. Practice moves neither total against the cat. | That those totals are right, and that choosing a level narrows the other figures and the list of replays. |
 | A move is for the round that you were shown, even with two tabs open. | Only that a drop or a yes to the cat has to pass a check first, and that a tab that's up to date passes it. | That the check turns away a move that was meant for another round, and that a deal and a bet are checked too. REVIEWS.md has a case that gets through. |
 | Luck doesn't sway how a bet is judged. | A bet's overconfidence, its verdict and its cost beside the cat's are the same whichever slice turns out to be unlucky. | That those figures and verdicts, and the charts' averages of them, are right. |
@@ -96,6 +96,7 @@ At 390 by 750, the whole table fits without scrolling, with every button's label
 
 - **The odds.** There are three levels of luck, in which the unlucky slice lands butter down 4 in 5, 3 in 4 or 2 in 3 times, and the rest the reverse. They have 18, 24 and 36 crumbs.
 - **The probabilities are hidden** until the bet is placed, unless you ask the cat. Otherwise there'd be no overconfidence to measure. Once asked, the cat stays asked until that breakfast's bet: choosing the luck deals afresh, but the breakfast is still practice, with its odds in view. The next breakfast starts unasked.
+- **Choosing the luck deals a new round,** even if that luck was already chosen. So it clears the bet, copied or set by hand, as "Even it out" does. The sliders stay in view.
 - **Overconfidence** is the share on your favorite slice, less the chance that the evidence gave that slice, so luck doesn't sway it. Your favorite is the slice with your biggest share. One bet is called overconfident or too cautious at a gap of 10 points, and an average at 3.
 - **A tie goes to the likeliest slice.** Shares within a percent of the biggest count as tied. Of those slices, the favorite is the one that the falls made likeliest, by the exact odds, and if several are equally likely, just those are averaged. So a tie gets the benefit of the doubt, and the measure misses too much put on the other tied slices. Saved breakfasts are judged by this rule too, whenever they were played.
 - **A chance is never shown as 0% or 100%,** but as <1% or >99%. Each is rounded by itself, so six may not add up to 100.

@@ -47,6 +47,7 @@ pub fn deal(luck: Luck) {
   shown = @progress
   unlucky = random_slice()
   play(game => if game.is_still_at(shown) { game.deal(luck, unlucky) })
+  draft.even_out()
 }
 
 // Returns whether the slice fell.
