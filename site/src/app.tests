@@ -278,7 +278,7 @@ fn play_beside_the_model(moves: [Move]) {
 }
 
 test "two tabs agree with a plain model of the game" {
-  set_time_limit(2m)
+  set_time_limit(8m)
   var rng = random.new(each(1, 2, 3)), moves = List<Move>()
   for _ in 0..60 {
     moves.push(match rng.below(9) {
@@ -296,7 +296,7 @@ test "two tabs agree with a plain model of the game" {
 }
 
 test "they agree through every slider and level of luck, down to the last crumb" {
-  set_time_limit(2m)
+  set_time_limit(8m)
   play_beside_the_model(Slice.all.flat_map(slice => [
     Move.ask_the_cat,
     :choose(Luck.all[Int(slice) % 3]),

@@ -108,6 +108,7 @@ test "the odds show only once the cat has been asked, and then follow each drop"
 }
 
 test "until the bet is placed, nothing on the page depends on which slice is unlucky" {
+  set_time_limit(2m)
   var screens = Set<Text>()
   for unlucky in Slice.all {
     var game = seven_drops(unlucky)
