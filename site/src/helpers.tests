@@ -92,32 +92,32 @@ pub fn down(slice: Slice) -> Fall { Fall { slice, landing: :butter_down } }
 
 pub fn up(slice: Slice) -> Fall { Fall { slice, landing: :butter_up } }
 
-const even_bet = [17, 17, 17, 17, 16, 16]
+pub const even_bet = [17, 17, 17, 17, 16, 16]
 const all_on_bea = [0, 100, 0, 0, 0, 0]
 
-fn breakfast(luck: Luck, falls: [Fall], shares: [Int; 6], unlucky: Slice = :bea) -> Breakfast {
+pub fn breakfast_of(luck: Luck, falls: [Fall], shares: [Int; 6], unlucky: Slice = :bea) -> Breakfast {
   Breakfast { seen: Seen { luck, falls }, unlucky, bet: Bet { shares }, is_practice: false }
 }
 
 // These five breakfasts have costs that the owner worked out.
-pub fn no_drops(luck: Luck = :sneaky) -> Breakfast { breakfast(luck, [], even_bet) }
+pub fn no_drops(luck: Luck = :sneaky) -> Breakfast { breakfast_of(luck, [], even_bet) }
 
 pub fn one_drop_each(unlucky: Slice = :alfie) -> Breakfast {
   falls = Slice.all.map(slice => if slice == :alfie { down(slice) } else { up(slice) })
-  breakfast(:sneaky, falls, [80, 4, 4, 4, 4, 4], unlucky: unlucky)
+  breakfast_of(:sneaky, falls, [80, 4, 4, 4, 4, 4], unlucky: unlucky)
 }
 
 // Bea is dropped seven times, and lands down on all but the last `ups` of them.
 pub fn bea_seven_times(ups: Int = 0) -> Breakfast {
-  breakfast(:sneaky, List.filled(7 - ups, down(:bea)) + List.filled(ups, up(:bea)), all_on_bea)
+  breakfast_of(:sneaky, List.filled(7 - ups, down(:bea)) + List.filled(ups, up(:bea)), all_on_bea)
 }
 
 pub fn nearly_best() -> Breakfast {
-  breakfast(:blatant, List.filled(2, up(:alfie)) + List.filled(4, down(:bea)), all_on_bea)
+  breakfast_of(:blatant, List.filled(2, up(:alfie)) + List.filled(4, down(:bea)), all_on_bea)
 }
 
 pub fn all_butter_up() -> Breakfast {
-  breakfast(:faint, List.filled_by(36, n => up(Slice.all[n % 6])), even_bet)
+  breakfast_of(:faint, List.filled_by(36, n => up(Slice.all[n % 6])), even_bet)
 }
 
 // A game whose bet has just been placed on the last of these.

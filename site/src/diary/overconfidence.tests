@@ -1,5 +1,9 @@
+import json
 import test_tabs { css, open_tab }
-import ../helpers { butter_down, four_breakfasts, open_with, played, seven_drops }
+import ../helpers {
+  breakfast_of, butter_down, down, even_bet, four_breakfasts, game_of, open_with, played,
+  seven_drops,
+}
 import ../rules/bet { Bet }
 import ../rules/game { Game }
 import ../rules/toast { Slice }
@@ -96,4 +100,45 @@ test "a band never says that the evidence was certain" {
   tab = open_with(game, "/charts")
   expect tab.texts(css(".sure .value")) == ["100", ">99", "100"]
   expect tab.texts(css(".leaning .value")) == ["50", "<1", "0"]
+}
+
+// Each breakfast takes a turn at coming first, in both directions.
+fn expect_in_any_order(breakfasts: [Breakfast], figures: [Text], title: Str) {
+  tab = open_tab("/charts")
+  for first in 0..breakfasts.size {
+    turned = breakfasts[first..] + breakfasts[..first]
+    for order in [turned, turned.reversed()] {
+      tab.store(:local, "game", json.encode(game_of(order)))
+      expect tab.texts(css("dt + dd"))[..3] == figures and tab.texts(css("h1")) == [title]
+    }
+  }
+}
+
+test "an average share of exactly 37.5% shows as 38%, in any order" {
+  set_time_limit(2m)
+  bets = [
+    [100, 0, 0, 0, 0, 0],
+    [50, 50, 0, 0, 0, 0],
+    [25, 25, 25, 25, 0, 0],
+    even_bet,
+    even_bet,
+    even_bet,
+  ]
+  expect_in_any_order(
+    bets.map(shares => breakfast_of(:sneaky, [], shares, unlucky: :alfie)),
+    ["38%", "17%", "38%"],
+    "You're overconfident by 21 percentage points",
+  )
+}
+
+test "average evidence of exactly 22.5% shows as 23%, in any order" {
+  set_time_limit(2m)
+  on_bea = breakfast_of(:sneaky, [down(:bea)], [10, 50, 10, 10, 10, 10])
+  on_alfie = breakfast_of(:sneaky, [down(:bea)], [50, 10, 10, 10, 10, 10])
+  even = breakfast_of(:sneaky, [], even_bet, unlucky: :alfie)
+  expect_in_any_order(
+    List.filled(3, on_bea) + [on_alfie] + List.filled(6, even),
+    ["30%", "23%", "40%"],
+    "You're overconfident by 7 percentage points",
+  )
 }
