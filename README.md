@@ -35,7 +35,8 @@ The proofs are about the game's rules and sums. **For every rule below, it's onl
 | A copied bet is the one that the cat is scored on. | The copy is the cat's bet on the falls so far, share for share. Placed with no more falls, it scores what the cat scores. There's a bet to copy exactly when the cat has been asked. | That the button asks an unasked cat first, that the sliders then give way as if set by hand, and that a copy neither follows later falls nor reaches another round. |
 | Practice stays off the charts. | Asking the cat makes that breakfast practice, and no move undoes it, not even a change of luck. Nothing else makes a breakfast practice. The charts' data has every other breakfast at the chosen level once, under its own number. Practice moves neither total against the cat. | That those totals are right, and that choosing a level narrows the other figures and the list of replays. |
 | A move is for the round that you were shown, even with two tabs open. | Only that a drop or a yes to the cat has to pass a check first, and that a tab that's up to date passes it. | That the check turns away a move that was meant for another round, and that a deal and a bet are checked too. REVIEWS.md has a case that gets through. |
-| Luck doesn't sway how a bet is judged. | A bet's overconfidence, its verdict and its cost beside the cat's are the same whichever slice turns out to be unlucky. | That those figures and verdicts, and the charts' averages of them, are right. |
+| Luck doesn't sway how a bet is judged. | A bet's overconfidence, its verdict and its cost beside the cat's are the same whichever slice turns out to be unlucky. | That those figures and verdicts are right. |
+| The charts' averages don't depend on the order of your breakfasts. | What you said, what the evidence said and what came true each average to the whole percent that's nearest to the exact average, with halves going up. That holds for any group of breakfasts, so for the figures and the bands alike. | That each breakfast's own three figures are right, and that it's put in the right band. |
 | A move is judged only by what you had seen before it. | A move's cost, and the best moves at that point, don't depend on how it landed, what came later or which slice was unlucky. | |
 | Par and the costs are those of best play. | Only that no cost is below zero, and that the best moves are exactly those that cost 0. There's always one, and it's never a drop once the crumbs are gone. | That the figures are right, and that working them out never fails. Every position that a round can reach is compared with an exact, slow model. |
 | The account adds up to your score. | Par, less the four costs, plus luck, is exactly the score. Luck is just the remainder, so this doesn't show that the other figures are right. Each move's cost is counted once, under the right one of the four. The biggest cost, the average costs and the last ten against the ten before are worked out correctly from those costs. | How the luck is split, and which breakfasts are averaged. |
@@ -77,7 +78,7 @@ A move is a drop or the final stop. Its **cost** is best play's average from jus
 - **The charts** average each cost, with halves going up, and name the biggest of those rounded averages in the same way. They draw the costs of the last 30 breakfasts. With twenty or more, they compare the average total cost of the last ten with the ten before. Practice stays out.
 - **A choice of All, Blatant, Sneaky or Faint** narrows every figure and chart there, and the list. It starts at All each time that the charts are opened. Breakfasts keep their numbers, and "Forget every breakfast" forgets those of every level.
 
-Nothing about best play is saved. The page works out a level's plan when it first needs it, which at faint luck takes about a quarter of a second on a desktop. That happens as a screen opens, a bet is placed, the cat is asked or the luck is chosen in practice, and never on a drop. With 2,000 breakfasts at faint luck, every screen has to open within two seconds, and test/two_thousand.mjs times that, along with a drop and a copy.
+Nothing about best play is saved. The page works out a level's plan when it first needs it, which at faint luck takes about a quarter of a second on a desktop. That happens as a screen opens, a bet is placed, the cat is asked or the luck is chosen in practice, and never on a drop. With 2,000 breakfasts at faint luck, every screen has to open within two seconds, and test/two_thousand.mjs times that, along with a drop, a copy, and charts whose average is exactly a half.
 
 ## Copying the cat
 
@@ -97,7 +98,7 @@ At 390 by 750, the whole table fits without scrolling, with every button's label
 - **The odds.** There are three levels of luck, in which the unlucky slice lands butter down 4 in 5, 3 in 4 or 2 in 3 times, and the rest the reverse. They have 18, 24 and 36 crumbs.
 - **The probabilities are hidden** until the bet is placed, unless you ask the cat. Otherwise there'd be no overconfidence to measure. Once asked, the cat stays asked until that breakfast's bet: choosing the luck deals afresh, but the breakfast is still practice, with its odds in view. The next breakfast starts unasked.
 - **Choosing the luck deals a new round,** even if that luck was already chosen. So it clears the bet, copied or set by hand, as "Even it out" does. The sliders stay in view.
-- **Overconfidence** is the share on your favorite slice, less the chance that the evidence gave that slice, so luck doesn't sway it. Your favorite is the slice with your biggest share. One bet is called overconfident or too cautious at a gap of 10 points, and an average at 3.
+- **Overconfidence** is the share on your favorite slice, less the chance that the evidence gave that slice, so luck doesn't sway it. Your favorite is the slice with your biggest share. The gap is between those two as they're shown, in whole percents. One bet is called overconfident or too cautious at a gap of 10 points, and an average at 3.
 - **A tie goes to the likeliest slice.** Shares within a percent of the biggest count as tied. Of those slices, the favorite is the one that the falls made likeliest, by the exact odds, and if several are equally likely, just those are averaged. So a tie gets the benefit of the doubt, and the measure misses too much put on the other tied slices. Saved breakfasts are judged by this rule too, whenever they were played.
 - **A chance is never shown as 0% or 100%,** but as <1% or >99%. Each is rounded by itself, so six may not add up to 100.
 - **The game is saved in your browser** after each move. If the browser can't save, the game goes on with a warning, and a reload loses the moves since, even a yes to the cat.

@@ -22,6 +22,14 @@ function breakfast() {
 }
 
 const breakfasts = Array.from({ length: 2000 }, breakfast);
+
+// The evidence in these averages exactly 16.5%, which is the slowest kind of average to settle. Each
+// six with the same falls add up to 100%, and the last 200 have 37.5% or 12.5%.
+const allOn = (slice) => ({ shares: [0, 1, 2, 3, 4, 5].map((it) => (it === slice ? 100 : 0)) });
+const onAHalf = breakfasts.map((it, n) => n < 1800
+  ? { ...breakfasts[n % 300], bet: allOn(Math.floor(n / 300)) }
+  : { ...it, seen: { luck: "sneaky", falls: [2] }, bet: allOn(n < 1820 ? 1 : 0) });
+
 const round = (is_practice) => ({ unlucky: "bea", seen: { luck: "faint", falls: [] }, is_practice });
 
 const types = { ".html": "text/html", ".js": "text/javascript", ".css": "text/css" };
@@ -106,6 +114,10 @@ await check("the table", openLimit, () => open("/", ".lesson"));
 await check("the charts", openLimit, () => open("/charts", ".trend"));
 await check("a replay", openLimit, () => open("/breakfasts/2000", ".account"));
 await check("the help", openLimit, () => open("/help", ".par"));
+await save({ breakfasts: onAHalf });
+await check("the charts, on a half", openLimit, () => open("/charts", ".trend"));
+const evidence = await inPage(`return document.querySelectorAll("dt + dd")[1].textContent;`);
+if (evidence !== "17%") throw new Error(`16.5% is shown as ${evidence}`);
 await check("a drop", dropLimit, () => drop(false));
 await check("a drop with advice", dropLimit, () => drop(true));
 await check("a copy of the cat's bet", dropLimit, copy);

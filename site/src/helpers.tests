@@ -95,7 +95,12 @@ pub fn up(slice: Slice) -> Fall { Fall { slice, landing: :butter_up } }
 pub const even_bet = [17, 17, 17, 17, 16, 16]
 const all_on_bea = [0, 100, 0, 0, 0, 0]
 
-pub fn breakfast_of(luck: Luck, falls: [Fall], shares: [Int; 6], unlucky: Slice = :bea) -> Breakfast {
+pub fn breakfast_of(
+  luck: Luck,
+  falls: [Fall],
+  shares: [Int; 6],
+  unlucky: Slice = :bea,
+) -> Breakfast {
   Breakfast { seen: Seen { luck, falls }, unlucky, bet: Bet { shares }, is_practice: false }
 }
 

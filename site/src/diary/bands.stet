@@ -2,6 +2,7 @@
 import ../art/plot { Plot, across, up }
 import ../rules/confidence { whole_percent }
 import ../rules/diary { Band, Entry }
+import ../rules/fraction { Fraction }
 import ../words
 
 // These are percents of the chart's width.
@@ -36,18 +37,19 @@ pub view Bands(entries: List<Entry>) {
   </section>
 }
 
-view Bar(kind: Literal, middle: F64, percent: F64, is_chance: Bool = false) {
+view Bar(kind: Literal, middle: F64, percent: Fraction, is_chance: Bool = false) {
   live whole = whole_percent(percent)
+  live height = percent.to_float()
 
   <rect
     class={kind}
     x={across(middle - bar_width / 2.0)}
-    y={up(percent)}
+    y={up(@height)}
     width={across(bar_width - 0.4)}
-    height={across(percent)}
+    height={across(@height)}
     rx="2"
   />
-  <text class="value" x={across(middle)} y={up(percent)} dy="-5">
+  <text class="value" x={across(middle)} y={up(@height)} dy="-5">
     {if is_chance { words.chance_figure(@whole) } else { "{@whole}" }}
   </text>
 }

@@ -39,18 +39,19 @@ pub view Timeline(entries: List<Entry>) {
 
 view Gap(entry: Entry, x: Str, is_numbered: Bool) {
   (claimed, supported) = (entry.confidence.claimed, entry.confidence.supported)
+  (bet_height, evidence_height) = (claimed.to_float(), supported.to_float())
 
   <svg class="gap" x={x}>
     <title>
       "Breakfast {entry.number}: you bet {whole_percent(claimed)}%, and the evidence supported {words.chance(whole_percent(supported))}."
     </title>
     <line
-      class={if claimed > supported { "over" } else { "under" }}
-      y1={up(supported)}
-      y2={up(claimed)}
+      class={if bet_height > evidence_height { "over" } else { "under" }}
+      y1={up(evidence_height)}
+      y2={up(bet_height)}
     />
-    <circle class="claimed" cy={up(claimed)} r="6.5"/>
-    <circle class="supported" cy={up(supported)} r="4"/>
+    <circle class="claimed" cy={up(bet_height)} r="6.5"/>
+    <circle class="supported" cy={up(evidence_height)} r="4"/>
     if is_numbered {
       <text class="tick" y="100%" dy="20" text-anchor="middle">"{entry.number}"</text>
     }

@@ -3,6 +3,7 @@
 import ./bet { Bet }
 import ./breakfast { Breakfast }
 import ./evidence { Odds }
+import ./fraction { Fraction }
 import ./honesty { expected_payout }
 import ./honesty_pays
 import ./toast { Slice }
@@ -15,7 +16,7 @@ const tolerable_cost = 200
 
 // These are all in percent: the share that was bet, the chance that the evidence gave, and how
 // often the favorite was in fact the unlucky slice.
-pub data Confidence { claimed: F64, supported: F64, came_true: F64 }
+pub data Confidence { claimed: Fraction, supported: Fraction, came_true: Fraction }
 
 // A bet is `scattered` if it was fair to its favorite, but far off on the rest.
 pub type Verdict = honest | overconfident | underconfident | scattered
@@ -47,15 +48,21 @@ pub fn favorites(bet: Bet, odds: Odds) -> List<Slice> {
 pub fn of(breakfast: Breakfast) -> Confidence {
   odds = breakfast.odds()
   picks = favorites(breakfast.bet, odds)
-  count = F64(picks.size)
   Confidence {
-    claimed: F64(picks.sum(slice => breakfast.bet.on(slice))) / count,
-    supported: F64(100 * picks.sum(slice => odds.weight(slice))) / F64(odds.total()) / count,
-    came_true: if picks.has(breakfast.unlucky) { 100.0 / count } else { 0.0 },
+    claimed: Fraction(picks.sum(slice => breakfast.bet.on(slice)), picks.size),
+    supported: Fraction(100 * picks.sum(slice => odds.weight(slice)), odds.total() * picks.size),
+    came_true: Fraction(if picks.has(breakfast.unlucky) { 100 } else { 0 }, picks.size),
   }
 }
 
-pub fn whole_percent(percent: F64) -> Int { percent.round().to_int() else panic("not a percent") }
+// The nearest whole percent, with halves going up.
+pub fn whole_percent(percent: Fraction) -> Int {
+  claim -percent.denominator
+    < 2 * (result * percent.denominator - percent.numerator)
+    <= percent.denominator
+
+  (2 * percent.numerator + percent.denominator) / (2 * percent.denominator)
+}
 
 // Overconfidence, in points. It's the difference of the two figures as they're shown.
 pub fn Confidence.gap(self) -> Int { whole_percent(@claimed) - whole_percent(@supported) }

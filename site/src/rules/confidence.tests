@@ -7,18 +7,20 @@ fn betting(shares: [Int; 6], unlucky: Slice = :bea) -> Breakfast {
   Breakfast { seen, unlucky, bet: Bet { shares }, is_practice: false }
 }
 
+fn figures(found: Confidence) -> [F64; 3] {
+  [found.claimed.to_float(), found.supported.to_float(), found.came_true.to_float()]
+}
+
 test "confidence is read from the favorite, even if the evidence prefers another" {
   found = of(betting([70, 30, 0, 0, 0, 0]))
 
-  expect found == Confidence { claimed: 70.0, supported: 100.0 / 9.0, came_true: 0.0 }
+  expect figures(found) == [70.0, 100.0 / 9.0, 0.0]
   expect found.gap() == 59
 }
 
 test "a tie goes to the likeliest slice, and equally likely ones are averaged" {
-  expect of(betting([0, 50, 0, 0, 0, 50]))
-    == Confidence { claimed: 50.0, supported: 400.0 / 9.0, came_true: 100.0 }
-  expect of(betting([50, 0, 0, 0, 0, 50], unlucky: :fred))
-    == Confidence { claimed: 50.0, supported: 100.0 / 9.0, came_true: 50.0 }
+  expect figures(of(betting([0, 50, 0, 0, 0, 50]))) == [50.0, 400.0 / 9.0, 100.0]
+  expect figures(of(betting([50, 0, 0, 0, 0, 50], unlucky: :fred))) == [50.0, 100.0 / 9.0, 50.0]
   expect favorites(Bet { shares: [17, 17, 17, 17, 16, 16] }, Odds { weights: [1; 6] }).size == 6
 }
 
@@ -64,7 +66,7 @@ test "spreading a bet evenly hides none of the evidence for the slices that it c
   best =
     slices.map(slice => 100.0 * hedged.odds().chance(slice)).max() else panic("none is covered")
 
-  expect (of(hedged).supported - best).abs() < 1e-9
-  expect (of(hedged).claimed - 100.0 / F64(slices.size)).abs() < 1.0
+  expect (of(hedged).supported.to_float() - best).abs() < 1e-9
+  expect (of(hedged).claimed.to_float() - 100.0 / F64(slices.size)).abs() < 1.0
   if best >= 100.0 / F64(slices.size) + 12.0 { expect verdict(hedged) == :underconfident }
 }

@@ -1,6 +1,7 @@
 // What many breakfasts say about the player.
 import ./breakfast { Breakfast }
 import ./confidence { Confidence }
+import ./fraction { Fraction }
 import ./toast { Luck }
 
 // A breakfast that counts, and its number among all of them, which starts at 1.
@@ -38,14 +39,39 @@ pub fn entries(breakfasts: [Breakfast], level: Luck? = none) -> List<Entry> {
   counted
 }
 
+// Whether `average` is shown as the nearest whole percent to the exact mean, with halves going up.
+spec fn shows_mean(average: Fraction, parts: [Fraction]) -> Bool {
+  whole = parts.size * fraction.sum_denominator(parts)
+  -whole < 2 * (confidence.whole_percent(average) * whole - fraction.sum_numerator(parts)) <= whole
+}
+
+fn average_of(parts: [Fraction]) -> Fraction {
+  require parts.size > 0
+  claim shows_mean(result, parts)
+
+  mean = fraction.mean(parts)
+  spec whole = parts.size * fraction.sum_denominator(parts)
+  spec shown = (mean.numerator + 500) / 1_000
+  prove (1_000 * shown - 500) * whole <= mean.numerator * whole
+  prove (mean.numerator + 1) * whole <= (1_000 * shown + 500) * whole
+  mean
+}
+
 pub fn group(members: [Entry]) -> Group? {
+  claim (result is none) == members.is_empty()
+  claim if result is some(found) {
+    found.count == members.size
+      and shows_mean(found.average.claimed, members.map(entry => entry.confidence.claimed))
+      and shows_mean(found.average.supported, members.map(entry => entry.confidence.supported))
+      and shows_mean(found.average.came_true, members.map(entry => entry.confidence.came_true))
+  }
+
   if members.is_empty() { return none }
 
-  count = F64(members.size)
   average = Confidence {
-    claimed: members.sum(entry => entry.confidence.claimed) / count,
-    supported: members.sum(entry => entry.confidence.supported) / count,
-    came_true: members.sum(entry => entry.confidence.came_true) / count,
+    claimed: average_of(members.map(entry => entry.confidence.claimed)),
+    supported: average_of(members.map(entry => entry.confidence.supported)),
+    came_true: average_of(members.map(entry => entry.confidence.came_true)),
   }
 
   Group { count: members.size, average }

@@ -3,15 +3,25 @@ import random
 import ../helpers { breakfast_of, down, even_bet, played, up }
 import ./toast { Slice }
 
+fn thousandths(percent: F64) -> Fraction {
+  Fraction((1_000.0 * percent).round().to_int() else panic("not a percent"), 1_000)
+}
+
 fn claiming(claimed: F64, supported: F64 = 0.0, came_true: F64 = 0.0) -> Entry {
-  Entry { number: 1, confidence: Confidence { claimed, supported, came_true } }
+  Entry {
+    number: 1,
+    confidence: Confidence {
+      claimed: thousandths(claimed),
+      supported: thousandths(supported),
+      came_true: thousandths(came_true),
+    },
+  }
 }
 
 test "each band averages its own bets, and an empty one has no average" {
   all = [claiming(80.0, 50.0, 100.0), claiming(100.0, 70.0), claiming(79.0, 10.0)]
 
-  expect in_band(all, :sure)
-    == Group { count: 2, average: Confidence { claimed: 90.0, supported: 60.0, came_true: 50.0 } }
+  expect in_band(all, :sure) == Group { count: 2, average: claiming(90.0, 60.0, 50.0).confidence }
   expect in_band(all, :hunch) is none
 }
 
@@ -32,7 +42,8 @@ test "over many breakfasts an honest player comes out level, and a bold one is f
   honest = played(1_500, boldness: 1).breakfasts
   for band in Band.all {
     found = (in_band(entries(honest), band) else panic("no bets")).average
-    expect found.gap().abs() <= 1 and (found.came_true - found.supported).abs() < 6.0
+    expect found.gap().abs() <= 1
+      and (found.came_true.to_float() - found.supported.to_float()).abs() < 6.0
   }
 
   bold = played(1_500, boldness: 2).breakfasts
