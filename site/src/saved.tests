@@ -193,3 +193,34 @@ test "a tab that catches up keeps no bet from the round that it had" {
     expect tab.value("Bet on Cyril") == "17"
   }
 }
+
+fn press(tab: BrowserTab, buttons: Str) {
+  for button in buttons.split_text(", ") { tab.click(button) }
+}
+
+test "a yes to the cat counts after another tab's drop, but not after its change of luck" {
+  (presses, title, odds) = each(
+    ("Faint, Sneaky, Drop Dot", "Breakfast 1", 0),
+    ("Sneaky, Drop Dot", "Breakfast 1", 0),
+    ("Drop Dot", "Breakfast 1, for practice", 6),
+  )
+  (first, second) = (open_tab("/"), open_tab("/"))
+  first.click("Ask the cat")
+  press(second, presses)
+  first.click("Show the odds")
+
+  expect first.texts(css("h1, .crumbs")) == [title, "23 crumbs left"]
+  expect first.count(css(".stick.evidence")) == odds
+}
+
+test "a yes to the cat does nothing if the tab slept while another bet and forgot every breakfast" {
+  (first, second) = (open_tab("/"), open_tab("/", browser: "unheard"))
+  first.click("Ask the cat")
+  press(second, "Stop and bet, Place bet, Your charts, Forget every breakfast, Forget them")
+  press(second, "The table, Drop Bea, Drop Dot")
+  first.store(:local, "game", second.stored(:local, "game"), is_heard: false)
+  first.click("Show the odds")
+
+  expect first.texts(css("h1, .crumbs")) == ["Breakfast 1", "22 crumbs left"]
+  expect first.count(css(".stick.evidence")) == 0
+}
