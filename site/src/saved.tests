@@ -118,8 +118,10 @@ test "at each level of luck, the slices land butter down as often as the notice 
 fn later_games(start: Game) -> List<Game> {
   var game = copy start, later = List<Game>()
   if game.can_deal() {
-    game.deal(:faint, :edie)
-    later.push(game)
+    for luck in [Luck.sneaky, :faint] {
+      game.deal(luck, :cyril)
+      later.push(game)
+    }
   }
 
   game.settle(Bet { shares: [100, 0, 0, 0, 0, 0] })
@@ -129,15 +131,15 @@ fn later_games(start: Game) -> List<Game> {
   game.drop(:fred, butter_down)
   later.push(game)
 
-  // Forgetting starts the numbers again, so only the falls can tell this round from the first.
+  // Forgetting starts the numbers again, so this round may look just like the first.
   game.forget_breakfasts(:dot)
-  if not start.seen().falls.is_empty() { later.push(game) }
+  later.push(game)
 
   later
 }
 
 test "no move reaches a round that the tab hasn't shown, and the tab then catches up" {
-  set_time_limit(2m)
+  set_time_limit(4m)
   (start, presses) = each(
     (Game(:sneaky, :cyril), "Drop Fred"),
     (Game(:sneaky, :cyril), "Blatant"),

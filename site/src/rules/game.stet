@@ -103,6 +103,9 @@ pub fn Game.deal(edit self, luck: Luck, unlucky: Slice) {
     @round == Round(luck, unlucky, is_practice: (old self).is_cat_asked())
   }
 
+  // A move that was meant for the round before is turned away, however alike the two look.
+  claim if (old self).can_deal() { not @is_still_at((old self).progress()) }
+
   if @can_deal() {
     @round = Round(luck, unlucky, is_practice: @is_playing() and @is_practice())
   }

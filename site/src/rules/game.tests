@@ -80,3 +80,36 @@ test "a saved game reads back, unless it has been edited to break a rule" {
   expect json.try_decode<Game>(saved.replace("[6,6]", "[6,12]")) is none
   expect json.try_decode<Game>(`{"breakfasts":[]}`) is none
 }
+
+// There are few choices, so that rounds often look alike.
+type Step = deal(is_faint: Bool) | drop | ask | bet | forget
+
+// Returns whether the step dealt a round.
+fn take_step(edit game: Game, step: Step) -> Bool {
+  (was_playing, had_falls) = (game.is_playing(), not game.seen().falls.is_empty())
+  match step {
+    :deal(is_faint) => game.deal(if is_faint { :faint } else { :sneaky }, :dot)
+    :drop => game.drop(:dot, 0)
+    :ask => game.ask_the_cat()
+    :bet => game.settle(mostly_dot)
+    :forget => game.forget_breakfasts(:dot)
+  }
+
+  if was_playing { step is :deal(_) and not had_falls } else { step is :deal(_) | :forget }
+}
+
+test "a move is turned away after any deal, and never after mere drops or a yes" (
+  before: List<Step>,
+  since: List<Step>,
+) {
+  var game = Game(:sneaky, :dot)
+  for step in before { _ = take_step(edit game, step) }
+
+  shown = game.progress()
+  var has_dealt = false
+  for count, step in since {
+    if take_step(edit game, step) { has_dealt = true }
+    if has_dealt { expect not game.is_still_at(shown) }
+    if since[..=count].all(it => it is :drop | :ask) { expect game.is_still_at(shown) }
+  }
+}
