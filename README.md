@@ -34,7 +34,7 @@ The proofs are about the game's rules and sums. **For every rule below, it's onl
 | You bet the shares that you set. | The share that you set last is always the share in the bet. Up to five shares are remembered. None gets more than you asked, and each gets just that if together they come to 100% or less. | That the oldest share gives way first, that the slices you haven't set split the rest evenly, and that every new round starts with no share set. |
 | A copied bet is the one that the cat is scored on. | The copy is the cat's bet on the falls so far, share for share. Placed with no more falls, it scores what the cat scores. There's a bet to copy exactly when the cat has been asked. | That the button asks an unasked cat first, that the sliders then give way as if set by hand, and that a copy neither follows later falls nor reaches another round. |
 | Practice stays off the charts. | Asking the cat makes that breakfast practice, and no move undoes it, not even a change of luck. Nothing else makes a breakfast practice. The charts' data has every other breakfast at the chosen level once, under its own number. Practice moves neither total against the cat. | That those totals are right, and that choosing a level narrows the other figures and the list of replays. |
-| A move is for the round that you were shown, even with two tabs open. | Only that a drop or a yes to the cat has to pass a check first, and that a tab that's up to date passes it. | That the check turns away a move that was meant for another round, and that a deal and a bet are checked too. REVIEWS.md has a case that gets through. |
+| A move is for the round that you were shown, even with two tabs open. | A drop or a yes to the cat has to pass a check first. The check fails once another round has been dealt in that game, however alike the two look, and a tab that's up to date passes it. | That the check is given the round that you were shown, that a yes still counts after mere drops, and that a deal and a bet are checked too. |
 | Luck doesn't sway how a bet is judged. | A bet's overconfidence, its verdict and its cost beside the cat's are the same whichever slice turns out to be unlucky. | That those figures and verdicts are right. |
 | The charts' averages don't depend on the order of your breakfasts. | What you said, what the evidence said and what came true each average to the whole percent that's nearest to the exact average, with halves going up. That holds for any group of breakfasts, so for the figures and the bands alike. | That each breakfast's own three figures are right, and that it's put in the right band. |
 | A move is judged only by what you had seen before it. | A move's cost, and the best moves at that point, don't depend on how it landed, what came later or which slice was unlucky. | |
@@ -102,12 +102,13 @@ At 390 by 750, the whole table fits without scrolling, with every button's label
 - **A tie goes to the likeliest slice.** Shares within a percent of the biggest count as tied. Of those slices, the favorite is the one that the falls made likeliest, by the exact odds, and if several are equally likely, just those are averaged. So a tie gets the benefit of the doubt, and the measure misses too much put on the other tied slices. Saved breakfasts are judged by this rule too, whenever they were played.
 - **A chance is never shown as 0% or 100%,** but as <1% or >99%. Each is rounded by itself, so six may not add up to 100.
 - **The game is saved in your browser** after each move. If the browser can't save, the game goes on with a warning, and a reload loses the moves since, even a yes to the cat.
-- **A move in another tab** clears a bet that hasn't been placed. If this tab missed that move, "Place bet" places nothing, and shows the game as it now stands. A drop, a deal or a yes to the cat also does nothing if another tab has meanwhile bet, changed the luck or forgotten the breakfasts.
+- **A move in another tab** clears a bet that hasn't been placed. If this tab missed that move, "Place bet" places nothing, and shows the game as it now stands. A drop, a deal or a yes to the cat also does nothing if another tab has meanwhile dealt, bet or forgotten any breakfasts. Rounds are told apart by a count of the deals, which forgetting doesn't reset, and which starts at 0 in a game that was saved without one. If the other tab has only dropped slices, a yes still counts.
 
 ## Limits
 
 - **A bet that isn't placed may be lost.** It isn't saved, so a reload loses it, and so does any move in another tab.
 - **A damaged save costs all of its breakfasts,** after the warning, and not just the damaged one.
+- **The count of deals goes with the save.** If that's cleared or damaged while a tab sleeps or has a question open, and the new game reaches a round with the same count, luck and falls and as many breakfasts, that tab takes it for its own.
 - **Nothing stops cheating.** The unlucky slice can be looked up in the browser's storage. And if a bet couldn't be saved, a reload offers the same round again with its answer known.
 - **A crash or two tabs may cost the last moves.** A browser that's killed may lose its last minute, and two tabs that save within a few milliseconds may lose one move.
 

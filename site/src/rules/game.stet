@@ -10,8 +10,19 @@ import ./spread { Spread }
 import ./toast { Luck, Roll, Slice }
 
 // Between a bet and the next deal there's no round, and the table shows the last breakfast.
-pub type Game { pub readonly round: Round?, pub readonly breakfasts: List<Breakfast> }
-  where round is not none or breakfasts.size > 0
+// `deals` tells one round from another that looks the same, without going by its secret.
+pub type Game {
+  pub readonly round: Round?,
+  pub readonly breakfasts: List<Breakfast>,
+  deals: Int = 0,
+} where round is not none or breakfasts.size > 0
+  // The count never goes back, even on forgetting, and no new round comes without it going up.
+  claim every method { @deals >= old @deals }
+  claim every method {
+    if @deals == old @deals and @round is some(after) {
+      old @round is some(before) and after.carries_on(before)
+    }
+  }
   // Once a slice has been dropped, no move gets out of that round except by betting on it.
   claim every method except [settle] {
     if old @round is some(before) and before.seen.falls.size > 0 {
@@ -77,16 +88,19 @@ pub fn Game.bet_to_copy(self) -> Bet? {
 pub fn Game.can_deal(self) -> Bool { (@round?.seen.falls.size else 0) == 0 }
 
 // How far a game has got, as the table shows it. A move carries one, to say which round it's for.
-pub data Progress { bets: Int, is_playing: Bool, seen: Seen }
+pub data Progress { deals: Int, bets: Int, is_playing: Bool, seen: Seen }
 
 pub fn Game.progress(self) -> Progress {
-  Progress { bets: @breakfasts.size, is_playing: @is_playing(), seen: @seen() }
+  claim result.deals == @deals
+
+  Progress { deals: @deals, bets: @breakfasts.size, is_playing: @is_playing(), seen: @seen() }
 }
 
 // Whether the table still has the round or the result that was shown. It may have more falls.
 pub fn Game.is_still_at(self, shown: Progress) -> Bool {
   // A tab that's up to date is never turned away.
   claim if shown == @progress() { result }
+  claim if result { shown.deals == @deals }
 
   seen = @seen()
   count = min(seen.falls.size, shown.seen.falls.size)
@@ -103,11 +117,15 @@ pub fn Game.deal(edit self, luck: Luck, unlucky: Slice) {
     @round == Round(luck, unlucky, is_practice: (old self).is_cat_asked())
   }
 
+  // The count owes nothing to the unlucky slice.
+  claim @deals == old @deals + (if (old self).can_deal() { 1 } else { 0 })
+
   // A move that was meant for the round before is turned away, however alike the two look.
   claim if (old self).can_deal() { not @is_still_at((old self).progress()) }
 
   if @can_deal() {
     @round = Round(luck, unlucky, is_practice: @is_playing() and @is_practice())
+    @deals += 1
   }
 }
 
@@ -178,7 +196,7 @@ pub fn Game.forget_breakfasts(edit self, unlucky: Slice) {
 // Take two games in mid-round that differ only in which slice is unlucky. All that the screens are
 // given of them is the same.
 pub proof fn the_screens_are_told_no_secret(one: Game, other: Game) {
-  require one.breakfasts == other.breakfasts
+  require one.breakfasts == other.breakfasts and one.deals == other.deals
   require one.round is some(this)
     and other.round is some(that)
     and this.seen == that.seen

@@ -113,3 +113,14 @@ test "a move is turned away after any deal, and never after mere drops or a yes"
     if since[..=count].all(it => it is :drop | :ask) { expect game.is_still_at(shown) }
   }
 }
+
+test "a game that was saved with no count of its deals still opens, and counts from there" {
+  var game = json.decode<Game>(
+    `{"round":{"unlucky":"dot","seen":{"luck":"sneaky","falls":[]},"is_practice":false},"breakfasts":[]}`
+  )
+  expect game == Game(:sneaky, :dot)
+
+  shown = game.progress()
+  game.deal(:sneaky, :dot)
+  expect not json.decode<Game>(json.encode(game)).is_still_at(shown)
+}
