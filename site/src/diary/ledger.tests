@@ -97,3 +97,26 @@ test "on a phone, each breakfast takes two lines, with every figure whole and un
 
   expect not tab.overflows_horizontally(role(:region, "Breakfasts"))
 }
+
+fn damage_the_save(tab: BrowserTab) {
+  text = tab.stored(:local, "game") else panic("nothing has been saved")
+  tab.store(:local, "game", text.first_bytes(text.size - 2), is_heard: false)
+}
+
+test "forgetting erases the copies of three damaged saves, and leaves a stranger's entry" {
+  set_time_limit(2m)
+  tab = open_tab("/")
+  tab.store(:local, "gamer", "Ada")
+  for slice in ["Bea", "Dot", "Edie"] {
+    for button in ["Drop {slice}", "Stop and bet", "Place bet"] { tab.click(button) }
+    damage_the_save(tab)
+    tab.reload()
+  }
+
+  for button in ["Stop and bet", "Place bet", "Your charts"] { tab.click(button) }
+  expect tab.stored_keys(:local).has("game.unread.3")
+  for button in ["Forget every breakfast", "Forget them"] { tab.click(button) }
+
+  expect tab.stored_keys(:local) == ["game", "gamer"] and not stores_a_bet(tab)
+  expect tab.stored(:local, "gamer") == "Ada"
+}
