@@ -120,3 +120,46 @@ test "forgetting erases the copies of three damaged saves, and leaves a stranger
   expect tab.stored_keys(:local) == ["game", "gamer"] and not stores_a_bet(tab)
   expect tab.stored(:local, "gamer") == "Ada"
 }
+
+const strangers: List<Text> = [
+  "game.notes", "game.unread.notes", "game.unreadable", "games.unread.2",
+]
+
+type Mishap = nothing | damaged_while_open | saved_by_a_later_version
+
+test "whatever befell the save, forgetting leaves no bet anywhere, and touches nothing else" {
+  set_time_limit(5m)
+  (copies, mishap) = each(
+    (0, Mishap.nothing),
+    (12, Mishap.nothing),
+    (0, Mishap.damaged_while_open),
+    (2, Mishap.damaged_while_open),
+    (2, Mishap.saved_by_a_later_version),
+  )
+  is_full = each(false, true)
+  tab = open_tab("/")
+  for key in strangers { tab.store(:local, key, "Ada") }
+  for n in 0..copies {
+    tab.store(:local, "game", json.encode(four_breakfasts()).first_bytes(200 + n))
+    tab.press("1")
+  }
+
+  expect tab.stored_keys(:local).size == strangers.size + copies + min(copies, 1)
+  var game = four_breakfasts()
+  game.deal(:sneaky, :bea)
+  game.drop(:edie, helpers.butter_down)
+  tab.store(:local, "game", json.encode(game))
+  tab.click("Your charts")
+  match mishap {
+    :nothing => {}
+    :damaged_while_open => damage_the_save(tab)
+    :saved_by_a_later_version =>
+      tab.store(:local, "game", json.encode(game).replace(`"bet":`, `"jam":true,"bet":`))
+  }
+
+  tab.set_storage_full(is_full)
+  for button in ["Forget every breakfast", "Forget them", "The table"] { tab.click(button) }
+
+  expect not stores_a_bet(tab) and strangers.all(key => tab.stored(:local, key) == "Ada")
+  expect tab.texts(css("h1, .crumbs")) == ["Breakfast 1", "23 crumbs left"]
+}
