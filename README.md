@@ -42,7 +42,7 @@ The proofs are about the game's rules and sums. **For every rule below, it's onl
 | The account adds up to your score. | Par, less the four costs, plus luck, is exactly the score. Luck is just the remainder, so this doesn't show that the other figures are right. Each move's cost is counted once, under the right one of the four. The biggest cost, the average costs and the last ten against the ten before are worked out correctly from those costs. | How the luck is split, and which breakfasts are averaged. |
 | If your biggest shares tie, the likeliest of those slices is your favorite. | Among the slices within a percent of the biggest share, the favorites are exactly those with the best odds. There's always at least one. | That the verdict, the charts and the list use those favorites, picked by that breakfast's own odds. |
 | Betting what the evidence supports is "Well judged". | The cat's bet gets that verdict after any falls. | That worse bets get the other verdicts. |
-| Breakfasts are kept until you forget them. | No move but a bet adds a breakfast, and none but forgetting removes one. Forgetting, like asking the cat, needs a yes in a dialog. A save that fails or is damaged can still lose breakfasts: see "Limits". | That the dialog asks the right question, and that forgetting leaves no copy in the browser. |
+| Breakfasts are kept until you forget them. | No move but a bet adds a breakfast, and none but forgetting removes one. Forgetting, like asking the cat, needs a yes in a dialog. A save that fails or is damaged can still lose breakfasts: see "Limits". | That the dialog asks the right question, and that forgetting leaves no copy in the browser, however many were set aside, and touches nothing that isn't this game's. |
 
 **What the proofs assume.** They take the browser's random numbers to be fair. Most say nothing about code that stops with an internal error, and those about what a press may do rest on Stet's experimental model of a page.
 
@@ -59,7 +59,7 @@ The proofs are about the game's rules and sums. **For every rule below, it's onl
 
 Each move also makes one spare throw, which deals the round to start from if the browser's data is cleared. A second throw that's made only in some state that these tests don't reach, such as the hundredth breakfast, would still get past them.
 
-**Checked as it runs.** A saved game is checked whenever it's read. If a bet doesn't add up, or there are more falls than crumbs, the player gets a fresh table, under a warning that lasts until the first move. That move sets the old text aside in the browser, as "game.unread".
+**Checked as it runs.** A saved game is checked whenever it's read. If a bet doesn't add up, or there are more falls than crumbs, the player gets a fresh table, under a warning that lasts until the first move. That move sets the old text aside in the browser, as "game.unread", or as "game.unread.2" and so on if that's taken.
 
 ## Best play, par and the costs
 
@@ -101,7 +101,7 @@ At 390 by 750, the whole table fits without scrolling, with every button's label
 - **Overconfidence** is the share on your favorite slice, less the chance that the evidence gave that slice, so luck doesn't sway it. Your favorite is the slice with your biggest share. The gap is between those two as they're shown, in whole percents. One bet is called overconfident or too cautious at a gap of 10 points, and an average at 3.
 - **A tie goes to the likeliest slice.** Shares within a percent of the biggest count as tied. Of those slices, the favorite is the one that the falls made likeliest, by the exact odds, and if several are equally likely, just those are averaged. So a tie gets the benefit of the doubt, and the measure misses too much put on the other tied slices. Saved breakfasts are judged by this rule too, whenever they were played.
 - **A chance is never shown as 0% or 100%,** but as <1% or >99%. Each is rounded by itself, so six may not add up to 100.
-- **The game is saved in your browser** after each move. If the browser can't save, the game goes on with a warning, and a reload loses the moves since, even a yes to the cat.
+- **The game is saved in your browser** after each move. If the browser can't save, the game goes on with a warning, and a reload loses the moves since, even a yes to the cat. Forgetting erases the old save even then, so a reload may lose the round on the table too.
 - **A move in another tab** clears a bet that hasn't been placed. If this tab missed that move, "Place bet" places nothing, and shows the game as it now stands. A drop, a deal or a yes to the cat also does nothing if another tab has meanwhile dealt, bet or forgotten any breakfasts. Rounds are told apart by a count of the deals, which forgetting doesn't reset, and which starts at 0 in a game that was saved without one. If the other tab has only dropped slices, a yes still counts.
 
 ## Limits

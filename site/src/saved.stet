@@ -76,6 +76,23 @@ pub fn forget_breakfasts() {
   unlucky = random_slice()
   play(game => game.forget_breakfasts(unlucky))
 
-  // The slot sets aside a copy of any game that it can't wholly read, breakfasts and all.
-  for key in ["game.unread", "game.replaced"] { _ = Storage.set(:local, key, none) }
+  for key in Storage.keys(:local) {
+    if is_set_aside(key) { _ = Storage.set(:local, key, none) }
+  }
+
+  // If the save failed, the old one is still there. Removing it may also make room for the new one.
+  if @slot.has_failed {
+    forgotten = @slot.value
+    _ = Storage.set(:local, "game", none)
+    @slot.set(forgotten)
+  }
+}
+
+// The slot keeps a copy of any game that it can't wholly read, and numbers those after the first.
+fn is_set_aside(key: Str) -> Bool {
+  match key.split('.').list() {
+    ["game", "unread" | "replaced"] => true
+    ["game", "unread" | "replaced", number] => number.parse_digits(10) is not none
+    else => false
+  }
 }
