@@ -85,11 +85,11 @@ Nothing about best play is saved. The page works out a level's plan when it firs
 While a bet is being spread, **Copy the cat** sets the six sliders to the cat's bet on the falls so far. That's the bet that the cat is scored on, so it adds up to 100% even when the odds that are shown don't. It spends no crumb and places nothing.
 
 - **The sliders then behave as if they'd been set by hand,** from the biggest share to the smallest, and from Alfie to Fred among equal shares. So the biggest share is the first to give way, and "Even it out" clears the copy. A copy doesn't follow later falls.
-- **Copying counts as asking the cat.** The cat's bet gives the odds away, and on the charts it would pass for the player's own judgment. So if the cat hasn't been asked, the button asks first. A yes makes the breakfast practice and then copies, and a no changes nothing. The ticket didn't say what an unasked cat should do, so this is the owner's to confirm.
+- **Copying counts as asking the cat.** The cat's bet gives the odds away, and on the charts it would pass for the player's own judgment. So if the cat hasn't been asked, the button asks first. A yes makes the breakfast practice and then copies, and a no changes nothing.
 
 ## On a phone
 
-At 390 by 750, the whole table fits without scrolling, with every button's label whole, unless the warning about an unreadable save is showing. A slider's figure stands clear of the cat's odds. A slice with more than ten drops gets smaller marks. Each breakfast in the list takes two lines, under a header that's folded the same way.
+At 390 by 750, the whole table fits without scrolling, with every button's label whole, apart from the cases in "Limits". A slider's figure stands clear of the cat's odds. A slice with more than ten drops gets smaller marks. Each breakfast in the list takes two lines, under a header that's folded the same way.
 
 **A double tap on a question's button counts once,** and so does a double click. For 400 ms after an answer, that spot takes no press. The keys and the rest of the screen work at once. This is only tested, in Chromium with emulated touch.
 
@@ -107,13 +107,16 @@ At 390 by 750, the whole table fits without scrolling, with every button's label
 ## Limits
 
 - **A bet that isn't placed may be lost.** It isn't saved, so a reload loses it, and so does any move in another tab.
-- **A damaged save costs all of its breakfasts,** after the warning, and not just the damaged one.
+- **A damaged save costs all of its breakfasts,** after the warning, and not just the damaged one. But a page that's open when the save is damaged may keep its breakfasts, despite the warning.
 - **The count of deals goes with the save.** If that's cleared or damaged while a tab sleeps or has a question open, and the new game reaches a round with the same count, luck and falls and as many breakfasts, that tab takes it for its own.
 - **Nothing stops cheating.** The unlucky slice can be looked up in the browser's storage. And if a bet couldn't be saved, a reload offers the same round again with its answer known.
 - **A crash or two tabs may cost the last moves.** A browser that's killed may lose its last minute, and two tabs that save within a few milliseconds may lose one move.
+- **The table needn't fit a phone** under either warning about the save, or on its side, where a swipe on a slider moves it. A bottom margin may scroll.
+- **Opposite mistakes cancel in the charts' headline.** They show in the charts below it.
+- **Back from a replay resets the list's sorting and level.**
 
 ## The code
 
-site/src/rules has the rules and their proofs, with no state or views. Of those, position, best_play and costs judge the moves, and judge.stet keeps their plans for the screens. saved.stet keeps the game and throws the die, whose port is in die.stet. app.stet has the fair die, and the claims that cover every handler. questions.stet draws every question, with its shield against a second tap. The screens are in table, replay, diary and help, and the drawings that they share are in art.
+site/src/rules has the rules and their proofs, with no state or views. Of those, fraction has the exact averages, position, best_play and costs judge the moves, and judge.stet keeps their plans for the screens. saved.stet keeps the game and throws the die, whose port is in die.stet. app.stet has the fair die, and the claims that cover every handler. questions.stet draws every question, with its shield against a second tap. The screens are in table, replay, diary and help, and the drawings that they share are in art.
 
 It uses Stet's look, dialog, shortcuts, icons and data table. The look is kept light, since the kitchen is drawn for morning. It leaves out tabs, because each screen has its own address for Back to return to, and the choice of luck narrows one screen. It leaves out tooltips, because the only hints, on the charts' dots and bars, are SVG titles whose figures are also in the list or the replays. It leaves out the data table's cards on a phone, because they take a line for each column.
