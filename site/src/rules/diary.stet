@@ -50,6 +50,8 @@ fn average_of(parts: [Fraction]) -> Fraction {
   claim shows_mean(result, parts)
 
   mean = fraction.mean(parts)
+
+  // The whole of the mean's thousandth lies between the halves on either side of what's shown.
   spec whole = parts.size * fraction.sum_denominator(parts)
   spec shown = (mean.numerator + 500) / 1_000
   prove (1_000 * shown - 500) * whole <= mean.numerator * whole

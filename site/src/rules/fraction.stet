@@ -48,7 +48,6 @@ fn quick_thousandths(parts: [Fraction]) -> Int? {
 
   var billionths = 0
   for done, part in parts {
-    invariant billionths >= 0
     invariant billionths * sum_denominator(parts[..done])
       <= 1_000_000_000 * sum_numerator(parts[..done])
     invariant 1_000_000_000 * sum_numerator(parts[..done])
@@ -61,6 +60,7 @@ fn quick_thousandths(parts: [Fraction]) -> Int? {
   count = billionths / unit
   if billionths + parts.size >= (count + 1) * unit { return none }
 
+  // The exact sum lies between two bounds, and both are in the same thousandth of the mean.
   prove count * unit * sum_denominator(parts) <= billionths * sum_denominator(parts)
   prove (billionths + parts.size) * sum_denominator(parts)
     < (count + 1) * unit * sum_denominator(parts)
