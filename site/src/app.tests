@@ -1,12 +1,12 @@
 import json
 import random
-import test_tabs { BrowserTab, css, open_blank_tab, open_tab, role }
+import test_tabs { BrowserTab, css, open_tab, role }
 import ./helpers {
-  butter_down, butter_up, four_breakfasts, open_with, played, saved_game, seven_drops,
+  butter_down, butter_up, click_each, four_breakfasts, open_with, played, saved_game, seven_drops,
+  store_game, store_text,
 }
 import ./rules/bet { Bet }
 import ./rules/falls { Fall }
-import ./rules/game { Game }
 import ./rules/spread { Percent }
 import ./rules/toast { Luck, Roll, Slice }
 
@@ -55,7 +55,7 @@ test "the table fits a phone of 390 by 750, with the longest tallies and remarks
       game.drop(:bea, if n % 3 == 1 { butter_down } else { butter_up })
     }
 
-    tab.store(:local, "game", json.encode(game))
+    store_game(tab, game)
     expect_all_in_view(tab)
     expect tab.bounding_boxes(css(".plate")) == plates
     for button in ["Stop and bet", "Place bet"] {
@@ -81,7 +81,7 @@ test "a stick of butter follows the pointer" {
 
 test "a saved game that can't be read gives a fresh table" {
   tab = open_tab("/")
-  tab.store(:local, "game", `{"breakfasts":[{"bet":"burnt"}]}`)
+  store_text(tab, `{"breakfasts":[{"bet":"burnt"}]}`)
   tab.reload()
   tab.click("Drop Alfie")
 
@@ -90,7 +90,7 @@ test "a saved game that can't be read gives a fresh table" {
 
 test "the charts don't pass off breakfasts that can't be read as never played" {
   tab = open_tab("/charts")
-  tab.store(:local, "game", json.encode(four_breakfasts()).replace("80", "81"))
+  store_text(tab, json.encode(four_breakfasts()).replace("80", "81"))
   tab.reload()
 
   expect tab.texts(role(:alert)) == [
@@ -108,7 +108,7 @@ test "whatever is saved, every screen either has all of its breakfasts or warns 
 
   tab = open_tab("/")
   for text in texts {
-    tab.store(:local, "game", text)
+    store_text(tab, text)
     tab.visit("/charts")
     is_whole = tab.count(css(".row-link")) == 4
     for link in ["The table", "How it works", "Your charts"] {
@@ -139,7 +139,7 @@ test "the unlucky slice is dealt at random, and lands butter down about as often
       for key in 1..=6 { tab.press("{key}") }
     }
 
-    for button in ["Stop and bet", "Place bet", "Next breakfast"] { tab.click(button) }
+    click_each(tab, "Stop and bet, Place bet, Next breakfast")
   }
 
   breakfasts = saved_game(tab).breakfasts
@@ -259,7 +259,7 @@ fn play_beside_the_model(moves: [Move]) {
         model.luck = luck
       }
       :ask_the_cat => if not model.is_practice {
-        for button in ["Ask the cat", "Show the odds"] { tab.click(button) }
+        click_each(tab, "Ask the cat, Show the odds")
         model.is_practice = true
       }
       :bet(slice, percent) => bet_on(tab, other, edit model, slice, percent)

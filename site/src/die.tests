@@ -1,7 +1,8 @@
 // With a loaded die, these see every throw that the page makes, and what comes of it.
-import json
 import test_tabs { BrowserTab, css, open_tab }
-import ./helpers { dealt_slice, four_breakfasts, place_bet, saved_game }
+import ./helpers {
+  click_each, dealt_slice, four_breakfasts, place_bet, saved_game, store_game, store_text,
+}
 import ./rules/falls { Fall }
 import ./rules/game { Game }
 import ./rules/toast { Luck, Slice }
@@ -44,7 +45,7 @@ test "rolls of 0 and 59 land butter down and then butter up, whichever slices ar
   tab = open_tab("/")
   for first in Slice.all {
     for second in Slice.all {
-      tab.store(:local, "game", json.encode(Game(:sneaky, :bea)))
+      store_game(tab, Game(:sneaky, :bea))
       Die.next[60] = [0, 59]
       tab.click("Drop {first.label}")
       expect tab.texts(css(".bubble strong")) == ["{first.label} landed butter side down."]
@@ -61,7 +62,7 @@ test "a drop is settled by one throw, whatever the roll, the slice and the luck"
   for roll in 0..60 {
     // Rounds are played out to the last crumb, and each slice has its turns as the unlucky one.
     unlucky = Slice.all[roll * 6 / luck.crumbs % 6]
-    if roll * 6 % luck.crumbs == 0 { tab.store(:local, "game", json.encode(Game(luck, unlucky))) }
+    if roll * 6 % luck.crumbs == 0 { store_game(tab, Game(luck, unlucky)) }
     for slice in Slice.all {
       Die.next[60] = [roll]
       expect throws_in(() => tab.press("{Int(slice) + 1}")) == [60, spare]
@@ -77,34 +78,32 @@ type Deal = first_round | cleared_data | next_breakfast | change_of_luck(Luck) |
 fn deal_by(deal: Deal, tab: BrowserTab, slice: Slice) {
   match deal {
     :first_round => {
-      tab.store(:local, "game", none)
+      store_text(tab, none)
       load_for(slice)
       expect throws_in(() => tab.reload()) == [6]
     }
     :cleared_data => {
-      tab.store(:local, "game", json.encode(Game(:sneaky, :bea)))
+      store_game(tab, Game(:sneaky, :bea))
       load_for(slice)
       expect throws_in(() => tab.press("1")) == [60, spare]
-      expect throws_in(() => tab.store(:local, "game", none)) == []
+      expect throws_in(() => store_text(tab, none)) == []
     }
     :next_breakfast => {
-      tab.store(:local, "game", json.encode(four_breakfasts()))
+      store_game(tab, four_breakfasts())
       load_for(slice)
       expect throws_in(() => tab.click("Next breakfast")) == [6, spare]
     }
     :change_of_luck(luck) => {
-      tab.store(:local, "game", json.encode(Game(:sneaky, :bea)))
+      store_game(tab, Game(:sneaky, :bea))
       load_for(slice)
       expect throws_in(() => tab.click(luck.label)) == [6, spare]
     }
     :forgetting => {
-      tab.store(:local, "game", json.encode(four_breakfasts()))
+      store_game(tab, four_breakfasts())
       load_for(slice)
-      expect throws_in(() => {
-        for button in ["Your charts", "Forget every breakfast", "Forget them", "The table"] {
-          tab.click(button)
-        }
-      }) == [6, spare]
+      expect throws_in(
+        () => click_each(tab, "Your charts, Forget every breakfast, Forget them, The table")
+      ) == [6, spare]
     }
   }
 }
@@ -132,8 +131,7 @@ test "every deal is settled by one throw, whatever it gives and whatever is thro
 
 test "choosing the luck after asking the cat deals afresh, by one throw" {
   tab = open_tab("/")
-  expect throws_in(() => for button in ["Ask the cat", "Show the odds"] { tab.click(button) })
-    == [spare]
+  expect throws_in(() => click_each(tab, "Ask the cat, Show the odds")) == [spare]
 
   // The second press deals the very round that's there already.
   for slice in Slice.all {
@@ -154,7 +152,7 @@ test "a first round that isn't saved yet keeps the slice that it was dealt" {
   // This changes nothing, so there may seem to be nothing to save.
   load_for(:fred)
   tab.click("Sneaky")
-  for button in ["Drop Bea", "Stop and bet", "Place bet"] { tab.click(button) }
+  click_each(tab, "Drop Bea, Stop and bet, Place bet")
 
   expect tab.is_visible("It was Fred.")
 }

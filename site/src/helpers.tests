@@ -1,7 +1,7 @@
 // What the page tests share.
 import json
 import random
-import test_tabs { BrowserTab, open_tab }
+import test_tabs { BrowserTab, open_tab, wait }
 import ./rules/bet { Bet }
 import ./rules/breakfast { Breakfast }
 import ./rules/evidence { Odds }
@@ -10,21 +10,41 @@ import ./rules/game { Game }
 import ./rules/honesty { honest_bet }
 import ./rules/toast { Luck, Slice }
 
+// Presses these buttons or links in turn, as in "Stop and bet, Place bet".
+pub fn click_each(tab: BrowserTab, labels: Str, pause: Duration? = none) {
+  for label in labels.split_text(", ") {
+    tab.click(label)
+    if pause is some(time) { wait(time) }
+  }
+}
+
+// Saves this game as another tab would. A tab that's asleep doesn't hear of that.
+pub fn store_game(tab: BrowserTab, game: Game, is_heard: Bool = true) {
+  store_text(tab, json.encode(game), is_heard: is_heard)
+}
+
+// This is for a save that's damaged, or with none, cleared.
+pub fn store_text(tab: BrowserTab, text: Str?, is_heard: Bool = true) {
+  tab.store(:local, "game", text, is_heard: is_heard)
+}
+
+pub fn saved_text(tab: BrowserTab) -> Text? { tab.stored(:local, "game") }
+
 // Opens the page in a browser that has this game saved.
 pub fn open_with(game: Game, address: Str = "/") -> BrowserTab {
   tab = open_tab(address)
-  tab.store(:local, "game", json.encode(game))
+  store_game(tab, game)
   tab.reload()
   tab
 }
 
 pub fn saved_game(tab: BrowserTab) -> Game {
-  json.decode<Game>(tab.stored(:local, "game") else panic("nothing has been saved"))
+  json.decode<Game>(saved_text(tab) else panic("nothing has been saved"))
 }
 
 // Ends the round on the table, and returns its unlucky slice.
 pub fn place_bet(tab: BrowserTab) -> Slice {
-  for button in ["Stop and bet", "Place bet"] { tab.click(button) }
+  click_each(tab, "Stop and bet, Place bet")
 
   (saved_game(tab).breakfasts.last() else panic("the bet wasn't saved")).unlucky
 }

@@ -1,11 +1,9 @@
-import json
 import test_tabs { BrowserTab, css, open_tab }
 import ./helpers {
-  all_butter_up, bea_seven_times, butter_down, butter_up, game_of, nearly_best, no_drops,
-  one_drop_each, open_with,
+  all_butter_up, bea_seven_times, butter_down, butter_up, click_each, game_of, nearly_best,
+  no_drops, one_drop_each, open_with, store_game, up,
 }
 import ./rules/bet { Bet }
-import ./rules/breakfast { Breakfast }
 import ./rules/game { Game }
 
 with test_tabs
@@ -13,7 +11,7 @@ with test_tabs
 test "an even bet on no drops is well judged, and stops too soon" {
   (luck, cost) = each(("Sneaky", "2,656"), ("Blatant", "3,024"), ("Faint", "1,418"))
   tab = open_tab("/")
-  for button in [luck, "Stop and bet", "Place bet"] { tab.click(button) }
+  click_each(tab, "{luck}, Stop and bet, Place bet")
 
   expect tab.texts(css(".bubble p")) == [
     "Well judged. You put 16–17% on each of 6 slices, and on average the evidence supported 17%.",
@@ -26,7 +24,7 @@ test "an even bet on no drops is well judged, and stops too soon" {
 test "the table and the replay name a saved breakfast's biggest cost" {
   set_time_limit(2m)
   var wandering = nearly_best()
-  wandering.seen.falls.insert(0, helpers.up(:alfie))
+  wandering.seen.falls.insert(0, up(:alfie))
   hedged = Breakfast { ..bea_seven_times(), bet: Bet { shares: [10, 90, 0, 0, 0, 0] } }
   for (breakfast, sentence) in [
     (no_drops(), "Stopping too soon cost you 2,656 points."),
@@ -58,7 +56,7 @@ fn after_dropping_bea(rolls: [Int], is_asked: Bool) -> Game {
 test "once asked, the cat names the best moves after each drop" {
   tab = open_tab("/")
   expect advice(tab).is_empty()
-  for button in ["Ask the cat", "Show the odds"] { tab.click(button) }
+  click_each(tab, "Ask the cat, Show the odds")
   expect advice(tab) == ["Best move: drop any slice."]
 
   tab.click("Drop Bea")
@@ -76,7 +74,7 @@ test "the cat leaves a slice that lands up, and stays with one until it's down f
 
   for downs in 1..=5 {
     game = after_dropping_bea(List.filled(downs, butter_down), is_asked: true)
-    tab.store(:local, "game", json.encode(game))
+    store_game(tab, game)
     expect advice(tab) == [if downs < 5 { name_bea } else { "Best move: stop." }]
   }
 
@@ -90,14 +88,14 @@ test "the cat leaves a slice that lands up, and stays with one until it's down f
   tab.click("See the replay")
   expect tab.texts(css(".moves .cost")) == List.filled(6, "0")
 
-  for button in ["The table", "Next breakfast"] { tab.click(button) }
+  click_each(tab, "The table, Next breakfast")
   expect advice(tab).is_empty()
 }
 
 test "unasked, the table says nothing of best play before the bet" {
   tab = open_tab("/")
   for rolls in [List.filled(1, butter_up)] + List.filled_by(7, n => List.filled(n, butter_down)) {
-    tab.store(:local, "game", json.encode(after_dropping_bea(rolls, is_asked: false)))
+    store_game(tab, after_dropping_bea(rolls, is_asked: false))
     dropping = tab.screen()
     tab.click("Stop and bet")
     said = (dropping + tab.screen()).lower_ascii()

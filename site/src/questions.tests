@@ -1,7 +1,6 @@
 // Double taps on the page's questions. They need a real layout, so these run in Chromium.
-import json
 import test_tabs { BrowserTab, css, open_blank_tab, open_tab, wait }
-import ./helpers { butter_down, four_breakfasts, saved_game }
+import ./helpers { butter_down, click_each, four_breakfasts, saved_game, saved_text, store_game }
 import ./rules/game { Game }
 
 with test_tabs
@@ -22,14 +21,11 @@ fn open_touch_screen(width: Int, height: Int) -> BrowserTab {
   tab
 }
 
-// Presses these buttons in turn, each a second after the last.
-fn start_from(tab: BrowserTab, game: Game, presses: Str) {
-  tab.store(:local, "game", json.encode(game))
+// The pauses let any shield run out.
+fn start_from(tab: BrowserTab, game: Game, labels: Str) {
+  store_game(tab, game)
   tab.visit("/")
-  for button in presses.split_text(", ") {
-    tab.click(button)
-    wait(1s)
-  }
+  click_each(tab, labels, pause: 1s)
 }
 
 // A point in the window, which is tapped whatever is there by then.
@@ -98,7 +94,7 @@ table Question | before: Str    | opener: Str              | yes: Str {
 
 // All that a stray tap could change: the screen, the keyboard's place on it and the saved game.
 fn state_of(tab: BrowserTab) -> (Text, Text, List<Text>, Text?) {
-  (tab.address(), tab.screen(), tab.texts(css("main :focus")), tab.stored(:local, "game"))
+  (tab.address(), tab.screen(), tab.texts(css("main :focus")), saved_text(tab))
 }
 
 // The charts have links and sorting behind the question, and the table has plates and sliders.
@@ -118,10 +114,7 @@ test "the second tap of a double tap does nothing, on any button of any question
     for (across, down) in [(0.1, 0.15), (0.4, 0.5), (0.9, 0.85)] {
       start_from(tab, mid_round(), question.before)
       tab.hover(question.opener)  // This scrolls to it.
-      if button != question.opener {
-        tab.click(question.opener)
-        wait(1s)
-      }
+      if button != question.opener { click_each(tab, question.opener, pause: 1s) }
 
       spot = spot_on(tab, button, across: across, down: down)
       tap(tab, spot)

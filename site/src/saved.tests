@@ -1,8 +1,8 @@
 // The fair die is counted here over many tries. die.tests loads it, and checks each throw.
-import json
-import test_tabs { BrowserTab, css, open_tab }
+import test_tabs { css, open_tab }
 import ./helpers {
-  butter_down, dealt_slice, four_breakfasts, open_with, place_bet, saved_game, seven_drops,
+  butter_down, click_each, dealt_slice, four_breakfasts, open_with, place_bet, saved_game,
+  saved_text, seven_drops, store_game, store_text,
 }
 
 with test_tabs
@@ -33,7 +33,7 @@ test "clearing the browser's data doesn't bring back a slice that was revealed" 
   tab = open_tab("/")
   var dealt = List<Slice>()
   for _ in 0..deals {
-    tab.store(:local, "game", none, is_heard: is_heard)
+    store_text(tab, none, is_heard: is_heard)
     tab.press("1")
     dealt.push(place_bet(tab))
     expect saved_game(tab).breakfasts.size == 1
@@ -57,7 +57,7 @@ test "a browser's first round may have any slice" {
   set_time_limit(8m)
   tab = open_tab("/")
   expect_even(List.filled_by(deals, _ => {
-    tab.store(:local, "game", none)
+    store_text(tab, none)
     tab.reload()
     place_bet(tab)
   }))
@@ -86,8 +86,8 @@ test "forgetting every breakfast deals any slice" {
   set_time_limit(2m)
   tab = open_tab("/charts")
   expect_even(List.filled_by(deals, _ => {
-    tab.store(:local, "game", json.encode(four_breakfasts()))
-    for button in ["Forget every breakfast", "Forget them"] { tab.click(button) }
+    store_game(tab, four_breakfasts())
+    click_each(tab, "Forget every breakfast, Forget them")
     dealt_slice(tab)
   }))
 }
@@ -103,7 +103,7 @@ test "at each level of luck, the slices land butter down as often as the notice 
   for (unlucky, rate) in [(Slice.dot, unlucky_rate), (Slice.bea, ordinary_rate)] {
     var downs = 0
     for _ in 0..drops / luck.crumbs {
-      tab.store(:local, "game", json.encode(Game(luck, unlucky)))
+      store_game(tab, Game(luck, unlucky))
       for _ in 0..luck.crumbs { tab.press("4") }
       expect saved_game(tab).seen().crumbs_left() == 0
       downs += saved_game(tab).seen().tally(:dot).down
@@ -152,9 +152,9 @@ test "no move reaches a round that the tab hasn't shown, and the tab then catche
   )
   tab = open_tab("/")
   for game in later_games(start) {
-    tab.store(:local, "game", json.encode(start))
-    tab.store(:local, "game", json.encode(game), is_heard: false)
-    for button in presses.split_text(", ") { tab.click(button) }
+    store_game(tab, start)
+    store_game(tab, game, is_heard: false)
+    click_each(tab, presses)
 
     expect saved_game(tab) == game and tab.count(css("[data-landing]")) == 0
     caught_up = tab.screen()
@@ -177,7 +177,7 @@ test "a tab that hasn't heard that the cat was asked can't un-ask it by choosing
   var game = Game(:sneaky, :cyril)
   tab = open_with(game)
   game.ask_the_cat()
-  tab.store(:local, "game", json.encode(game), is_heard: false)
+  store_game(tab, game, is_heard: false)
   tab.click("Faint")
 
   expect tab.texts(css("h1, .crumbs")) == ["Breakfast 1, for practice", "36 crumbs left"]
@@ -189,15 +189,11 @@ test "a tab that catches up keeps no bet from the round that it had" {
     tab.click("Stop and bet")
     tab.type("Bet on Cyril", "80")
     tab.click("Keep dropping")
-    tab.store(:local, "game", json.encode(game), is_heard: false)
-    for button in ["Drop Bea", "Stop and bet"] { tab.click(button) }
+    store_game(tab, game, is_heard: false)
+    click_each(tab, "Drop Bea, Stop and bet")
 
     expect tab.value("Bet on Cyril") == "17"
   }
-}
-
-fn press(tab: BrowserTab, buttons: Str) {
-  for button in buttons.split_text(", ") { tab.click(button) }
 }
 
 test "a yes to the cat counts after another tab's drop, but not after its change of luck" {
@@ -208,7 +204,7 @@ test "a yes to the cat counts after another tab's drop, but not after its change
   )
   (first, second) = (open_tab("/"), open_tab("/"))
   first.click("Ask the cat")
-  press(second, presses)
+  click_each(second, presses)
   first.click("Show the odds")
 
   expect first.texts(css("h1, .crumbs")) == [title, "23 crumbs left"]
@@ -218,9 +214,9 @@ test "a yes to the cat counts after another tab's drop, but not after its change
 test "a yes to the cat does nothing if the tab slept while another bet and forgot every breakfast" {
   (first, second) = (open_tab("/"), open_tab("/", browser: "unheard"))
   first.click("Ask the cat")
-  press(second, "Stop and bet, Place bet, Your charts, Forget every breakfast, Forget them")
-  press(second, "The table, Drop Bea, Drop Dot")
-  first.store(:local, "game", second.stored(:local, "game"), is_heard: false)
+  click_each(second, "Stop and bet, Place bet, Your charts, Forget every breakfast, Forget them")
+  click_each(second, "The table, Drop Bea, Drop Dot")
+  store_text(first, saved_text(second), is_heard: false)
   first.click("Show the odds")
 
   expect first.texts(css("h1, .crumbs")) == ["Breakfast 1", "22 crumbs left"]

@@ -1,6 +1,9 @@
 import json
 import test_tabs { BrowserTab, css, open_tab, role }
-import ../helpers { four_breakfasts, open_with }
+import ../helpers {
+  butter_down, click_each, five_breakfasts, four_breakfasts, open_with, saved_game, saved_text,
+  seven_drops, store_game, store_text,
+}
 import ../rules/bet { Bet }
 
 with test_tabs
@@ -21,12 +24,10 @@ test "the breakfasts are listed newest first, and each leads to its replay" {
 
 test "forgetting asks first, and then starts again from breakfast 1" {
   tab = open_with(four_breakfasts(), "/charts")
-  tab.click("Forget every breakfast")
-  tab.click("Cancel")
+  click_each(tab, "Forget every breakfast, Cancel")
   expect tab.count(css(".gap")) == 3
 
-  tab.click("Forget every breakfast")
-  tab.click("Forget them")
+  click_each(tab, "Forget every breakfast, Forget them")
   tab.reload()
   expect tab.count(css(".gap, .ledger")) == 0
   tab.click("Back to the table")
@@ -36,21 +37,20 @@ test "forgetting asks first, and then starts again from breakfast 1" {
 test "forgetting leaves a round that's under way as it is" {
   var game = four_breakfasts()
   game.deal(:faint, :bea)
-  game.drop(:edie, helpers.butter_down)
+  game.drop(:edie, butter_down)
   tab = open_with(game, "/charts")
-  tab.click("Forget every breakfast")
-  tab.click("Forget them")
+  click_each(tab, "Forget every breakfast, Forget them")
 
-  expect helpers.saved_game(tab).round == game.round
-  expect helpers.saved_game(tab).breakfasts.is_empty()
+  expect saved_game(tab).round == game.round
+  expect saved_game(tab).breakfasts.is_empty()
 }
 
 test "forgetting erases the copy that was kept of a damaged game" {
   tab = open_tab("/")
-  tab.store(:local, "game", json.encode(four_breakfasts()).replace("80", "81"))
-  for button in ["Stop and bet", "Place bet", "Your charts"] { tab.click(button) }
+  store_text(tab, json.encode(four_breakfasts()).replace("80", "81"))
+  click_each(tab, "Stop and bet, Place bet, Your charts")
   expect tab.stored_keys(:local) == ["game", "game.unread"]
-  for button in ["Forget every breakfast", "Forget them"] { tab.click(button) }
+  click_each(tab, "Forget every breakfast, Forget them")
 
   expect tab.stored_keys(:local) == ["game"]
 }
@@ -63,19 +63,17 @@ test "after forgetting, no bet is stored under any key, whatever was saved befor
   whole = json.encode(four_breakfasts())
   from_a_later_version = whole.replace(`"bet":`, `"jam":true,"bet":`)
   tab = open_tab("/")
-  tab.store(:local, "game", each(whole, whole.first_bytes(200), from_a_later_version))
-  if not tab.is_visible("Next breakfast") {
-    for button in ["Stop and bet", "Place bet"] { tab.click(button) }
-  }
+  store_text(tab, each(whole, whole.first_bytes(200), from_a_later_version))
+  if not tab.is_visible("Next breakfast") { click_each(tab, "Stop and bet, Place bet") }
 
   tab.click("Your charts")
   expect stores_a_bet(tab)
-  for button in ["Forget every breakfast", "Forget them"] { tab.click(button) }
+  click_each(tab, "Forget every breakfast, Forget them")
   expect not stores_a_bet(tab)
 }
 
 test "a bet with no single favorite is listed as a tie" {
-  var game = helpers.seven_drops()
+  var game = seven_drops()
   game.settle(Bet { shares: [0, 50, 0, 50, 0, 0] })
 
   expect open_with(game, "/charts").texts(css("tbody td"))[3..6] == ["2-way tie", "50%", "7%"]
@@ -83,7 +81,7 @@ test "a bet with no single favorite is listed as a tie" {
 
 test "on a phone, each breakfast takes two lines, with every figure whole and under its heading" {
   set_time_limit(2m)
-  tab = open_with(helpers.five_breakfasts(), "/charts")
+  tab = open_with(five_breakfasts(), "/charts")
   tab.resize(each(360, 390), 750)
   headings = tab.bounding_boxes(css("th"))
   for row in 1..=5 {
@@ -99,8 +97,8 @@ test "on a phone, each breakfast takes two lines, with every figure whole and un
 }
 
 fn damage_the_save(tab: BrowserTab) {
-  text = tab.stored(:local, "game") else panic("nothing has been saved")
-  tab.store(:local, "game", text.first_bytes(text.size - 2), is_heard: false)
+  text = saved_text(tab) else panic("nothing has been saved")
+  store_text(tab, text.first_bytes(text.size - 2), is_heard: false)
 }
 
 test "forgetting erases the copies of three damaged saves, and leaves a stranger's entry" {
@@ -108,14 +106,14 @@ test "forgetting erases the copies of three damaged saves, and leaves a stranger
   tab = open_tab("/")
   tab.store(:local, "gamer", "Ada")
   for slice in ["Bea", "Dot", "Edie"] {
-    for button in ["Drop {slice}", "Stop and bet", "Place bet"] { tab.click(button) }
+    click_each(tab, "Drop {slice}, Stop and bet, Place bet")
     damage_the_save(tab)
     tab.reload()
   }
 
-  for button in ["Stop and bet", "Place bet", "Your charts"] { tab.click(button) }
+  click_each(tab, "Stop and bet, Place bet, Your charts")
   expect tab.stored_keys(:local).has("game.unread.3")
-  for button in ["Forget every breakfast", "Forget them"] { tab.click(button) }
+  click_each(tab, "Forget every breakfast, Forget them")
 
   expect tab.stored_keys(:local) == ["game", "gamer"] and not stores_a_bet(tab)
   expect tab.stored(:local, "gamer") == "Ada"
@@ -140,25 +138,25 @@ test "whatever befell the save, forgetting leaves no bet anywhere, and touches n
   tab = open_tab("/")
   for key in strangers { tab.store(:local, key, "Ada") }
   for n in 0..copies {
-    tab.store(:local, "game", json.encode(four_breakfasts()).first_bytes(200 + n))
+    store_text(tab, json.encode(four_breakfasts()).first_bytes(200 + n))
     tab.press("1")
   }
 
   expect tab.stored_keys(:local).size == strangers.size + copies + min(copies, 1)
   var game = four_breakfasts()
   game.deal(:sneaky, :bea)
-  game.drop(:edie, helpers.butter_down)
-  tab.store(:local, "game", json.encode(game))
+  game.drop(:edie, butter_down)
+  store_game(tab, game)
   tab.click("Your charts")
   match mishap {
     :nothing => {}
     :damaged_while_open => damage_the_save(tab)
     :saved_by_a_later_version =>
-      tab.store(:local, "game", json.encode(game).replace(`"bet":`, `"jam":true,"bet":`))
+      store_text(tab, json.encode(game).replace(`"bet":`, `"jam":true,"bet":`))
   }
 
   tab.set_storage_full(is_full)
-  for button in ["Forget every breakfast", "Forget them", "The table"] { tab.click(button) }
+  click_each(tab, "Forget every breakfast, Forget them, The table")
 
   expect not stores_a_bet(tab) and strangers.all(key => tab.stored(:local, key) == "Ada")
   expect tab.texts(css("h1, .crumbs")) == ["Breakfast 1", "23 crumbs left"]

@@ -1,8 +1,8 @@
 // How the choice of a level narrows the charts.
-import json
 import test_tabs { BrowserTab, css, open_tab }
 import ../helpers {
-  bea_seven_times, five_breakfasts, game_of, nearly_best, no_drops, open_with, played, saved_game,
+  bea_seven_times, click_each, five_breakfasts, game_of, nearly_best, no_drops, open_with, played,
+  saved_game, store_game,
 }
 import ../rules/toast { Luck }
 
@@ -43,7 +43,7 @@ test "a level with only practice has nothing to chart, and forgetting from there
   expect tab.count(css(".gap, .figures, .value, .shortfall")) == 0
   expect listed(tab) == ["Replay 5 practice"]
 
-  for button in ["Forget every breakfast", "Forget them"] { tab.click(button) }
+  click_each(tab, "Forget every breakfast, Forget them")
   expect saved_game(tab).breakfasts.is_empty()
 }
 
@@ -54,7 +54,7 @@ test "a level with no breakfasts says so, and can still forget the others" {
   expect tab.is_visible("There are no breakfasts at this luck.")
     and tab.count(css(".row-link")) == 0
 
-  for button in ["Forget every breakfast", "Forget them"] { tab.click(button) }
+  click_each(tab, "Forget every breakfast, Forget them")
   expect saved_game(tab).breakfasts.is_empty()
 }
 
@@ -81,11 +81,7 @@ test "a level shows just what it would if no other had been played" {
   for luck in Luck.all {
     tab.click(luck.label)
     alone = open_tab("/charts", browser: luck.name)
-    alone.store(
-      :local,
-      "game",
-      json.encode(game_of(game.breakfasts.filter(it => it.seen.luck == luck))),
-    )
+    store_game(alone, game_of(game.breakfasts.filter(it => it.seen.luck == luck)))
 
     expect figures(tab) == figures(alone) and listed(tab).size == 22
   }

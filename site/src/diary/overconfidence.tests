@@ -1,8 +1,7 @@
-import json
 import test_tabs { css, open_tab }
 import ../helpers {
   breakfast_of, butter_down, down, even_bet, four_breakfasts, game_of, open_with, played,
-  seven_drops,
+  seven_drops, store_game,
 }
 import ../rules/bet { Bet }
 import ../rules/game { Game }
@@ -108,7 +107,7 @@ fn expect_in_any_order(breakfasts: [Breakfast], figures: [Text], title: Str) {
   for first in 0..breakfasts.size {
     turned = breakfasts[first..] + breakfasts[..first]
     for order in [turned, turned.reversed()] {
-      tab.store(:local, "game", json.encode(game_of(order)))
+      store_game(tab, game_of(order))
       expect tab.texts(css("dt + dd"))[..3] == figures and tab.texts(css("h1")) == [title]
     }
   }

@@ -1,8 +1,7 @@
-import json
 import test_tabs { BrowserTab, css, open_tab, wait }
 import ../helpers {
-  all_butter_up, bea_seven_times, butter_down, butter_up, game_of, nearly_best, no_drops,
-  one_drop_each, open_with, seven_drops,
+  all_butter_up, bea_seven_times, butter_down, butter_up, click_each, game_of, nearly_best,
+  no_drops, one_drop_each, open_with, seven_drops, store_game,
 }
 import ../rules/bet { Bet }
 import ../rules/game { Game }
@@ -110,9 +109,7 @@ test "each of the owner's breakfasts has the account that was worked out for it"
 
 test "a breakfast with no drops has a replay, and one that isn't finished has none" {
   tab = open_tab("/")
-  tab.click("Stop and bet")
-  tab.click("Place bet")
-  tab.click("Next breakfast")
+  click_each(tab, "Stop and bet, Place bet, Next breakfast")
   tab.visit("/breakfasts/1")
   expect tab.texts(css(".chance")) == List.filled(6, "17%") and tab.is_disabled("Play")
 
@@ -176,7 +173,7 @@ test "a replay quotes only what was bet, however the shares tie" {
 
       var game = seven_drops()
       game.settle(Bet { shares })
-      tab.store(:local, "game", json.encode(game))
+      store_game(tab, game)
 
       (low, high, count) =
         quoted_in(tab.texts(css("hgroup .verdict"))[0]) else panic("nothing is quoted")

@@ -1,5 +1,5 @@
 import ../helpers { all_butter_up, bea_seven_times, nearly_best, no_drops, one_drop_each, played }
-import ./toast { Luck, Slice }
+import ./toast { Luck }
 
 fn turns_of(breakfast: Breakfast) -> List<Turn> { turns(Plan(breakfast.seen.luck), breakfast.seen) }
 

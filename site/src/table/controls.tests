@@ -1,6 +1,8 @@
-import json
 import test_tabs { BoundingBox, BrowserTab, css, open_tab }
-import ../helpers { open_with, saved_game, seven_drops }
+import ../helpers {
+  butter_down, click_each, four_breakfasts, open_with, place_bet, saved_game, seven_drops,
+  store_game,
+}
 import ../rules/bet { Bet }
 import ../rules/game { Game }
 import ../rules/toast { Slice }
@@ -50,8 +52,7 @@ test "a placed bet pays what it said, and is set beside the evidence" {
 
 test "the next breakfast starts clean, with the same luck" {
   tab = open_tab("/")
-  tab.click("Faint")
-  tab.click("Drop Dot")
+  click_each(tab, "Faint, Drop Dot")
   spread_80_and_12(tab)
   tab.click("Place bet")
   expect tab.texts(css("h1")) == ["Breakfast 1"]
@@ -67,9 +68,7 @@ test "the next breakfast starts clean, with the same luck" {
 test "going back for another drop keeps the bet" {
   tab = open_with(seven_drops())
   spread_80_and_12(tab)
-  tab.click("Keep dropping")
-  tab.click("Drop Bea")
-  tab.click("Stop and bet")
+  click_each(tab, "Keep dropping, Drop Bea, Stop and bet")
 
   expect shares(tab) == ["2%", "2%", "80%", "2%", "12%", "2%"]
   expect tab.texts(css(".crumbs")) == ["16 crumbs left"]
@@ -89,8 +88,7 @@ test "a bet that's begun in one tab isn't carried into a round that another tab 
   first = open_with(seven_drops())
   second = open_tab("/")
   spread_80_and_12(first)
-  second.click("Stop and bet")
-  second.click("Place bet")
+  click_each(second, "Stop and bet, Place bet")
   expect first.is_visible("It was Cyril.")
   second.click("Next breakfast")
   first.click("Stop and bet")
@@ -115,7 +113,7 @@ test "the cat has words for a timid tie, a stray share and an honest bet" {
 }
 
 test "the replay that's offered is of the breakfast just played" {
-  tab = open_with(helpers.four_breakfasts())
+  tab = open_with(four_breakfasts())
   tab.click("See the replay")
 
   expect tab.texts(css("h1")) == ["Breakfast 4: it was Fred"]
@@ -126,7 +124,7 @@ test "a tab that has missed a bet can't place a second one on that round" {
   tab = open_with(game)
   spread_80_and_12(tab)
   game.settle(Bet { shares: [100, 0, 0, 0, 0, 0] })
-  tab.store(:local, "game", json.encode(game), is_heard: false)
+  store_game(tab, game, is_heard: false)
   tab.click("Place bet")
 
   expect saved_game(tab) == game and shares(tab)[0] == "100%"
@@ -138,7 +136,7 @@ test "a tab that has missed a deal doesn't place its old bet on the new round" {
   spread_80_and_12(tab)
   game.settle(Bet { shares: [100, 0, 0, 0, 0, 0] })
   game.deal(:sneaky, :bea)
-  tab.store(:local, "game", json.encode(game), is_heard: false)
+  store_game(tab, game, is_heard: false)
   tab.click("Place bet")
 
   expect saved_game(tab) == game
@@ -159,7 +157,7 @@ test "a yes to the cat doesn't make practice of a round that was dealt after the
   first = open_with(seven_drops())
   second = open_tab("/")
   first.click("Ask the cat")
-  for button in ["Stop and bet", "Place bet", "Next breakfast", "Drop Bea"] { second.click(button) }
+  click_each(second, "Stop and bet, Place bet, Next breakfast, Drop Bea")
   first.click("Show the odds")
 
   expect second.texts(css("h1")) == ["Breakfast 2"] and second.count(css(".stick.evidence")) == 0
@@ -168,8 +166,8 @@ test "a yes to the cat doesn't make practice of a round that was dealt after the
 test "what a bet would pay covers no stain and no tally" {
   set_time_limit(2m)
   var game = Game(:faint, :bea)
-  for _ in 0..30 { game.drop(:cyril, helpers.butter_down) }
-  for slice in Slice.all { game.drop(slice, helpers.butter_down) }
+  for _ in 0..30 { game.drop(:cyril, butter_down) }
+  for slice in Slice.all { game.drop(slice, butter_down) }
 
   tab = open_with(game)
   tab.set_reduced_motion(true)
@@ -215,9 +213,9 @@ test "on a phone, a share's figure stands clear of the cat's odds on either side
   ] {
     var game = Game(:sneaky, :bea)
     game.ask_the_cat()
-    for _ in 0..downs { game.drop(:bea, helpers.butter_down) }
+    for _ in 0..downs { game.drop(:bea, butter_down) }
 
-    tab.store(:local, "game", json.encode(game))
+    store_game(tab, game)
     tab.click("Stop and bet")
     tab.type("Bet on {slice}", percent)
     expect_figures_apart(tab)
@@ -230,8 +228,8 @@ test "the cat's bubble is clear of the rain cloud, even with a long remark" {
   set_time_limit(3m)
   tab = open_tab("/")
   for unlucky in [Slice.edie, :fred] {
-    tab.store(:local, "game", json.encode(Game(:sneaky, unlucky)))
-    _ = helpers.place_bet(tab)
+    store_game(tab, Game(:sneaky, unlucky))
+    _ = place_bet(tab)
     for (width, height) in [(1280, 800), (900, 800), (700, 800), (390, 750)] {
       tab.resize(width, height)
       cloud = tab.bounding_box(css(".{unlucky.name} .rain-cloud"))
@@ -260,7 +258,7 @@ test "however a round is dealt, it starts with no share set" {
   for presses in deals {
     var game = Game(:sneaky, :bea)
     if is_copied { game.ask_the_cat() }
-    tab.store(:local, "game", json.encode(game))
+    store_game(tab, game)
     for it in [tab, other] {
       it.reload()
       it.click("Stop and bet")
@@ -268,10 +266,7 @@ test "however a round is dealt, it starts with no share set" {
 
     if is_copied { tab.click("Copy the cat") } else { tab.type("Bet on Bea", "80") }
     expect not tab.is_disabled("Even it out")
-    for button in presses.split_text(", ") {
-      (if is_elsewhere { other } else { tab }).click(button)
-    }
-
+    click_each(if is_elsewhere { other } else { tab }, presses)
     if tab.is_visible("Stop and bet") { tab.click("Stop and bet") }
     tab.type("Bet on Cyril", "50")
 

@@ -1,8 +1,9 @@
 // "Copy the cat". The figures in the first six tests are the owner's.
-import json
 import test_tabs { BrowserTab, css, open_tab, role }
 import ../die { Die }
-import ../helpers { butter_down, butter_up, down, open_with, saved_game, up }
+import ../helpers {
+  butter_down, butter_up, click_each, down, open_with, saved_game, store_game, up,
+}
 import ../rules/bet { Bet }
 import ../rules/falls { Fall }
 import ../rules/game { Game }
@@ -95,7 +96,7 @@ test "a second press leaves a copy as it is" {
 
 test "a copy doesn't follow later falls, and can be evened out" {
   tab = open_bet(game_after(bea_down(2)))
-  for button in ["Copy the cat", "Keep dropping", "Drop Bea", "Stop and bet"] { tab.click(button) }
+  click_each(tab, "Copy the cat, Keep dropping, Drop Bea, Stop and bet")
   expect odds(tab) == "3% 84% 3% 3% 3% 3%" and sliders(tab) == [7, 65, 7, 7, 7, 7]
 
   tab.click("Copy the cat")
@@ -122,7 +123,7 @@ test "a copy isn't carried into the next breakfast" {
   tab.click("Place bet")
   expect scores(tab) == ["10,599 points", "10,599 points"]
 
-  for button in ["Next breakfast", "Stop and bet"] { tab.click(button) }
+  click_each(tab, "Next breakfast, Stop and bet")
   expect sliders(tab) == even
 }
 
@@ -150,11 +151,11 @@ test "an unasked cat gives nothing away unless the player says yes" {
 
 test "a yes copies the bet, and keeps that breakfast off the charts" {
   tab = open_bet(game_after(bea_down(2), is_asked: false))
-  for button in ["Copy the cat", "Ask and copy"] { tab.click(button) }
+  click_each(tab, "Copy the cat, Ask and copy")
   expect odds(tab) == "7% 64% 7% 7% 7% 7%" and sliders(tab) == [7, 65, 7, 7, 7, 7]
   expect saved_game(tab) == game_after(bea_down(2))
 
-  for button in ["Place bet", "Your charts"] { tab.click(button) }
+  click_each(tab, "Place bet, Your charts")
   expect tab.texts(css("tbody td"))[0] == "Replay 1 practice"
   expect tab.count(css(".gap, .figures, .value")) == 0
 }
@@ -163,7 +164,7 @@ test "with no crumbs left and no way back to the drops, the cat can still be ask
   luck = each(Luck.blatant, Luck.sneaky, Luck.faint)
   tab = open_bet(game_after(bea_down(luck.crumbs), luck: luck, is_asked: false))
   expect tab.is_disabled("Keep dropping")
-  for button in ["Copy the cat", "Ask and copy"] { tab.click(button) }
+  click_each(tab, "Copy the cat, Ask and copy")
   expect sliders(tab) == [0, 100, 0, 0, 0, 0]
 
   tab.click("Place bet")
@@ -173,7 +174,7 @@ test "with no crumbs left and no way back to the drops, the cat can still be ask
 test "the cat can be asked and copied when the browser can't save" {
   tab = open_bet(game_after(bea_down(2), is_asked: false))
   tab.set_storage_full(true)
-  for button in ["Copy the cat", "Ask and copy", "Place bet"] { tab.click(button) }
+  click_each(tab, "Copy the cat, Ask and copy, Place bet")
 
   expect scores(tab) == ["10,365 points", "10,365 points"]
   expect tab.texts(css("h1")) == ["Breakfast 1, for practice"]
@@ -189,8 +190,8 @@ test "a yes copies nothing into a round that another tab dealt after the questio
   game.deal(:sneaky, :dot)
   game.drop(:dot, butter_down)
   if is_asked { game.ask_the_cat() }
-  tab.store(:local, "game", json.encode(game), is_heard: is_heard)
-  for button in ["Ask and copy", "Stop and bet"] { tab.click(button) }
+  store_game(tab, game, is_heard: is_heard)
+  click_each(tab, "Ask and copy, Stop and bet")
 
   expect saved_game(tab) == game and sliders(tab) == even
 }
@@ -200,7 +201,7 @@ test "a drop in another tab clears a copy, even one that's still being asked for
   second = open_tab("/")
   first.click("Copy the cat")
   second.click("Drop Bea")
-  for button in ["Ask and copy", "Stop and bet"] { first.click(button) }
+  click_each(first, "Ask and copy, Stop and bet")
   expect sliders(first) == even
 
   first.click("Copy the cat")
@@ -212,8 +213,8 @@ test "a drop in another tab clears a copy, even one that's still being asked for
 
 test "a copy that missed a fall isn't placed" {
   tab = open_bet(game_after(bea_down(2)))
-  tab.store(:local, "game", json.encode(game_after(bea_down(3))), is_heard: false)
-  for button in ["Copy the cat", "Place bet"] { tab.click(button) }
+  store_game(tab, game_after(bea_down(3)), is_heard: false)
+  click_each(tab, "Copy the cat, Place bet")
 
   expect saved_game(tab) == game_after(bea_down(3))
 }
@@ -239,11 +240,11 @@ test "on a phone the four buttons share a row, with their labels whole" {
 
 test "choosing the luck clears a copy, with the sliders still in view and the cat still asked" {
   tab = open_tab("/")
-  for button in ["Stop and bet", "Copy the cat", "Ask and copy", "Faint"] { tab.click(button) }
+  click_each(tab, "Stop and bet, Copy the cat, Ask and copy, Faint")
   expect sliders(tab) == even and tab.is_disabled("Even it out")
   expect tab.texts(css("h1")) == ["Breakfast 1, for practice"]
 
-  for button in ["Keep dropping", "Drop Cyril", "Stop and bet"] { tab.click(button) }
+  click_each(tab, "Keep dropping, Drop Cyril, Stop and bet")
   tab.type("Bet on Cyril", "50")
   expect sliders(tab) == [10, 10, 50, 10, 10, 10]
 }

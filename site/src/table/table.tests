@@ -1,6 +1,8 @@
-import json
 import test_tabs { BrowserTab, css, open_tab }
-import ../helpers { butter_down, butter_up, four_breakfasts, open_with, saved_game, seven_drops }
+import ../helpers {
+  butter_down, butter_up, click_each, four_breakfasts, open_with, saved_game, seven_drops,
+  store_game,
+}
 import ../rules/game { Game }
 import ../rules/toast { Luck }
 
@@ -88,11 +90,9 @@ test "the keys 1 to 6 drop the slices, but not once the betting has begun" {
 
 test "the odds show only once the cat has been asked, and then follow each drop" {
   tab = open_with(seven_drops())
-  tab.click("Ask the cat")
-  tab.click("Cancel")
+  click_each(tab, "Ask the cat, Cancel")
   expect tab.count(css(".stick.evidence")) == 0
-  tab.click("Ask the cat")
-  tab.click("Show the odds")
+  click_each(tab, "Ask the cat, Show the odds")
   tab.reload()
   expect tab.texts(css("h1")) == ["Breakfast 1, for practice"]
   expect tab.texts(css(".stick.evidence")) == ["1%", "7%", "60%", "7%", "20%", "7%"]
@@ -102,8 +102,7 @@ test "the odds show only once the cat has been asked, and then follow each drop"
   expected = if tab.is_visible("Cyril landed butter side down.") { "82%" } else { "33%" }
   expect tab.texts(css(".cyril .stick.evidence")) == [expected]
 
-  tab.click("Stop and bet")
-  tab.click("Place bet")
+  click_each(tab, "Stop and bet, Place bet")
   expect tab.texts(css("h1")) == ["Breakfast 1, for practice"]
 }
 
@@ -174,7 +173,7 @@ test "from the deal to the last crumb, nothing that's drawn gives the unlucky sl
 
       // The key makes the slice tumble, and then its landing is replaced by the chosen one.
       if drops > 0 { tab.press("{(drops - 1) % 6 + 1}") }
-      tab.store(:local, "game", json.encode(game))
+      store_game(tab, game)
     }
 
     expect tabs[0].count(css(".tally .mark")) == drops and read_alike(tabs)
@@ -194,9 +193,7 @@ test "from the deal to the last crumb, nothing that's drawn gives the unlucky sl
   }
 
   // Once the bet is placed, the same comparison does tell them apart.
-  for tab in tabs {
-    for button in ["Stop and bet", "Place bet"] { tab.click(button) }
-  }
+  for tab in tabs { click_each(tab, "Stop and bet, Place bet") }
 
   expect not read_alike(tabs)
 }
@@ -222,7 +219,7 @@ test "no style gives the unlucky slice away, not even the cat's gaze" {
     for unlucky in Slice.all {
       var game = Game(:blatant, unlucky)
       drop_in_turn(edit game, drops)
-      tab.store(:local, "game", json.encode(game))
+      store_game(tab, game)
       tab.reload()
       dropping = styles_under(tab, "body")
       expect dropping.any(((_, style)) => style.starts_with("rotate"))
@@ -285,7 +282,7 @@ test "no slice falls behind the cat's question" {
 test "a tab that has missed some moves takes back no fall, and can't deal the round again" {
   for (button, crumbs) in [("Faint", 17), ("Drop Fred", 16)] {
     tab = open_with(Game(:sneaky, :cyril))
-    tab.store(:local, "game", json.encode(seven_drops()), is_heard: false)
+    store_game(tab, seven_drops(), is_heard: false)
     tab.click(button)
 
     expect tab.texts(css(".crumbs")) == ["{crumbs} crumbs left"]
@@ -310,7 +307,7 @@ test "the cat stays asked when the luck is chosen, and until the bet" {
   expect_even_odds_for_practice(tab)
   expect tab.texts(css(".crumbs")) == ["36 crumbs left"]
 
-  for button in ["Drop Dot", "Stop and bet", "Place bet", "Your charts"] { tab.click(button) }
+  click_each(tab, "Drop Dot, Stop and bet, Place bet, Your charts")
   expect tab.texts(css("tbody td"))[0] == "Replay 1 practice"
   expect tab.count(css(".gap, .figures, .value")) == 0
 
