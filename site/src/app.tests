@@ -2,13 +2,12 @@ import json
 import random
 import test_tabs { BrowserTab, css, open_tab, role }
 import ./helpers {
-  butter_down, butter_up, click_each, four_breakfasts, open_with, played, saved_game, seven_drops,
-  store_game, store_text,
+  breakfast_of, click_each, down, four_breakfasts, game_after, game_of, open_with, played,
+  saved_game, seven_drops, sliders, store_game, store_text, up,
 }
-import ./rules/bet { Bet }
 import ./rules/falls { Fall }
 import ./rules/spread { Percent }
-import ./rules/toast { Luck, Roll, Slice }
+import ./rules/toast { Luck, Slice }
 
 with test_tabs
 
@@ -49,13 +48,8 @@ test "the table fits a phone of 390 by 750, with the longest tallies and remarks
 
   // The cat names five slices, and then quotes a range of shares and the longest of the costs.
   for drops in [0, 10, 21, 35, 36] {
-    var game = Game(:faint, :bea)
-    game.ask_the_cat()
-    for n in 0..drops {
-      game.drop(:bea, if n % 3 == 1 { butter_down } else { butter_up })
-    }
-
-    store_game(tab, game)
+    falls = List.filled_by(drops, n => if n % 3 == 1 { down(:bea) } else { up(:bea) })
+    store_game(tab, game_after(falls, luck: :faint, is_asked: true))
     expect_all_in_view(tab)
     expect tab.bounding_boxes(css(".plate")) == plates
     for button in ["Stop and bet", "Place bet"] {
@@ -76,7 +70,7 @@ test "a stick of butter follows the pointer" {
   tab.point_at(track, box.width / 2, box.height / 4)
   tab.pointer_up()
 
-  expect tab.texts(css(".stick.butter")) == ["5%", "5%", "75%", "5%", "5%", "5%"]
+  expect sliders(tab) == [5, 5, 75, 5, 5, 5]
 }
 
 test "a saved game that can't be read gives a fresh table" {
@@ -219,7 +213,7 @@ fn drop_on(tab: BrowserTab, edit model: Model, slice: Slice) {
 fn bet_on(tab: BrowserTab, other: BrowserTab, edit model: Model, slice: Slice, percent: Percent) {
   tab.click("Stop and bet")
   tab.type("Bet on {slice.label}", "{percent}")
-  shares = Slice.all.map(it => tab.value("Bet on {it.label}").to_int() else panic("not a share"))
+  shares = sliders(tab)
   expect shares[Int(slice)] == percent and shares.sum() == 100
   expect tab.texts(css(".payout b")) == Slice.all.map(it => brier(shares, it).with_commas())
   expect_table(tab, model, model.is_practice)
@@ -315,15 +309,11 @@ fn count_flat(text: Str) -> Int {
 
 // How many figures on each screen are a flat 0 or 100, after Alfie has always landed the same way.
 // Costs and luck are in points, and may well be 0.
-fn flat_figures(roll: Roll, drops: Int) -> List<Int> {
-  var game = Game(:faint, :alfie)
-  for unlucky in [Slice.alfie, :bea] {
-    game.deal(:faint, unlucky)
-    for _ in 0..drops { game.drop(:alfie, roll) }
-    game.settle(Bet { shares: [75, 5, 5, 5, 5, 5] })
-  }
-
-  tab = open_with(game)
+fn flat_figures(fall: Fall, drops: Int) -> List<Int> {
+  breakfasts = [Slice.alfie, :bea].map(
+    it => breakfast_of(:faint, List.filled(drops, fall), [75, 5, 5, 5, 5, 5], unlucky: it)
+  )
+  tab = open_with(game_of(breakfasts))
   ["/", "/breakfasts/1", "/charts"].map(address => {
     tab.visit(address)
     in_points = tab.texts(css(".account dd, .moves .cost, .judged, .shortfall b"))
@@ -333,7 +323,7 @@ fn flat_figures(roll: Roll, drops: Int) -> List<Int> {
 
 test "however one-sided the falls, no screen rules a slice in or out" {
   set_time_limit(2m)
-  roll = each(butter_down, butter_up)
+  fall = each(down(:alfie), up(:alfie))
 
-  expect flat_figures(roll, drops: 12) == flat_figures(roll, drops: 2)
+  expect flat_figures(fall, drops: 12) == flat_figures(fall, drops: 2)
 }

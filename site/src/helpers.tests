@@ -1,7 +1,8 @@
 // What the page tests share.
 import json
 import random
-import test_tabs { BrowserTab, open_tab, wait }
+import test_tabs { BrowserTab, css, open_tab, wait }
+import ./die { Die }
 import ./rules/bet { Bet }
 import ./rules/breakfast { Breakfast }
 import ./rules/evidence { Odds }
@@ -54,20 +55,75 @@ pub fn dealt_slice(tab: BrowserTab) -> Slice {
   dealt.settle(Bet { shares: [100, 0, 0, 0, 0, 0] }).unlucky
 }
 
-// With sneaky luck, Cyril has landed down, down, up, down, Alfie up, up, and Edie down. The weights
-// are then 1, 9, 81, 9, 27 and 9, out of 136. `unlucky` is the secret, which those falls don't fix.
-pub fn seven_drops(unlucky: Slice = :cyril) -> Game {
-  var game = Game(:sneaky, unlucky)
-  for slice in [Slice.cyril, :cyril] { game.drop(slice, butter_down) }
-  for slice in [Slice.alfie, :cyril, :alfie] { game.drop(slice, butter_up) }
-  for slice in [Slice.edie, :cyril] { game.drop(slice, butter_down) }
+// The shares on the sliders, which their sticks of butter have to show too.
+pub fn sliders(tab: BrowserTab) -> [Int; 6] {
+  var shares = [0; 6]
+  for i, slice in Slice.all {
+    shares[i] = tab.value("Bet on {slice.label}").to_int() else panic("not a share")
+  }
+
+  expect tab.texts(css(".stick.butter")) == shares.map(share => "{share}%")
+  shares
+}
+
+pub fn down(slice: Slice) -> Fall { Fall { slice, landing: :butter_down } }
+
+pub fn up(slice: Slice) -> Fall { Fall { slice, landing: :butter_up } }
+
+pub fn bea_down(times: Int) -> List<Fall> { List.filled(times, down(:bea)) }
+
+// At every level of luck, these rolls land any slice the same way.
+const roll_for_down = 0
+const roll_for_up = 59
+
+// With this die, a slice that's dropped on the page lands butter down.
+pub data ButteredDie {}
+
+pub ButteredDie is Die {
+  fn throw(self, _faces: Int) -> Int { roll_for_down }
+}
+
+// Drops the slices so that they land as given. Every game with chosen falls is built by this.
+pub fn add_falls(edit game: Game, falls: [Fall]) {
+  for fall in falls {
+    game.drop(fall.slice, if fall.landing == :butter_down { roll_for_down } else { roll_for_up })
+  }
+}
+
+// A game in the middle of its first round.
+pub fn game_after(
+  falls: [Fall],
+  luck: Luck = :sneaky,
+  unlucky: Slice = :bea,
+  is_asked: Bool = false,
+) -> Game {
+  var game = Game(luck, unlucky)
+  if is_asked { game.ask_the_cat() }
+  add_falls(edit game, falls)
+  game
+}
+
+// A game whose bet has just been placed on the last of these.
+pub fn game_of(breakfasts: [Breakfast]) -> Game {
+  var game = Game(:sneaky, :alfie)
+  for it in breakfasts {
+    game.deal(it.seen.luck, it.unlucky)
+    if it.is_practice { game.ask_the_cat() }
+    add_falls(edit game, it.seen.falls)
+    game.settle(it.bet)
+  }
 
   game
 }
 
-// At every level of luck, these rolls land any slice the same way.
-pub const butter_down = 0
-pub const butter_up = 59
+// With sneaky luck, these falls leave weights of 1, 9, 81, 9, 27 and 9, out of 136. `unlucky` is
+// the secret, which they don't fix.
+pub fn seven_drops(unlucky: Slice = :cyril) -> Game {
+  falls = [
+    down(:cyril), down(:cyril), up(:alfie), up(:cyril), up(:alfie), down(:edie), down(:cyril),
+  ]
+  game_after(falls, unlucky: unlucky)
+}
 
 // | Breakfast   | Favorite | Bet | Evidence | It was | Score  | The cat's |
 // | 1           | Cyril    | 80  | 81/136   | Edie   | 3,770  | 5,842     |
@@ -81,7 +137,7 @@ pub fn four_breakfasts() -> Game {
   game.ask_the_cat()
   game.settle(Bet { shares: [0, 100, 0, 0, 0, 0] })
   game.deal(:blatant, :dot)
-  for _ in 0..2 { game.drop(:dot, butter_down) }
+  add_falls(edit game, [down(:dot), down(:dot)])
   game.settle(Bet { shares: [10, 10, 10, 50, 10, 10] })
   game.deal(:sneaky, :fred)
   game.settle(Bet { shares: [0, 0, 0, 0, 0, 100] })
@@ -108,10 +164,6 @@ pub fn played(count: Int, boldness: Int) -> Game {
   game
 }
 
-pub fn down(slice: Slice) -> Fall { Fall { slice, landing: :butter_down } }
-
-pub fn up(slice: Slice) -> Fall { Fall { slice, landing: :butter_up } }
-
 pub const even_bet = [17, 17, 17, 17, 16, 16]
 const all_on_bea = [0, 100, 0, 0, 0, 0]
 
@@ -124,7 +176,7 @@ pub fn breakfast_of(
   Breakfast { seen: Seen { luck, falls }, unlucky, bet: Bet { shares }, is_practice: false }
 }
 
-// These five breakfasts have costs that the owner worked out.
+// rules/costs.tests has the costs of these five breakfasts, which were worked out independently.
 pub fn no_drops(luck: Luck = :sneaky) -> Breakfast { breakfast_of(luck, [], even_bet) }
 
 pub fn one_drop_each(unlucky: Slice = :alfie) -> Breakfast {
@@ -134,31 +186,15 @@ pub fn one_drop_each(unlucky: Slice = :alfie) -> Breakfast {
 
 // Bea is dropped seven times, and lands down on all but the last `ups` of them.
 pub fn bea_seven_times(ups: Int = 0) -> Breakfast {
-  breakfast_of(:sneaky, List.filled(7 - ups, down(:bea)) + List.filled(ups, up(:bea)), all_on_bea)
+  breakfast_of(:sneaky, bea_down(7 - ups) + List.filled(ups, up(:bea)), all_on_bea)
 }
 
 pub fn nearly_best() -> Breakfast {
-  breakfast_of(:blatant, List.filled(2, up(:alfie)) + List.filled(4, down(:bea)), all_on_bea)
+  breakfast_of(:blatant, List.filled(2, up(:alfie)) + bea_down(4), all_on_bea)
 }
 
 pub fn all_butter_up() -> Breakfast {
   breakfast_of(:faint, List.filled_by(36, n => up(Slice.all[n % 6])), even_bet)
-}
-
-// A game whose bet has just been placed on the last of these.
-pub fn game_of(breakfasts: [Breakfast]) -> Game {
-  var game = Game(:sneaky, :alfie)
-  for it in breakfasts {
-    game.deal(it.seen.luck, it.unlucky)
-    if it.is_practice { game.ask_the_cat() }
-    for fall in it.seen.falls {
-      game.drop(fall.slice, if fall.landing == :butter_down { butter_down } else { butter_up })
-    }
-
-    game.settle(it.bet)
-  }
-
-  game
 }
 
 // Three sneaky breakfasts and a blatant one, and then a faint one for practice.

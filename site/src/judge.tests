@@ -1,10 +1,9 @@
 import test_tabs { BrowserTab, css, open_tab }
 import ./helpers {
-  all_butter_up, bea_seven_times, butter_down, butter_up, click_each, game_of, nearly_best,
-  no_drops, one_drop_each, open_with, store_game, up,
+  all_butter_up, bea_down, bea_seven_times, click_each, game_after, game_of, nearly_best, no_drops,
+  one_drop_each, open_with, store_game, up,
 }
 import ./rules/bet { Bet }
-import ./rules/game { Game }
 
 with test_tabs
 
@@ -45,14 +44,6 @@ test "the table and the replay name a saved breakfast's biggest cost" {
 
 fn advice(tab: BrowserTab) -> List<Text> { tab.texts(css(".lesson")) }
 
-fn after_dropping_bea(rolls: [Int], is_asked: Bool) -> Game {
-  var game = Game(:sneaky, :dot)
-  if is_asked { game.ask_the_cat() }
-  for roll in rolls { game.drop(:bea, roll) }
-
-  game
-}
-
 test "once asked, the cat names the best moves after each drop" {
   tab = open_tab("/")
   expect advice(tab).is_empty()
@@ -69,12 +60,11 @@ const name_the_rest = "Best move: drop Alfie, Cyril, Dot, Edie or Fred."
 
 test "the cat leaves a slice that lands up, and stays with one until it's down five times" {
   set_time_limit(2m)
-  tab = open_with(after_dropping_bea([butter_up], is_asked: true))
+  tab = open_with(game_after([up(:bea)], unlucky: :dot, is_asked: true))
   expect advice(tab) == [name_the_rest]
 
   for downs in 1..=5 {
-    game = after_dropping_bea(List.filled(downs, butter_down), is_asked: true)
-    store_game(tab, game)
+    store_game(tab, game_after(bea_down(downs), unlucky: :dot, is_asked: true))
     expect advice(tab) == [if downs < 5 { name_bea } else { "Best move: stop." }]
   }
 
@@ -94,8 +84,8 @@ test "the cat leaves a slice that lands up, and stays with one until it's down f
 
 test "unasked, the table says nothing of best play before the bet" {
   tab = open_tab("/")
-  for rolls in [List.filled(1, butter_up)] + List.filled_by(7, n => List.filled(n, butter_down)) {
-    store_game(tab, after_dropping_bea(rolls, is_asked: false))
+  for falls in [List.filled(1, up(:bea))] + List.filled_by(7, bea_down) {
+    store_game(tab, game_after(falls, unlucky: :dot))
     dropping = tab.screen()
     tab.click("Stop and bet")
     said = (dropping + tab.screen()).lower_ascii()

@@ -1,16 +1,12 @@
 // Double taps on the page's questions. They need a real layout, so these run in Chromium.
 import test_tabs { BrowserTab, css, open_blank_tab, open_tab, wait }
-import ./helpers { butter_down, click_each, four_breakfasts, saved_game, saved_text, store_game }
+import ./helpers {
+  add_falls, bea_down, click_each, down, even_bet, four_breakfasts, game_after, saved_game,
+  saved_text, sliders, store_game,
+}
 import ./rules/game { Game }
 
 with test_tabs
-
-fn bea_down_twice() -> Game {
-  var game = Game(:sneaky, :bea)
-  for _ in 0..2 { game.drop(:bea, butter_down) }
-
-  game
-}
 
 fn open_touch_screen(width: Int, height: Int) -> BrowserTab {
   tab = open_blank_tab()
@@ -54,16 +50,14 @@ fn double_tap(tab: BrowserTab, spot: Spot, gap: Duration) {
   tap(tab, spot)
 }
 
-fn shares(tab: BrowserTab) -> Text { tab.texts(css(".stick.butter")).join(" ") }
-
 test "a double tap on Ask and copy gives the cat's bet" {
   set_time_limit(3m)
   (width, height) = each((390, 750), (768, 1024))
   tab = open_touch_screen(width, height)
   for gap in [120ms, 250ms] {
-    start_from(tab, bea_down_twice(), "Stop and bet, Copy the cat")
+    start_from(tab, game_after(bea_down(2)), "Stop and bet, Copy the cat")
     double_tap(tab, spot_on(tab, "Ask and copy", across: 0.4), gap)
-    expect shares(tab) == "7% 65% 7% 7% 7% 7%"
+    expect sliders(tab) == [7, 65, 7, 7, 7, 7]
 
     tab.click("Place bet")
     expect tab.texts(css(".score strong")) == ["10,365 points", "10,365 points"]
@@ -74,15 +68,14 @@ test "a double tap on Cancel changes nothing, and a tap a second later moves a s
   set_time_limit(2m)
   tab = open_touch_screen(390, 750)
   spot = Spot { x: 168.0, y: 460.0 }
-  start_from(tab, bea_down_twice(), "Stop and bet, Copy the cat")
+  start_from(tab, game_after(bea_down(2)), "Stop and bet, Copy the cat")
   double_tap(tab, spot, 250ms)
-  expect shares(tab) == "17% 17% 17% 17% 16% 16%"
-    and tab.texts(css(".crumbs")) == ["22 crumbs left"]
-  expect saved_game(tab) == bea_down_twice()
+  expect sliders(tab) == even_bet and tab.texts(css(".crumbs")) == ["22 crumbs left"]
+  expect saved_game(tab) == game_after(bea_down(2))
 
   wait(750ms)
   tap(tab, spot)
-  expect shares(tab) == "11% 11% 47% 11% 10% 10%"
+  expect sliders(tab) == [11, 11, 47, 11, 10, 10]
 }
 
 // Every question that the page asks, by the presses that lead up to it and its button for a yes.
@@ -101,7 +94,7 @@ fn state_of(tab: BrowserTab) -> (Text, Text, List<Text>, Text?) {
 fn mid_round() -> Game {
   var game = four_breakfasts()
   game.deal(:sneaky, :bea)
-  game.drop(:bea, butter_down)
+  add_falls(edit game, [down(:bea)])
   game
 }
 
@@ -136,7 +129,7 @@ test "a double click on an answer does no more than a double tap" {
   set_time_limit(2m)
   tab = open_tab("/")
   tab.resize(390, 750)
-  start_from(tab, bea_down_twice(), "Stop and bet, Copy the cat")
+  start_from(tab, game_after(bea_down(2)), "Stop and bet, Copy the cat")
   tab.point_at("Cancel", 30.0, 15.0)
   for _ in 0..2 {
     tab.pointer_down()
@@ -144,18 +137,18 @@ test "a double click on an answer does no more than a double tap" {
     wait(120ms)
   }
 
-  expect shares(tab) == "17% 17% 17% 17% 16% 16%"
+  expect sliders(tab) == even_bet
 }
 
 test "the keys work straight after an answer, and so does a tap straight after a key's answer" {
   set_time_limit(2m)
   tab = open_touch_screen(390, 750)
-  start_from(tab, bea_down_twice(), "Ask the cat")
+  start_from(tab, game_after(bea_down(2)), "Ask the cat")
   tab.tap("Cancel")
   tab.press("4")
   expect tab.texts(css(".crumbs")) == ["21 crumbs left"]
 
-  start_from(tab, bea_down_twice(), "Stop and bet, Copy the cat")
+  start_from(tab, game_after(bea_down(2)), "Stop and bet, Copy the cat")
   spot = spot_on(tab, "Cancel")
   tab.press("enter")
   tap(tab, spot)

@@ -1,7 +1,7 @@
 // The fair die is counted here over many tries. die.tests loads it, and checks each throw.
 import test_tabs { css, open_tab }
 import ./helpers {
-  butter_down, click_each, dealt_slice, four_breakfasts, open_with, place_bet, saved_game,
+  add_falls, click_each, dealt_slice, down, four_breakfasts, open_with, place_bet, saved_game,
   saved_text, seven_drops, store_game, store_text,
 }
 
@@ -128,7 +128,7 @@ fn later_games(start: Game) -> List<Game> {
   later.push(game)
   game.deal(:sneaky, :bea)
   later.push(game)
-  game.drop(:fred, butter_down)
+  add_falls(edit game, [down(:fred)])
   later.push(game)
 
   // Forgetting starts the numbers again, so this round may look just like the first.

@@ -1,21 +1,9 @@
 // How the screens read a bet whose biggest shares are tied.
 import test_tabs { BrowserTab, css }
-import ./helpers { butter_down, open_with }
-import ./rules/bet { Bet }
-import ./rules/game { Game }
+import ./helpers { bea_down, breakfast_of, down, even_bet, game_of, open_with }
 import ./rules/toast { Slice }
 
 with test_tabs
-
-const even = [17, 17, 17, 17, 16, 16]
-
-// Opens a browser whose one saved breakfast had sneaky luck, and these falls, all butter down.
-fn open_after(downs: [Slice], shares: [Int; 6], unlucky: Slice = :bea) -> BrowserTab {
-  var game = Game(:sneaky, unlucky)
-  for slice in downs { game.drop(slice, butter_down) }
-  game.settle(Bet { shares })
-  open_with(game)
-}
 
 // The cat and the replay give the same verdict.
 fn expect_verdict(tab: BrowserTab, verdict: Str) {
@@ -36,7 +24,8 @@ fn expect_charts(tab: BrowserTab, headline: Str, favorite: Str, figures: [Str; 3
 }
 
 test "an even bet on overwhelming evidence is too cautious" {
-  tab = open_after(List.filled(7, Slice.bea), even)
+  breakfast = breakfast_of(:sneaky, bea_down(7), even_bet)
+  tab = open_with(game_of([breakfast]))
 
   expect_verdict(tab, "Too cautious. You put 17% on Bea, and the evidence supported >99%.")
   expect_charts(tab, "You're too cautious by 83 percentage points", "Bea", ["17", ">99", "100"])
@@ -46,7 +35,8 @@ test "an even bet on overwhelming evidence is too cautious" {
 }
 
 test "the favorite may have a percent less than the biggest share" {
-  tab = open_after(List.filled(7, Slice.fred), even)
+  breakfast = breakfast_of(:sneaky, List.filled(7, down(:fred)), even_bet)
+  tab = open_with(game_of([breakfast]))
 
   expect_verdict(tab, "Too cautious. You put 16% on Fred, and the evidence supported >99%.")
   expect tab.texts(css(".claimed-label")) == ["Your biggest share: 17%"]
@@ -54,7 +44,8 @@ test "the favorite may have a percent less than the biggest share" {
 }
 
 test "favorites that all have less than the biggest share are quoted as they were bet" {
-  tab = open_after([:edie, :edie, :fred, :fred], even)
+  breakfast = breakfast_of(:sneaky, [down(:edie), down(:edie), down(:fred), down(:fred)], even_bet)
+  tab = open_with(game_of([breakfast]))
 
   expect_verdict(
     tab,
@@ -63,14 +54,16 @@ test "favorites that all have less than the biggest share are quoted as they wer
 }
 
 test "half each on two slices is read from the likelier one" {
-  tab = open_after(List.filled(4, Slice.bea), [50, 50, 0, 0, 0, 0])
+  breakfast = breakfast_of(:sneaky, bea_down(4), [50, 50, 0, 0, 0, 0])
+  tab = open_with(game_of([breakfast]))
 
   expect_verdict(tab, "Too cautious. You put 50% on Bea, and the evidence supported 94%.")
   expect_charts(tab, "You're too cautious by 44 percentage points", "Bea", ["50", "94", "100"])
 }
 
 test "shares that are two percent apart aren't tied" {
-  tab = open_after(List.filled(4, Slice.bea), [51, 49, 0, 0, 0, 0])
+  breakfast = breakfast_of(:sneaky, bea_down(4), [51, 49, 0, 0, 0, 0])
+  tab = open_with(game_of([breakfast]))
 
   expect_verdict(tab, "Overconfident. You put 51% on Alfie, and the evidence supported 1%.")
   expect_charts(tab, "You're overconfident by 50 percentage points", "Alfie", ["51", "1", "0"])
@@ -78,7 +71,13 @@ test "shares that are two percent apart aren't tied" {
 
 test "a tie isn't settled by a likelier slice outside it, or by who it was" {
   (unlucky, came_true) = each((Slice.bea, "0"), (Slice.alfie, "100"))
-  tab = open_after([:cyril, :cyril, :alfie], [50, 50, 0, 0, 0, 0], unlucky: unlucky)
+  breakfast = breakfast_of(
+    :sneaky,
+    [down(:cyril), down(:cyril), down(:alfie)],
+    [50, 50, 0, 0, 0, 0],
+    unlucky: unlucky,
+  )
+  tab = open_with(game_of([breakfast]))
 
   expect_verdict(tab, "Overconfident. You put 50% on Alfie, and the evidence supported 19%.")
   expect_charts(tab, "You're overconfident by 31 percentage points", "Alfie", [
@@ -89,14 +88,20 @@ test "a tie isn't settled by a likelier slice outside it, or by who it was" {
 }
 
 test "of the tied slices, just the likeliest are averaged" {
-  tab = open_after([:alfie, :alfie, :bea, :bea], [34, 33, 33, 0, 0, 0])
+  breakfast = breakfast_of(
+    :sneaky,
+    [down(:alfie), down(:alfie), down(:bea), down(:bea)],
+    [34, 33, 33, 0, 0, 0],
+  )
+  tab = open_with(game_of([breakfast]))
 
   expect_verdict(tab, "Wide of the mark. You put 33% on Cyril, and the evidence supported 5%.")
   expect_charts(tab, "You're too cautious by 7 percentage points", "2-way tie", ["34", "41", "50"])
 }
 
 test "an even bet on no evidence is well judged" {
-  tab = open_after([], even)
+  breakfast = breakfast_of(:sneaky, [], even_bet)
+  tab = open_with(game_of([breakfast]))
 
   expect_verdict(
     tab,
@@ -106,7 +111,8 @@ test "an even bet on no evidence is well judged" {
 }
 
 test "the charts say how a tie is read" {
-  tab = open_after([], even)
+  breakfast = breakfast_of(:sneaky, [], even_bet)
+  tab = open_with(game_of([breakfast]))
   tab.click("Your charts")
 
   expect tab.is_visible(

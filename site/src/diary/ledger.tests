@@ -1,7 +1,7 @@
 import json
 import test_tabs { BrowserTab, css, open_tab, role }
 import ../helpers {
-  butter_down, click_each, five_breakfasts, four_breakfasts, open_with, saved_game, saved_text,
+  add_falls, click_each, down, five_breakfasts, four_breakfasts, open_with, saved_game, saved_text,
   seven_drops, store_game, store_text,
 }
 import ../rules/bet { Bet }
@@ -37,7 +37,7 @@ test "forgetting asks first, and then starts again from breakfast 1" {
 test "forgetting leaves a round that's under way as it is" {
   var game = four_breakfasts()
   game.deal(:faint, :bea)
-  game.drop(:edie, butter_down)
+  add_falls(edit game, [down(:edie)])
   tab = open_with(game, "/charts")
   click_each(tab, "Forget every breakfast, Forget them")
 
@@ -145,7 +145,7 @@ test "whatever befell the save, forgetting leaves no bet anywhere, and touches n
   expect tab.stored_keys(:local).size == strangers.size + copies + min(copies, 1)
   var game = four_breakfasts()
   game.deal(:sneaky, :bea)
-  game.drop(:edie, butter_down)
+  add_falls(edit game, [down(:edie)])
   store_game(tab, game)
   tab.click("Your charts")
   match mishap {

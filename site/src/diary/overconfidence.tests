@@ -1,10 +1,9 @@
 import test_tabs { css, open_tab }
 import ../helpers {
-  breakfast_of, butter_down, down, even_bet, four_breakfasts, game_of, open_with, played,
-  seven_drops, store_game,
+  breakfast_of, down, even_bet, four_breakfasts, game_of, open_with, played, seven_drops,
+  store_game,
 }
 import ../rules/bet { Bet }
-import ../rules/game { Game }
 import ../rules/toast { Slice }
 
 with test_tabs
@@ -89,14 +88,11 @@ test "every screen judges a bet the same, whichever slice it was" {
 }
 
 test "a band never says that the evidence was certain" {
-  var game = Game(:blatant, :alfie)
-  for shares in [[100, 0, 0, 0, 0, 0], [10, 50, 10, 10, 10, 10]] {
-    game.deal(:blatant, :alfie)
-    for _ in 0..8 { game.drop(:alfie, butter_down) }
-    game.settle(Bet { shares })
-  }
+  bets = [[100, 0, 0, 0, 0, 0], [10, 50, 10, 10, 10, 10]]
+  breakfasts =
+    bets.map(it => breakfast_of(:blatant, List.filled(8, down(:alfie)), it, unlucky: :alfie))
+  tab = open_with(game_of(breakfasts), "/charts")
 
-  tab = open_with(game, "/charts")
   expect tab.texts(css(".sure .value")) == ["100", ">99", "100"]
   expect tab.texts(css(".leaning .value")) == ["50", "<1", "0"]
 }

@@ -1,10 +1,9 @@
 import test_tabs { BrowserTab, css, open_tab, wait }
 import ../helpers {
-  all_butter_up, bea_seven_times, butter_down, butter_up, click_each, game_of, nearly_best,
-  no_drops, one_drop_each, open_with, seven_drops, store_game,
+  all_butter_up, bea_seven_times, breakfast_of, click_each, down, game_of, nearly_best, no_drops,
+  one_drop_each, open_with, seven_drops, store_game, up,
 }
 import ../rules/bet { Bet }
-import ../rules/game { Game }
 
 with test_tabs
 
@@ -88,7 +87,7 @@ test "par, less the four costs, plus luck, is the score" {
   expect tab.is_visible("The cat scored 5,842.") and tab.count(css(".figures")) == 0
 }
 
-test "each of the owner's breakfasts has the account that was worked out for it" {
+test "each sample breakfast has the account that was worked out for it" {
   set_time_limit(2m)
   cases = [
     (no_drops(), "9,688 0 0 −2,656 0 +34 +33 +1 7,066"),
@@ -122,16 +121,13 @@ test "a breakfast with no drops has a replay, and one that isn't finished has no
 // These rounds have the heaviest weights, whose sums are past what JavaScript's numbers hold
 // exactly.
 test "the most one-sided rounds are replayed exactly, and still rule no slice in or out" {
-  for (roll, chances, bet_cost, luck) in [
-    (butter_down, ">99% <1% <1% <1% <1% <1%", "−375", "−7,000"),
-    (butter_up, "<1% 20% 20% 20% 20% 20%", "−3,375", "0"),
+  for (fall, chances, bet_cost, luck) in [
+    (down(:alfie), ">99% <1% <1% <1% <1% <1%", "−375", "−7,000"),
+    (up(:alfie), "<1% 20% 20% 20% 20% 20%", "−3,375", "0"),
   ] {
-    var game = Game(:sneaky, :bea)
-    for _ in 0..24 { game.drop(:alfie, roll) }
-
     // That pays 9,625 on Alfie, and 2,625 on any other. The cat's are worth 10,000 and 6,000.
-    game.settle(Bet { shares: [75, 5, 5, 5, 5, 5] })
-    tab = open_with(game, "/breakfasts/1")
+    breakfast = breakfast_of(:sneaky, List.filled(24, fall), [75, 5, 5, 5, 5, 5])
+    tab = open_with(game_of([breakfast]), "/breakfasts/1")
     expect tab.texts(css(".chance")).join(" ") == chances
     figures = tab.texts(css(".account dd"))
     expect figures[4] == bet_cost and figures[6] == luck
@@ -139,9 +135,7 @@ test "the most one-sided rounds are replayed exactly, and still rule no slice in
 }
 
 test "shares that are a percent apart are quoted as they were bet" {
-  var game = Game(:sneaky, :bea)
-  game.settle(Bet { shares: [34, 33, 33, 0, 0, 0] })
-  tab = open_with(game, "/breakfasts/1")
+  tab = open_with(game_of([breakfast_of(:sneaky, [], [34, 33, 33, 0, 0, 0])]), "/breakfasts/1")
 
   expect tab.texts(css("hgroup .verdict, .claimed-label")) == [
     "Overconfident. You put 33–34% on each of 3 slices, and on average the evidence supported 17%.",

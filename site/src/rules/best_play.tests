@@ -25,9 +25,10 @@ test "best play leaves a slice that lands up, and stays with one that lands down
   }
 }
 
-// What follows is a slow model of the ticket's words, in whole numbers, so it has no error at all.
-// A slice's weight is the number of equally likely ways that the falls could come about if it were
-// the unlucky one. An average is kept multiplied by the number of ways that the round can end.
+// What follows is a slow model of best play as README.md defines it, in whole numbers, so it's
+// exact. A slice's weight is the number of equally likely ways that the falls could come about if
+// it were the unlucky one. An average is kept multiplied by the number of ways that the round can
+// end.
 data Model { luck: Luck, known: Map<([Int; 6], Int), i128> = Map() }
 
 fn Model.weights_after(self, weights: [Int; 6], fall: Fall) -> [Int; 6] {

@@ -1,9 +1,10 @@
+import ../helpers { down, even_bet }
 import ./falls { Fall, Seen }
 import ./toast { Luck }
 
 // Bea has landed butter down once, so she has a chance of 4 in 9, and the others 1 in 9.
 fn betting(shares: [Int; 6], unlucky: Slice = :bea) -> Breakfast {
-  seen = Seen { luck: :blatant, falls: [Fall { slice: :bea, landing: :butter_down }] }
+  seen = Seen { luck: :blatant, falls: [down(:bea)] }
   Breakfast { seen, unlucky, bet: Bet { shares }, is_practice: false }
 }
 
@@ -21,7 +22,7 @@ test "confidence is read from the favorite, even if the evidence prefers another
 test "a tie goes to the likeliest slice, and equally likely ones are averaged" {
   expect figures(of(betting([0, 50, 0, 0, 0, 50]))) == [50.0, 400.0 / 9.0, 100.0]
   expect figures(of(betting([50, 0, 0, 0, 0, 50], unlucky: :fred))) == [50.0, 100.0 / 9.0, 50.0]
-  expect favorites(Bet { shares: [17, 17, 17, 17, 16, 16] }, Odds { weights: [1; 6] }).size == 6
+  expect favorites(Bet { shares: even_bet }, Odds { weights: [1; 6] }).size == 6
 }
 
 test "a tie goes by the exact odds, even between chances that are shown alike" {
@@ -36,7 +37,7 @@ test "the verdict goes by the evidence, and not by how things turned out" (unluc
   expect verdict(betting([10, 54, 9, 9, 9, 9], unlucky)) == :overconfident
   expect verdict(betting([13, 35, 13, 13, 13, 13], unlucky)) == :honest
   expect verdict(betting([14, 34, 13, 13, 13, 13], unlucky)) == :underconfident
-  expect verdict(betting([17, 17, 17, 17, 16, 16], unlucky)) == :underconfident
+  expect verdict(betting(even_bet, unlucky)) == :underconfident
   expect verdict(betting([40, 44, 16, 0, 0, 0], unlucky)) == :scattered
 }
 

@@ -1,10 +1,7 @@
 import random
+import ../helpers { down, up }
 import ./round { Round }
 import ./toast { Landing }
-
-fn down(slice: Slice) -> Fall { Fall { slice, landing: :butter_down } }
-
-fn up(slice: Slice) -> Fall { Fall { slice, landing: :butter_up } }
 
 test "before any drop, the slices are equally suspect" {
   expect odds(Seen { luck: :sneaky }).weights == [1, 1, 1, 1, 1, 1]

@@ -1,15 +1,13 @@
 import test_tabs { BoundingBox, BrowserTab, css, open_tab }
 import ../helpers {
-  butter_down, click_each, four_breakfasts, open_with, place_bet, saved_game, seven_drops,
-  store_game,
+  bea_down, click_each, down, even_bet, four_breakfasts, game_after, open_with, place_bet,
+  saved_game, seven_drops, sliders, store_game,
 }
 import ../rules/bet { Bet }
 import ../rules/game { Game }
 import ../rules/toast { Slice }
 
 with test_tabs
-
-fn shares(tab: BrowserTab) -> List<Text> { tab.texts(css(".stick.butter")) }
 
 fn spread_80_and_12(tab: BrowserTab) {
   tab.click("Stop and bet")
@@ -21,14 +19,14 @@ test "the other slices split what's left, and each says what it would pay" {
   tab = open_with(seven_drops())
   spread_80_and_12(tab)
 
-  expect shares(tab) == ["2%", "2%", "80%", "2%", "12%", "2%"]
+  expect sliders(tab) == [2, 2, 80, 2, 12, 2]
   expect tab.value("Bet on Fred") == "2"
   expect tab.attribute(css(".edie .butter"), "style") == "height: 12%;"
   expect tab.texts(css(".payout b")) == ["1,920", "1,920", "9,720", "1,920", "2,920", "1,920"]
   expect tab.is_disabled("Drop Cyril")
 
   tab.click("Even it out")
-  expect shares(tab) == ["17%", "17%", "17%", "17%", "16%", "16%"]
+  expect sliders(tab) == even_bet
 }
 
 test "a placed bet pays what it said, and is set beside the evidence" {
@@ -40,7 +38,7 @@ test "a placed bet pays what it said, and is set beside the evidence" {
   for _ in 0..2 {
     expect tab.is_visible("It was Edie.") and tab.count(css(".edie .rain-cloud")) == 1
     expect tab.is_visible("Overconfident. You put 80% on Cyril, and the evidence supported 60%.")
-    expect shares(tab) == ["2%", "2%", "80%", "2%", "12%", "2%"]
+    expect tab.texts(css(".stick.butter")) == ["2%", "2%", "80%", "2%", "12%", "2%"]
     expect tab.texts(css(".stick.evidence")) == ["1%", "7%", "60%", "7%", "20%", "7%"]
     expect tab.texts(css(".score strong")) == ["3,770 points", "5,842 points"]
     expect tab.texts(css(".sum")) == ["2,920 + 850 for crumbs", "4,992 + 850 for crumbs"]
@@ -62,7 +60,7 @@ test "the next breakfast starts clean, with the same luck" {
   expect tab.texts(css(".crumbs")) == ["36 crumbs left"]
   expect tab.count(css(".tally .mark")) == 0 and tab.count(css(".rain-cloud")) == 0
   tab.click("Stop and bet")
-  expect shares(tab) == ["17%", "17%", "17%", "17%", "16%", "16%"]
+  expect sliders(tab) == even_bet
 }
 
 test "going back for another drop keeps the bet" {
@@ -70,7 +68,7 @@ test "going back for another drop keeps the bet" {
   spread_80_and_12(tab)
   click_each(tab, "Keep dropping, Drop Bea, Stop and bet")
 
-  expect shares(tab) == ["2%", "2%", "80%", "2%", "12%", "2%"]
+  expect sliders(tab) == [2, 2, 80, 2, 12, 2]
   expect tab.texts(css(".crumbs")) == ["16 crumbs left"]
 }
 
@@ -93,7 +91,7 @@ test "a bet that's begun in one tab isn't carried into a round that another tab 
   second.click("Next breakfast")
   first.click("Stop and bet")
 
-  expect shares(first) == ["17%", "17%", "17%", "17%", "16%", "16%"]
+  expect sliders(first) == even_bet
   expect saved_game(first).breakfasts.size == 1
 }
 
@@ -127,7 +125,7 @@ test "a tab that has missed a bet can't place a second one on that round" {
   store_game(tab, game, is_heard: false)
   tab.click("Place bet")
 
-  expect saved_game(tab) == game and shares(tab)[0] == "100%"
+  expect saved_game(tab) == game and tab.texts(css(".stick.butter"))[0] == "100%"
 }
 
 test "a tab that has missed a deal doesn't place its old bet on the new round" {
@@ -165,11 +163,7 @@ test "a yes to the cat doesn't make practice of a round that was dealt after the
 
 test "what a bet would pay covers no stain and no tally" {
   set_time_limit(2m)
-  var game = Game(:faint, :bea)
-  for _ in 0..30 { game.drop(:cyril, butter_down) }
-  for slice in Slice.all { game.drop(slice, butter_down) }
-
-  tab = open_with(game)
+  tab = open_with(game_after(List.filled(30, down(:cyril)) + Slice.all.map(down), luck: :faint))
   tab.set_reduced_motion(true)
   tab.click("Stop and bet")
   for width in [390, 700, 1280] {
@@ -211,11 +205,7 @@ test "on a phone, a share's figure stands clear of the cat's odds on either side
     (9, "Cyril", "100"),
     (9, "Bea", "100"),
   ] {
-    var game = Game(:sneaky, :bea)
-    game.ask_the_cat()
-    for _ in 0..downs { game.drop(:bea, butter_down) }
-
-    store_game(tab, game)
+    store_game(tab, game_after(bea_down(downs), is_asked: true))
     tab.click("Stop and bet")
     tab.type("Bet on {slice}", percent)
     expect_figures_apart(tab)
@@ -256,9 +246,7 @@ test "however a round is dealt, it starts with no share set" {
   (is_copied, is_elsewhere) = (each(true, false), each(true, false))
   (tab, other) = (open_tab("/"), open_tab("/"))
   for presses in deals {
-    var game = Game(:sneaky, :bea)
-    if is_copied { game.ask_the_cat() }
-    store_game(tab, game)
+    store_game(tab, game_after([], is_asked: is_copied))
     for it in [tab, other] {
       it.reload()
       it.click("Stop and bet")
@@ -270,6 +258,6 @@ test "however a round is dealt, it starts with no share set" {
     if tab.is_visible("Stop and bet") { tab.click("Stop and bet") }
     tab.type("Bet on Cyril", "50")
 
-    expect shares(tab) == ["10%", "10%", "50%", "10%", "10%", "10%"]
+    expect sliders(tab) == [10, 10, 50, 10, 10, 10]
   }
 }

@@ -1,37 +1,15 @@
-// "Copy the cat". The figures in the first six tests are the owner's.
+// "Copy the cat", which sets the sliders to the cat's bet.
 import test_tabs { BrowserTab, css, open_tab, role }
 import ../die { Die }
 import ../helpers {
-  butter_down, butter_up, click_each, down, open_with, saved_game, store_game, up,
+  ButteredDie, add_falls, bea_down, click_each, down, even_bet, game_after, open_with, saved_game,
+  sliders, store_game, up,
 }
 import ../rules/bet { Bet }
-import ../rules/falls { Fall }
 import ../rules/game { Game }
 import ../rules/toast { Luck, Slice }
 
-// A slice that's dropped on the page lands butter down.
-type ButteredDie {}
-
-ButteredDie is Die {
-  fn throw(self, _faces: Int) -> Int { butter_down }
-}
-
 with test_tabs, Die = ButteredDie {}
-
-const even: List<Int> = [17, 17, 17, 17, 16, 16]
-
-// Bea is the unlucky slice.
-fn game_after(falls: [Fall], luck: Luck = :sneaky, is_asked: Bool = true) -> Game {
-  var game = Game(luck, :bea)
-  if is_asked { game.ask_the_cat() }
-  for fall in falls {
-    game.drop(fall.slice, if fall.landing == :butter_down { butter_down } else { butter_up })
-  }
-
-  game
-}
-
-fn bea_down(times: Int) -> List<Fall> { List.filled(times, down(:bea)) }
 
 fn open_bet(game: Game) -> BrowserTab {
   tab = open_with(game)
@@ -39,18 +17,12 @@ fn open_bet(game: Game) -> BrowserTab {
   tab
 }
 
-fn sliders(tab: BrowserTab) -> List<Int> {
-  shares = Slice.all.map(it => tab.value("Bet on {it.label}").to_int() else panic("not a share"))
-  expect tab.texts(css(".stick.butter")) == shares.map(share => "{share}%")
-  shares
-}
-
 fn odds(tab: BrowserTab) -> Text { tab.texts(css(".stick.evidence")).join(" ") }
 
 fn scores(tab: BrowserTab) -> List<Text> { tab.texts(css(".score strong")) }
 
 test "a copy spends and places nothing, and once placed it scores what the cat scores" {
-  game = game_after(bea_down(2))
+  game = game_after(bea_down(2), is_asked: true)
   tab = open_bet(game)
   tab.click("Copy the cat")
 
@@ -67,7 +39,7 @@ test "a copy spends and places nothing, and once placed it scores what the cat s
 }
 
 test "a copy replaces what was set, and its biggest share is the first to give way" {
-  tab = open_bet(game_after(bea_down(2) + [down(:dot), up(:alfie)]))
+  tab = open_bet(game_after(bea_down(2) + [down(:dot), up(:alfie)], is_asked: true))
   tab.type("Bet on Fred", "90")
   tab.click("Copy the cat")
   expect odds(tab) == "2% 59% 7% 20% 7% 7%" and sliders(tab) == [2, 59, 7, 20, 6, 6]
@@ -83,7 +55,7 @@ test "a copy replaces what was set, and its biggest share is the first to give w
 }
 
 test "a second press leaves a copy as it is" {
-  tab = open_bet(game_after(bea_down(5)))
+  tab = open_bet(game_after(bea_down(5), is_asked: true))
   for _ in 0..2 {
     tab.click("Copy the cat")
     expect sliders(tab) == [1, 98, 1, 0, 0, 0]
@@ -95,40 +67,43 @@ test "a second press leaves a copy as it is" {
 }
 
 test "a copy doesn't follow later falls, and can be evened out" {
-  tab = open_bet(game_after(bea_down(2)))
+  tab = open_bet(game_after(bea_down(2), is_asked: true))
   click_each(tab, "Copy the cat, Keep dropping, Drop Bea, Stop and bet")
   expect odds(tab) == "3% 84% 3% 3% 3% 3%" and sliders(tab) == [7, 65, 7, 7, 7, 7]
 
   tab.click("Copy the cat")
   expect sliders(tab) == [3, 85, 3, 3, 3, 3]
   tab.click("Even it out")
-  expect sliders(tab) == even
+  expect sliders(tab) == even_bet
 }
 
 test "with nothing to tell the slices apart, the copy is even" {
   all_up = List.filled_by(36, n => up(Slice.all[n % 6]))
-  for (game, crumbs) in [(game_after([]), 24), (game_after(all_up, luck: :faint), 0)] {
+  for (game, crumbs) in [
+    (game_after([], is_asked: true), 24),
+    (game_after(all_up, luck: :faint, is_asked: true), 0),
+  ] {
     tab = open_bet(game)
     tab.type("Bet on Cyril", "100")
     tab.click("Copy the cat")
 
-    expect sliders(tab) == even and tab.texts(css(".crumbs")) == ["{crumbs} crumbs left"]
+    expect sliders(tab) == even_bet and tab.texts(css(".crumbs")) == ["{crumbs} crumbs left"]
   }
 }
 
 test "a copy isn't carried into the next breakfast" {
-  tab = open_bet(game_after([up(:alfie), up(:alfie)] + bea_down(4), luck: :blatant))
+  tab = open_bet(game_after([up(:alfie), up(:alfie)] + bea_down(4), luck: :blatant, is_asked: true))
   tab.click("Copy the cat")
   expect sliders(tab) == [0, 99, 1, 0, 0, 0]
   tab.click("Place bet")
   expect scores(tab) == ["10,599 points", "10,599 points"]
 
   click_each(tab, "Next breakfast, Stop and bet")
-  expect sliders(tab) == even
+  expect sliders(tab) == even_bet
 }
 
 test "of two equal shares in a copy, the one nearer to Alfie gives way first" {
-  tab = open_bet(game_after([down(:edie), down(:bea)]))
+  tab = open_bet(game_after([down(:edie), down(:bea)], is_asked: true))
   tab.click("Copy the cat")
   expect sliders(tab) == [10, 30, 10, 10, 30, 10]
   tab.type("Bet on Fred", "50")
@@ -137,7 +112,7 @@ test "of two equal shares in a copy, the one nearer to Alfie gives way first" {
 }
 
 test "an unasked cat gives nothing away unless the player says yes" {
-  game = game_after(bea_down(2), is_asked: false)
+  game = game_after(bea_down(2))
   tab = open_bet(game)
   tab.type("Bet on Fred", "90")
   before = tab.screen()
@@ -150,10 +125,10 @@ test "an unasked cat gives nothing away unless the player says yes" {
 }
 
 test "a yes copies the bet, and keeps that breakfast off the charts" {
-  tab = open_bet(game_after(bea_down(2), is_asked: false))
+  tab = open_bet(game_after(bea_down(2)))
   click_each(tab, "Copy the cat, Ask and copy")
   expect odds(tab) == "7% 64% 7% 7% 7% 7%" and sliders(tab) == [7, 65, 7, 7, 7, 7]
-  expect saved_game(tab) == game_after(bea_down(2))
+  expect saved_game(tab) == game_after(bea_down(2), is_asked: true)
 
   click_each(tab, "Place bet, Your charts")
   expect tab.texts(css("tbody td"))[0] == "Replay 1 practice"
@@ -162,7 +137,7 @@ test "a yes copies the bet, and keeps that breakfast off the charts" {
 
 test "with no crumbs left and no way back to the drops, the cat can still be asked and copied" {
   luck = each(Luck.blatant, Luck.sneaky, Luck.faint)
-  tab = open_bet(game_after(bea_down(luck.crumbs), luck: luck, is_asked: false))
+  tab = open_bet(game_after(bea_down(luck.crumbs), luck: luck))
   expect tab.is_disabled("Keep dropping")
   click_each(tab, "Copy the cat, Ask and copy")
   expect sliders(tab) == [0, 100, 0, 0, 0, 0]
@@ -172,7 +147,7 @@ test "with no crumbs left and no way back to the drops, the cat can still be ask
 }
 
 test "the cat can be asked and copied when the browser can't save" {
-  tab = open_bet(game_after(bea_down(2), is_asked: false))
+  tab = open_bet(game_after(bea_down(2)))
   tab.set_storage_full(true)
   click_each(tab, "Copy the cat, Ask and copy, Place bet")
 
@@ -183,40 +158,40 @@ test "the cat can be asked and copied when the browser can't save" {
 test "a yes copies nothing into a round that another tab dealt after the question" {
   set_time_limit(2m)
   (is_heard, is_asked) = (each(true, false), each(true, false))
-  var game = game_after(bea_down(2), is_asked: false)
+  var game = game_after(bea_down(2))
   tab = open_bet(game)
   tab.click("Copy the cat")
   game.settle(Bet { shares: [100, 0, 0, 0, 0, 0] })
   game.deal(:sneaky, :dot)
-  game.drop(:dot, butter_down)
+  add_falls(edit game, [down(:dot)])
   if is_asked { game.ask_the_cat() }
   store_game(tab, game, is_heard: is_heard)
   click_each(tab, "Ask and copy, Stop and bet")
 
-  expect saved_game(tab) == game and sliders(tab) == even
+  expect saved_game(tab) == game and sliders(tab) == even_bet
 }
 
 test "a drop in another tab clears a copy, even one that's still being asked for" {
-  first = open_bet(game_after(bea_down(1), is_asked: false))
+  first = open_bet(game_after(bea_down(1)))
   second = open_tab("/")
   first.click("Copy the cat")
   second.click("Drop Bea")
   click_each(first, "Ask and copy, Stop and bet")
-  expect sliders(first) == even
+  expect sliders(first) == even_bet
 
   first.click("Copy the cat")
   expect sliders(first) == [7, 65, 7, 7, 7, 7]
   second.click("Drop Bea")
   first.click("Stop and bet")
-  expect sliders(first) == even
+  expect sliders(first) == even_bet
 }
 
 test "a copy that missed a fall isn't placed" {
-  tab = open_bet(game_after(bea_down(2)))
-  store_game(tab, game_after(bea_down(3)), is_heard: false)
+  tab = open_bet(game_after(bea_down(2), is_asked: true))
+  store_game(tab, game_after(bea_down(3), is_asked: true), is_heard: false)
   click_each(tab, "Copy the cat, Place bet")
 
-  expect saved_game(tab) == game_after(bea_down(3))
+  expect saved_game(tab) == game_after(bea_down(3), is_asked: true)
 }
 
 fn expect_whole_labels(tab: BrowserTab) {
@@ -231,7 +206,7 @@ fn expect_whole_labels(tab: BrowserTab) {
 
 test "on a phone the four buttons share a row, with their labels whole" {
   set_time_limit(2m)
-  tab = open_bet(game_after(bea_down(2)))
+  tab = open_bet(game_after(bea_down(2), is_asked: true))
   for width in [390, 360, 320] {
     tab.resize(width, 750)
     expect_whole_labels(tab)
@@ -241,7 +216,7 @@ test "on a phone the four buttons share a row, with their labels whole" {
 test "choosing the luck clears a copy, with the sliders still in view and the cat still asked" {
   tab = open_tab("/")
   click_each(tab, "Stop and bet, Copy the cat, Ask and copy, Faint")
-  expect sliders(tab) == even and tab.is_disabled("Even it out")
+  expect sliders(tab) == even_bet and tab.is_disabled("Even it out")
   expect tab.texts(css("h1")) == ["Breakfast 1, for practice"]
 
   click_each(tab, "Keep dropping, Drop Cyril, Stop and bet")
@@ -255,5 +230,5 @@ test "choosing the luck that's already chosen clears a bet that was set by hand"
   tab.type("Bet on Bea", "80")
   tab.click("Sneaky")
 
-  expect sliders(tab) == even and tab.texts(css("h1")) == ["Breakfast 1"]
+  expect sliders(tab) == even_bet and tab.texts(css("h1")) == ["Breakfast 1"]
 }

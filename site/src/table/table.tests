@@ -1,8 +1,9 @@
 import test_tabs { BrowserTab, css, open_tab }
 import ../helpers {
-  butter_down, butter_up, click_each, four_breakfasts, open_with, saved_game, seven_drops,
-  store_game,
+  add_falls, click_each, down, four_breakfasts, game_after, open_with, saved_game, seven_drops,
+  store_game, up,
 }
+import ../rules/falls { Fall }
 import ../rules/game { Game }
 import ../rules/toast { Luck }
 
@@ -75,7 +76,7 @@ test "the notice states the odds, which can be chosen until the first drop" {
 test "the cat reports the last fall" {
   var game = seven_drops()
   expect open_with(game).is_visible("Cyril landed butter side down.")
-  game.drop(:fred, butter_up)
+  add_falls(edit game, [up(:fred)])
   expect open_with(game).is_visible("Fred landed butter side up.")
 }
 
@@ -151,11 +152,8 @@ fn are_drawn_alike(tabs: [BrowserTab]) -> Bool {
   read_alike(tabs) and tabs.all(tab => tab.count(css(selectors.join(","))) == selectors.size)
 }
 
-// These land the same way whichever slice is unlucky.
-fn drop_in_turn(edit game: Game, drops: Int) {
-  for n in 0..drops {
-    game.drop(Slice.all[n % 6], if n % 5 < 2 { butter_down } else { butter_up })
-  }
+fn falls_in_turn(drops: Int) -> List<Fall> {
+  List.filled_by(drops, n => if n % 5 < 2 { down(Slice.all[n % 6]) } else { up(Slice.all[n % 6]) })
 }
 
 // Six browsers see the same falls, though each has a different unlucky slice.
@@ -169,7 +167,7 @@ test "from the deal to the last crumb, nothing that's drawn gives the unlucky sl
       var game = if is_first { Game(luck, :alfie) } else { four_breakfasts() }
       game.deal(luck, Slice.all[i])
       if is_practice { game.ask_the_cat() }
-      drop_in_turn(edit game, drops)
+      add_falls(edit game, falls_in_turn(drops))
 
       // The key makes the slice tumble, and then its landing is replaced by the chosen one.
       if drops > 0 { tab.press("{(drops - 1) % 6 + 1}") }
@@ -217,9 +215,7 @@ test "no style gives the unlucky slice away, not even the cat's gaze" {
   for drops in [0, 7, 18] {
     var looks = Set<List<(Text, Text)>>()
     for unlucky in Slice.all {
-      var game = Game(:blatant, unlucky)
-      drop_in_turn(edit game, drops)
-      store_game(tab, game)
+      store_game(tab, game_after(falls_in_turn(drops), luck: :blatant, unlucky: unlucky))
       tab.reload()
       dropping = styles_under(tab, "body")
       expect dropping.any(((_, style)) => style.starts_with("rotate"))
