@@ -55,6 +55,19 @@ pub fn dealt_slice(tab: BrowserTab) -> Slice {
   dealt.settle(Bet { shares: [100, 0, 0, 0, 0, 0] }).unlucky
 }
 
+// Opens the table with this game saved, and brings up the sliders.
+pub fn open_bet(game: Game) -> BrowserTab {
+  tab = open_with(game)
+  tab.click("Stop and bet")
+  tab
+}
+
+pub fn spread_80_and_12(tab: BrowserTab) {
+  tab.click("Stop and bet")
+  tab.type("Bet on Cyril", "80")
+  tab.type("Bet on Edie", "12")
+}
+
 // The shares on the sliders, which their sticks of butter have to show too.
 pub fn sliders(tab: BrowserTab) -> [Int; 6] {
   var shares = [0; 6]

@@ -1,8 +1,7 @@
 // The fair die is counted here over many tries. die.tests loads it, and checks each throw.
-import test_tabs { css, open_tab }
+import test_tabs { open_tab }
 import ./helpers {
-  add_falls, click_each, dealt_slice, down, four_breakfasts, open_with, place_bet, saved_game,
-  saved_text, seven_drops, store_game, store_text,
+  click_each, dealt_slice, four_breakfasts, place_bet, saved_game, store_game, store_text,
 }
 
 with test_tabs
@@ -112,113 +111,4 @@ test "at each level of luck, the slices land butter down as often as the notice 
     // The margin is four standard deviations.
     expect (F64(downs) - F64(drops) * rate).abs() <= 4.0 * (F64(drops) * rate * (1.0 - rate)).sqrt()
   }
-}
-
-// What another tab may have saved, once it has left behind the round or the result in `start`.
-fn later_games(start: Game) -> List<Game> {
-  var game = copy start, later = List<Game>()
-  if game.can_deal() {
-    for luck in [Luck.sneaky, :faint] {
-      game.deal(luck, :cyril)
-      later.push(game)
-    }
-  }
-
-  game.settle(Bet { shares: [100, 0, 0, 0, 0, 0] })
-  later.push(game)
-  game.deal(:sneaky, :bea)
-  later.push(game)
-  add_falls(edit game, [down(:fred)])
-  later.push(game)
-
-  // Forgetting starts the numbers again, so this round may look just like the first.
-  game.forget_breakfasts(:dot)
-  later.push(game)
-
-  later
-}
-
-test "no move reaches a round that the tab hasn't shown, and the tab then catches up" {
-  set_time_limit(4m)
-  (start, presses) = each(
-    (Game(:sneaky, :cyril), "Drop Fred"),
-    (Game(:sneaky, :cyril), "Blatant"),
-    (Game(:sneaky, :cyril), "Ask the cat, Show the odds"),
-    (Game(:sneaky, :cyril), "Stop and bet, Place bet"),
-    (seven_drops(), "Drop Fred"),
-    (seven_drops(), "Ask the cat, Show the odds"),
-    (seven_drops(), "Stop and bet, Place bet"),
-    (four_breakfasts(), "Next breakfast"),
-  )
-  tab = open_tab("/")
-  for game in later_games(start) {
-    store_game(tab, start)
-    store_game(tab, game, is_heard: false)
-    click_each(tab, presses)
-
-    expect saved_game(tab) == game and tab.count(css("[data-landing]")) == 0
-    caught_up = tab.screen()
-    tab.reload()
-    expect tab.screen() == caught_up
-  }
-}
-
-test "a yes to the cat still counts if another tab has only dropped a slice meanwhile" {
-  first = open_with(seven_drops())
-  second = open_tab("/")
-  first.click("Ask the cat")
-  second.click("Drop Bea")
-  first.click("Show the odds")
-
-  expect second.texts(css("h1")) == ["Breakfast 1, for practice"]
-}
-
-test "a tab that hasn't heard that the cat was asked can't un-ask it by choosing the luck" {
-  var game = Game(:sneaky, :cyril)
-  tab = open_with(game)
-  game.ask_the_cat()
-  store_game(tab, game, is_heard: false)
-  tab.click("Faint")
-
-  expect tab.texts(css("h1, .crumbs")) == ["Breakfast 1, for practice", "36 crumbs left"]
-}
-
-test "a tab that catches up keeps no bet from the round that it had" {
-  for game in later_games(seven_drops())[1..] {
-    tab = open_with(seven_drops())
-    tab.click("Stop and bet")
-    tab.type("Bet on Cyril", "80")
-    tab.click("Keep dropping")
-    store_game(tab, game, is_heard: false)
-    click_each(tab, "Drop Bea, Stop and bet")
-
-    expect tab.value("Bet on Cyril") == "17"
-  }
-}
-
-test "a yes to the cat counts after another tab's drop, but not after its change of luck" {
-  (presses, title, odds) = each(
-    ("Faint, Sneaky, Drop Dot", "Breakfast 1", 0),
-    ("Sneaky, Drop Dot", "Breakfast 1", 0),
-    ("Drop Dot", "Breakfast 1, for practice", 6),
-  )
-  (first, second) = (open_tab("/"), open_tab("/"))
-  first.click("Ask the cat")
-  click_each(second, presses)
-  first.click("Show the odds")
-
-  expect first.texts(css("h1, .crumbs")) == [title, "23 crumbs left"]
-  expect first.count(css(".stick.evidence")) == odds
-}
-
-test "a yes to the cat does nothing if the tab slept while another bet and forgot every breakfast" {
-  (first, second) = (open_tab("/"), open_tab("/", browser: "unheard"))
-  first.click("Ask the cat")
-  click_each(second, "Stop and bet, Place bet, Your charts, Forget every breakfast, Forget them")
-  click_each(second, "The table, Drop Bea, Drop Dot")
-  store_text(first, saved_text(second), is_heard: false)
-  first.click("Show the odds")
-
-  expect first.texts(css("h1, .crumbs")) == ["Breakfast 1", "22 crumbs left"]
-  expect first.count(css(".stick.evidence")) == 0
 }

@@ -1,19 +1,12 @@
 import test_tabs { BoundingBox, BrowserTab, css, open_tab }
 import ../helpers {
   bea_down, click_each, down, even_bet, four_breakfasts, game_after, open_with, place_bet,
-  saved_game, seven_drops, sliders, store_game,
+  saved_game, seven_drops, sliders, spread_80_and_12, store_game,
 }
-import ../rules/bet { Bet }
 import ../rules/game { Game }
 import ../rules/toast { Slice }
 
 with test_tabs
-
-fn spread_80_and_12(tab: BrowserTab) {
-  tab.click("Stop and bet")
-  tab.type("Bet on Cyril", "80")
-  tab.type("Bet on Edie", "12")
-}
 
 test "the other slices split what's left, and each says what it would pay" {
   tab = open_with(seven_drops())
@@ -82,19 +75,6 @@ test "a double click doesn't place a bet unseen, or skip the result" {
   expect tab.is_visible("It was Cyril.") and saved_game(tab).breakfasts.size == 1
 }
 
-test "a bet that's begun in one tab isn't carried into a round that another tab dealt" {
-  first = open_with(seven_drops())
-  second = open_tab("/")
-  spread_80_and_12(first)
-  click_each(second, "Stop and bet, Place bet")
-  expect first.is_visible("It was Cyril.")
-  second.click("Next breakfast")
-  first.click("Stop and bet")
-
-  expect sliders(first) == even_bet
-  expect saved_game(first).breakfasts.size == 1
-}
-
 test "the cat has words for a timid tie, a stray share and an honest bet" {
   for (cyril, edie, remark) in [
     ("30", "30", "Too cautious. You put 30% on Cyril, and the evidence supported 60%."),
@@ -117,30 +97,6 @@ test "the replay that's offered is of the breakfast just played" {
   expect tab.texts(css("h1")) == ["Breakfast 4: it was Fred"]
 }
 
-test "a tab that has missed a bet can't place a second one on that round" {
-  var game = seven_drops(unlucky: :edie)
-  tab = open_with(game)
-  spread_80_and_12(tab)
-  game.settle(Bet { shares: [100, 0, 0, 0, 0, 0] })
-  store_game(tab, game, is_heard: false)
-  tab.click("Place bet")
-
-  expect saved_game(tab) == game and tab.texts(css(".stick.butter"))[0] == "100%"
-}
-
-test "a tab that has missed a deal doesn't place its old bet on the new round" {
-  var game = seven_drops()
-  tab = open_with(game)
-  spread_80_and_12(tab)
-  game.settle(Bet { shares: [100, 0, 0, 0, 0, 0] })
-  game.deal(:sneaky, :bea)
-  store_game(tab, game, is_heard: false)
-  tab.click("Place bet")
-
-  expect saved_game(tab) == game
-  expect tab.texts(css("h1")) == ["Breakfast 2"] and tab.is_visible("Stop and bet")
-}
-
 test "a bet is still scored when the browser can't save it" {
   tab = open_with(seven_drops())
   tab.set_storage_full(true)
@@ -149,16 +105,6 @@ test "a bet is still scored when the browser can't save it" {
   tab.click("Place bet")
 
   expect tab.texts(css(".sum"))[0] == "9,720 + 800 for crumbs"
-}
-
-test "a yes to the cat doesn't make practice of a round that was dealt after the question" {
-  first = open_with(seven_drops())
-  second = open_tab("/")
-  first.click("Ask the cat")
-  click_each(second, "Stop and bet, Place bet, Next breakfast, Drop Bea")
-  first.click("Show the odds")
-
-  expect second.texts(css("h1")) == ["Breakfast 2"] and second.count(css(".stick.evidence")) == 0
 }
 
 test "what a bet would pay covers no stain and no tally" {

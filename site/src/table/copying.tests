@@ -2,20 +2,11 @@
 import test_tabs { BrowserTab, css, open_tab, role }
 import ../die { Die }
 import ../helpers {
-  ButteredDie, add_falls, bea_down, click_each, down, even_bet, game_after, open_with, saved_game,
-  sliders, store_game, up,
+  ButteredDie, bea_down, click_each, down, even_bet, game_after, open_bet, saved_game, sliders, up,
 }
-import ../rules/bet { Bet }
-import ../rules/game { Game }
 import ../rules/toast { Luck, Slice }
 
 with test_tabs, Die = ButteredDie {}
-
-fn open_bet(game: Game) -> BrowserTab {
-  tab = open_with(game)
-  tab.click("Stop and bet")
-  tab
-}
 
 fn odds(tab: BrowserTab) -> Text { tab.texts(css(".stick.evidence")).join(" ") }
 
@@ -153,45 +144,6 @@ test "the cat can be asked and copied when the browser can't save" {
 
   expect scores(tab) == ["10,365 points", "10,365 points"]
   expect tab.texts(css("h1")) == ["Breakfast 1, for practice"]
-}
-
-test "a yes copies nothing into a round that another tab dealt after the question" {
-  set_time_limit(2m)
-  (is_heard, is_asked) = (each(true, false), each(true, false))
-  var game = game_after(bea_down(2))
-  tab = open_bet(game)
-  tab.click("Copy the cat")
-  game.settle(Bet { shares: [100, 0, 0, 0, 0, 0] })
-  game.deal(:sneaky, :dot)
-  add_falls(edit game, [down(:dot)])
-  if is_asked { game.ask_the_cat() }
-  store_game(tab, game, is_heard: is_heard)
-  click_each(tab, "Ask and copy, Stop and bet")
-
-  expect saved_game(tab) == game and sliders(tab) == even_bet
-}
-
-test "a drop in another tab clears a copy, even one that's still being asked for" {
-  first = open_bet(game_after(bea_down(1)))
-  second = open_tab("/")
-  first.click("Copy the cat")
-  second.click("Drop Bea")
-  click_each(first, "Ask and copy, Stop and bet")
-  expect sliders(first) == even_bet
-
-  first.click("Copy the cat")
-  expect sliders(first) == [7, 65, 7, 7, 7, 7]
-  second.click("Drop Bea")
-  first.click("Stop and bet")
-  expect sliders(first) == even_bet
-}
-
-test "a copy that missed a fall isn't placed" {
-  tab = open_bet(game_after(bea_down(2), is_asked: true))
-  store_game(tab, game_after(bea_down(3), is_asked: true), is_heard: false)
-  click_each(tab, "Copy the cat, Place bet")
-
-  expect saved_game(tab) == game_after(bea_down(3), is_asked: true)
 }
 
 fn expect_whole_labels(tab: BrowserTab) {

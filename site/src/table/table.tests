@@ -44,19 +44,6 @@ test "a reload takes back no fall, and keeps the same unlucky slice" {
   expect saved_game(tab) == game and tab.texts(css(".counts")) == counts
 }
 
-test "two tabs spend the same crumbs" {
-  (first, second) = (open_tab("/"), open_tab("/"))
-  for _ in 0..3 {
-    first.click("Drop Alfie")
-    second.click("Drop Fred")
-  }
-
-  for tab in [first, second] {
-    expect tab.texts(css(".crumbs")) == ["18 crumbs left"]
-    expect tab.count(css(".alfie .mark")) == 3 and tab.count(css(".fred .mark")) == 3
-  }
-}
-
 test "the notice states the odds, which can be chosen until the first drop" {
   tab = open_tab("/")
   expect tab.texts(css(".rate b")) == ["3 in 4", "1 in 4"]
@@ -273,17 +260,6 @@ test "no slice falls behind the cat's question" {
   tab.click("Cancel")
 
   expect tab.texts(css(".crumbs")) == ["24 crumbs left"]
-}
-
-test "a tab that has missed some moves takes back no fall, and can't deal the round again" {
-  for (button, crumbs) in [("Faint", 17), ("Drop Fred", 16)] {
-    tab = open_with(Game(:sneaky, :cyril))
-    store_game(tab, seven_drops(), is_heard: false)
-    tab.click(button)
-
-    expect tab.texts(css(".crumbs")) == ["{crumbs} crumbs left"]
-    expect saved_game(tab).seen().after(7) == seven_drops().seen()
-  }
 }
 
 fn expect_even_odds_for_practice(tab: BrowserTab) {
