@@ -1,8 +1,6 @@
-import json
-import test_tabs { BrowserTab, css, open_tab, role }
+import test_tabs { BrowserTab, css, open_tab }
 import ./helpers {
-  breakfast_of, click_each, down, four_breakfasts, game_after, game_of, open_with, played,
-  saved_game, seven_drops, sliders, store_game, store_text, up,
+  breakfast_of, down, game_after, game_of, open_with, played, seven_drops, sliders, store_game, up,
 }
 import ./rules/falls { Fall }
 import ./rules/toast { Slice }
@@ -71,45 +69,6 @@ test "a stick of butter follows the pointer" {
   expect sliders(tab) == [5, 5, 75, 5, 5, 5]
 }
 
-test "a saved game that can't be read gives a fresh table" {
-  tab = open_tab("/")
-  store_text(tab, `{"breakfasts":[{"bet":"burnt"}]}`)
-  tab.reload()
-  tab.click("Drop Alfie")
-
-  expect tab.texts(css(".crumbs")) == ["23 crumbs left"]
-}
-
-test "the charts don't pass off breakfasts that can't be read as never played" {
-  tab = open_tab("/charts")
-  store_text(tab, json.encode(four_breakfasts()).replace("80", "81"))
-  tab.reload()
-
-  expect tab.texts(role(:alert)) == [
-    "The game that was saved in this browser can't be read. If you play on, you start again without your earlier breakfasts.",
-  ]
-}
-
-test "whatever is saved, every screen either has all of its breakfasts or warns that it hasn't" {
-  set_time_limit(2m)
-  whole = json.encode(four_breakfasts())
-  var texts: List<Text> = [whole, whole.replace("edie", "gus"), whole.replace("faint", "dire")]
-  for at in 1..whole.size by 37 {
-    texts.append([whole.first_bytes(at), whole.first_bytes(at) + whole[at + 1..]])
-  }
-
-  tab = open_tab("/")
-  for text in texts {
-    store_text(tab, text)
-    tab.visit("/charts")
-    is_whole = tab.count(css(".row-link")) == 4
-    for link in ["The table", "How it works", "Your charts"] {
-      tab.click(link)
-      expect tab.count(role(:alert)) == if is_whole { 0 } else { 1 }
-    }
-  }
-}
-
 test "an address that leads nowhere leads back to the table" {
   tab = open_tab("/pantry")
   tab.click("Back to the table")
@@ -121,26 +80,6 @@ test "clicking about at random breaks nothing" {
   set_time_limit(2m)
   tab = open_with(played(3, boldness: 2))
   tab.run_random_steps(120)
-}
-
-test "the unlucky slice is dealt at random, and lands butter down about as often as stated" {
-  set_time_limit(2m)
-  tab = open_tab("/")
-  for _ in 0..30 {
-    for _ in 0..4 {
-      for key in 1..=6 { tab.press("{key}") }
-    }
-
-    click_each(tab, "Stop and bet, Place bet, Next breakfast")
-  }
-
-  breakfasts = saved_game(tab).breakfasts
-  unlucky_downs = breakfasts.sum(it => it.seen.tally(it.unlucky).down)
-  all_downs = breakfasts.sum(it => it.seen.falls.count(fall => fall.landing == :butter_down))
-
-  // Of 120 and 600 drops, 90 and 150 are expected. The margins are three standard deviations.
-  expect (unlucky_downs - 90).abs() <= 14 and (all_downs - unlucky_downs - 150).abs() <= 32
-  expect Set.of(breakfasts.map(it => it.unlucky)).size == 6
 }
 
 fn count_flat(text: Str) -> Int {

@@ -79,6 +79,9 @@ pub fn sliders(tab: BrowserTab) -> [Int; 6] {
   shares
 }
 
+// The player's, and then the cat's.
+pub fn scores(tab: BrowserTab) -> List<Text> { tab.texts(css(".score strong")) }
+
 pub fn down(slice: Slice) -> Fall { Fall { slice, landing: :butter_down } }
 
 pub fn up(slice: Slice) -> Fall { Fall { slice, landing: :butter_up } }

@@ -1,7 +1,7 @@
 // Whole games, played beside a plain model that shares no formula with the rules.
 import random
 import test_tabs { BrowserTab, css, open_tab }
-import ./helpers { click_each, saved_game, sliders }
+import ./helpers { click_each, saved_game, scores, sliders }
 import ./rules/falls { Fall }
 import ./rules/spread { Percent }
 import ./rules/toast { Luck, Slice }
@@ -88,7 +88,7 @@ fn bet_on(tab: BrowserTab, other: BrowserTab, edit model: Model, slice: Slice, p
     expect_table(it, model, true)
     expect it.is_visible("It was {breakfast.unlucky.label}.")
     expect it.texts(css(".stick.butter")) == shares.map(share => "{share}%")
-    expect it.texts(css(".score strong"))[0] == "{score.with_commas()} points"
+    expect scores(it)[0] == "{score.with_commas()} points"
   }
 
   tab.click("Next breakfast")

@@ -2,7 +2,7 @@
 import test_tabs { BrowserTab, css, open_blank_tab, open_tab, wait }
 import ./helpers {
   add_falls, bea_down, click_each, down, even_bet, four_breakfasts, game_after, saved_game,
-  saved_text, sliders, store_game,
+  saved_text, scores, sliders, store_game,
 }
 import ./rules/game { Game }
 
@@ -60,7 +60,7 @@ test "a double tap on Ask and copy gives the cat's bet" {
     expect sliders(tab) == [7, 65, 7, 7, 7, 7]
 
     tab.click("Place bet")
-    expect tab.texts(css(".score strong")) == ["10,365 points", "10,365 points"]
+    expect scores(tab) == ["10,365 points", "10,365 points"]
   }
 }
 

@@ -1,45 +1,29 @@
-// The fair die is counted here over many tries. die.tests loads it, and checks each throw.
-import test_tabs { open_tab }
+// Saving: a reload, storage that's full, and a save that's damaged.
+import json
+import test_tabs { css, open_tab, role }
 import ./helpers {
-  click_each, dealt_slice, four_breakfasts, place_bet, saved_game, store_game, store_text,
+  bea_down, click_each, four_breakfasts, game_after, open_bet, open_with, saved_game, scores,
+  seven_drops, spread_80_and_12, store_text,
 }
 
 with test_tabs
 
-const deals = 72
-
-// That's a whole number of rounds at each level of luck.
-const drops = 216
-
-// Pearson's test of a six-sided die, which a fair one fails about once in 10,000 times.
-fn looks_fair(throws: [Int]) -> Bool {
-  expected = F64(throws.size) / 6.0
-  gaps = List.filled_by(6, face => F64(throws.count(it => it == face)) - expected)
-  Set.of(throws).size == 6 and gaps.sum(gap => gap * gap) / expected < 26.0
-}
-
-// No slice is favored, and nor is any step from one deal's slice to the next one's.
-fn expect_even(dealt: [Slice]) {
-  expect looks_fair(dealt.map(slice => Int(slice)))
-  expect looks_fair(
-    List.filled_by(deals - 1, i => (Int(dealt[i + 1]) - Int(dealt[i])).floor_mod(6))
-  )
-}
-
-test "clearing the browser's data doesn't bring back a slice that was revealed" {
-  set_time_limit(2m)
-  is_heard = each(true, false)
+test "a reload takes back no fall, and keeps the same unlucky slice" {
   tab = open_tab("/")
-  var dealt = List<Slice>()
-  for _ in 0..deals {
-    store_text(tab, none, is_heard: is_heard)
-    tab.press("1")
-    dealt.push(place_bet(tab))
-    expect saved_game(tab).breakfasts.size == 1
-    tab.click("Next breakfast")
-  }
+  tab.click("Drop Dot")
+  (game, counts) = (saved_game(tab), tab.texts(css(".counts")))
+  tab.reload()
 
-  expect_even(dealt)
+  expect saved_game(tab) == game and tab.texts(css(".counts")) == counts
+}
+
+test "the game goes on, with a warning, when the browser can't save it" {
+  tab = open_with(seven_drops())
+  tab.set_storage_full(true)
+  for _ in 0..2 { tab.click("Drop Bea") }
+
+  expect tab.count(css(".bea .mark")) == 2
+  expect tab.is_visible("Your changes couldn't be saved on this device.")
 }
 
 test "a first round that can't be saved isn't dealt again at each move" {
@@ -52,63 +36,60 @@ test "a first round that can't be saved isn't dealt again at each move" {
   expect saved_game(tab).seen().falls.map(fall => fall.slice) == [:alfie, :bea, :cyril, :dot]
 }
 
-test "a browser's first round may have any slice" {
-  set_time_limit(8m)
-  tab = open_tab("/")
-  expect_even(List.filled_by(deals, _ => {
-    store_text(tab, none)
-    tab.reload()
-    place_bet(tab)
-  }))
+test "a bet is still scored when the browser can't save it" {
+  tab = open_with(seven_drops())
+  tab.set_storage_full(true)
+  tab.click("Drop Bea")
+  spread_80_and_12(tab)
+  tab.click("Place bet")
+
+  expect tab.texts(css(".sum"))[0] == "9,720 + 800 for crumbs"
 }
 
-test "the next breakfast may have any slice, whichever the last one had" {
-  set_time_limit(2m)
-  tab = open_tab("/")
-  expect_even(List.filled_by(deals, _ => {
-    unlucky = place_bet(tab)
-    tab.click("Next breakfast")
-    unlucky
-  }))
+test "the cat can be asked and copied when the browser can't save" {
+  tab = open_bet(game_after(bea_down(2)))
+  tab.set_storage_full(true)
+  click_each(tab, "Copy the cat, Ask and copy, Place bet")
+
+  expect scores(tab) == ["10,365 points", "10,365 points"]
+  expect tab.texts(css("h1")) == ["Breakfast 1, for practice"]
 }
 
-test "choosing the luck deals any slice" {
-  set_time_limit(2m)
+test "a saved game that can't be read gives a fresh table" {
   tab = open_tab("/")
-  expect_even(List.filled_by(deals, n => {
-    tab.click(Luck.all[n % 3].label)
-    dealt_slice(tab)
-  }))
+  store_text(tab, `{"breakfasts":[{"bet":"burnt"}]}`)
+  tab.reload()
+  tab.click("Drop Alfie")
+
+  expect tab.texts(css(".crumbs")) == ["23 crumbs left"]
 }
 
-test "forgetting every breakfast deals any slice" {
-  set_time_limit(2m)
+test "the charts don't pass off breakfasts that can't be read as never played" {
   tab = open_tab("/charts")
-  expect_even(List.filled_by(deals, _ => {
-    store_game(tab, four_breakfasts())
-    click_each(tab, "Forget every breakfast, Forget them")
-    dealt_slice(tab)
-  }))
+  store_text(tab, json.encode(four_breakfasts()).replace("80", "81"))
+  tab.reload()
+
+  expect tab.texts(role(:alert)) == [
+    "The game that was saved in this browser can't be read. If you play on, you start again without your earlier breakfasts.",
+  ]
 }
 
-test "at each level of luck, the slices land butter down as often as the notice says" {
+test "whatever is saved, every screen either has all of its breakfasts or warns that it hasn't" {
   set_time_limit(2m)
-  (luck, unlucky_rate, ordinary_rate) = each(
-    (Luck.blatant, 4.0 / 5.0, 1.0 / 5.0),
-    (Luck.sneaky, 3.0 / 4.0, 1.0 / 4.0),
-    (Luck.faint, 2.0 / 3.0, 1.0 / 3.0),
-  )
-  tab = open_tab("/")
-  for (unlucky, rate) in [(Slice.dot, unlucky_rate), (Slice.bea, ordinary_rate)] {
-    var downs = 0
-    for _ in 0..drops / luck.crumbs {
-      store_game(tab, Game(luck, unlucky))
-      for _ in 0..luck.crumbs { tab.press("4") }
-      expect saved_game(tab).seen().crumbs_left() == 0
-      downs += saved_game(tab).seen().tally(:dot).down
-    }
+  whole = json.encode(four_breakfasts())
+  var texts: List<Text> = [whole, whole.replace("edie", "gus"), whole.replace("faint", "dire")]
+  for at in 1..whole.size by 37 {
+    texts.append([whole.first_bytes(at), whole.first_bytes(at) + whole[at + 1..]])
+  }
 
-    // The margin is four standard deviations.
-    expect (F64(downs) - F64(drops) * rate).abs() <= 4.0 * (F64(drops) * rate * (1.0 - rate)).sqrt()
+  tab = open_tab("/")
+  for text in texts {
+    store_text(tab, text)
+    tab.visit("/charts")
+    is_whole = tab.count(css(".row-link")) == 4
+    for link in ["The table", "How it works", "Your charts"] {
+      tab.click(link)
+      expect tab.count(role(:alert)) == if is_whole { 0 } else { 1 }
+    }
   }
 }

@@ -1,7 +1,7 @@
 import test_tabs { BoundingBox, BrowserTab, css, open_tab }
 import ../helpers {
   bea_down, click_each, down, even_bet, four_breakfasts, game_after, open_with, place_bet,
-  saved_game, seven_drops, sliders, spread_80_and_12, store_game,
+  saved_game, scores, seven_drops, sliders, spread_80_and_12, store_game,
 }
 import ../rules/game { Game }
 import ../rules/toast { Slice }
@@ -33,7 +33,7 @@ test "a placed bet pays what it said, and is set beside the evidence" {
     expect tab.is_visible("Overconfident. You put 80% on Cyril, and the evidence supported 60%.")
     expect tab.texts(css(".stick.butter")) == ["2%", "2%", "80%", "2%", "12%", "2%"]
     expect tab.texts(css(".stick.evidence")) == ["1%", "7%", "60%", "7%", "20%", "7%"]
-    expect tab.texts(css(".score strong")) == ["3,770 points", "5,842 points"]
+    expect scores(tab) == ["3,770 points", "5,842 points"]
     expect tab.texts(css(".sum")) == ["2,920 + 850 for crumbs", "4,992 + 850 for crumbs"]
     expect tab.attribute(css(".cyril .butter"), "style") == "height: 80%;"
     expect tab.attribute(css(".cyril .evidence"), "style") == "height: 60%;"
@@ -95,16 +95,6 @@ test "the replay that's offered is of the breakfast just played" {
   tab.click("See the replay")
 
   expect tab.texts(css("h1")) == ["Breakfast 4: it was Fred"]
-}
-
-test "a bet is still scored when the browser can't save it" {
-  tab = open_with(seven_drops())
-  tab.set_storage_full(true)
-  tab.click("Drop Bea")
-  spread_80_and_12(tab)
-  tab.click("Place bet")
-
-  expect tab.texts(css(".sum"))[0] == "9,720 + 800 for crumbs"
 }
 
 test "what a bet would pay covers no stain and no tally" {

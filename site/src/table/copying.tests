@@ -2,15 +2,14 @@
 import test_tabs { BrowserTab, css, open_tab, role }
 import ../die { Die }
 import ../helpers {
-  ButteredDie, bea_down, click_each, down, even_bet, game_after, open_bet, saved_game, sliders, up,
+  ButteredDie, bea_down, click_each, down, even_bet, game_after, open_bet, saved_game, scores,
+  sliders, up,
 }
 import ../rules/toast { Luck, Slice }
 
 with test_tabs, Die = ButteredDie {}
 
 fn odds(tab: BrowserTab) -> Text { tab.texts(css(".stick.evidence")).join(" ") }
-
-fn scores(tab: BrowserTab) -> List<Text> { tab.texts(css(".score strong")) }
 
 test "a copy spends and places nothing, and once placed it scores what the cat scores" {
   game = game_after(bea_down(2), is_asked: true)
@@ -135,15 +134,6 @@ test "with no crumbs left and no way back to the drops, the cat can still be ask
 
   tab.click("Place bet")
   expect scores(tab) == ["10,000 points", "10,000 points"]
-}
-
-test "the cat can be asked and copied when the browser can't save" {
-  tab = open_bet(game_after(bea_down(2)))
-  tab.set_storage_full(true)
-  click_each(tab, "Copy the cat, Ask and copy, Place bet")
-
-  expect scores(tab) == ["10,365 points", "10,365 points"]
-  expect tab.texts(css("h1")) == ["Breakfast 1, for practice"]
 }
 
 fn expect_whole_labels(tab: BrowserTab) {

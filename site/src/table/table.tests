@@ -35,15 +35,6 @@ test "each drop costs a crumb, and the slice tumbles the way that it's tallied" 
   expect tab.is_visible("That was your last crumb. It's time to bet.")
 }
 
-test "a reload takes back no fall, and keeps the same unlucky slice" {
-  tab = open_tab("/")
-  tab.click("Drop Dot")
-  (game, counts) = (saved_game(tab), tab.texts(css(".counts")))
-  tab.reload()
-
-  expect saved_game(tab) == game and tab.texts(css(".counts")) == counts
-}
-
 test "the notice states the odds, which can be chosen until the first drop" {
   tab = open_tab("/")
   expect tab.texts(css(".rate b")) == ["3 in 4", "1 in 4"]
@@ -221,15 +212,6 @@ test "a key that's held down drops its slice once" {
   tab.key_up("3")
 
   expect tab.texts(css(".crumbs")) == ["23 crumbs left"]
-}
-
-test "the game goes on, with a warning, when the browser can't save it" {
-  tab = open_with(seven_drops())
-  tab.set_storage_full(true)
-  for _ in 0..2 { tab.click("Drop Bea") }
-
-  expect tab.count(css(".bea .mark")) == 2
-  expect tab.is_visible("Your changes couldn't be saved on this device.")
 }
 
 test "the keys work after coming back by the link at the top" {
