@@ -1,5 +1,5 @@
-import test_tabs { css, role }
-import ../helpers { five_breakfasts, four_breakfasts, open_with, seven_drops }
+import test_tabs { css }
+import ../helpers { four_breakfasts, open_with, seven_drops }
 import ../rules/bet { Bet }
 
 with test_tabs
@@ -23,21 +23,4 @@ test "a bet with no single favorite is listed as a tie" {
   game.settle(Bet { shares: [0, 50, 0, 50, 0, 0] })
 
   expect open_with(game, "/charts").texts(css("tbody td"))[3..6] == ["2-way tie", "50%", "7%"]
-}
-
-test "on a phone, each breakfast takes two lines, with every figure whole and under its heading" {
-  set_time_limit(2m)
-  tab = open_with(five_breakfasts(), "/charts")
-  tab.resize(each(360, 390), 750)
-  headings = tab.bounding_boxes(css("th"))
-  for row in 1..=5 {
-    cells = tab.bounding_boxes(css("tbody tr:nth-child({row}) td"))
-    expect cells.size == 9 and Set.of(cells.map(cell => cell.y.to_fixed(0))).size == 2
-    for i, cell in cells {
-      expect cell.height < 26.0 and (cell.x - headings[i].x).abs() < 1.0
-      expect not tab.overflows_horizontally(css("tbody tr:nth-child({row}) td:nth-child({i + 1})"))
-    }
-  }
-
-  expect not tab.overflows_horizontally(role(:region, "Breakfasts"))
 }

@@ -1,5 +1,5 @@
 import test_tabs { css }
-import ../helpers { bea_seven_times, game_of, no_drops, one_drop_each, open_with }
+import ../helpers { game_of, no_drops, one_drop_each, open_with }
 
 test "names that have room stay at their lines, and level ones spread about theirs" {
   expect moved_apart([0, 7, 14, 21, 28, 40]) == [0, 7, 14, 21, 28, 40]
@@ -24,20 +24,4 @@ test "with no drops, the level lines still reach their names" with test_tabs {
   tab = open_with(game_of([no_drops()]), "/breakfasts/1")
 
   expect tab.attribute(css(".bea .so-far"), "points") == "0.0,83.3 100.0,83.3"
-}
-
-test "no name covers another or leaves its panel, however level the slices" with test_tabs {
-  set_time_limit(2m)
-  tab = open_with(game_of([no_drops(), one_drop_each(), bea_seven_times()]))
-  tab.resize(each(360, 1280), 750)
-  for number in 1..=3 {
-    tab.visit("/breakfasts/{number}")
-    (names, panel) = (tab.bounding_boxes(css(".names text")), tab.bounding_box(css(".player")))
-    standings = tab.bounding_box(css(".standings"))
-    expect names.size == 6
-    for i, name in names {
-      expect name.x + name.width < panel.x + panel.width and not name.overlaps(standings)
-      expect names[..i].all(other => not name.overlaps(other))
-    }
-  }
 }

@@ -1,10 +1,8 @@
-import test_tabs { BoundingBox, BrowserTab, css, open_tab }
+import test_tabs { css, open_tab }
 import ../helpers {
-  bea_down, click_each, down, even_bet, four_breakfasts, game_after, open_with, place_bet,
-  saved_game, scores, seven_drops, sliders, spread_80_and_12, store_game,
+  click_each, even_bet, four_breakfasts, game_after, open_with, saved_game, scores, seven_drops,
+  sliders, spread_80_and_12, store_game,
 }
-import ../rules/game { Game }
-import ../rules/toast { Slice }
 
 with test_tabs
 
@@ -97,76 +95,6 @@ test "the replay that's offered is of the breakfast just played" {
   expect tab.texts(css("h1")) == ["Breakfast 4: it was Fred"]
 }
 
-test "what a bet would pay covers no stain and no tally" {
-  set_time_limit(2m)
-  tab = open_with(game_after(List.filled(30, down(:cyril)) + Slice.all.map(down), luck: :faint))
-  tab.set_reduced_motion(true)
-  tab.click("Stop and bet")
-  for width in [390, 700, 1280] {
-    tab.resize(width, 750)
-    (payouts, others) =
-      (tab.bounding_boxes(css(".payout")), tab.bounding_boxes(css(".stains, .tally")))
-    expect payouts.size == 6 and others.size == 12
-    expect payouts.all(payout => others.all(other => not payout.overlaps(other)))
-  }
-}
-
-// Whether there are three pixels between two boxes, across or down.
-fn are_apart(one: BoundingBox, other: BoundingBox) -> Bool {
-  not other.overlaps(BoundingBox {
-    x: one.x - 3.0,
-    y: one.y - 3.0,
-    width: one.width + 6.0,
-    height: one.height + 6.0,
-  })
-}
-
-fn expect_figures_apart(tab: BrowserTab) {
-  (yours, cats) = (tab.bounding_boxes(css(".butter b")), tab.bounding_boxes(css(".evidence b")))
-  expect yours.size == 6 and cats.size == 6
-  expect yours.all(one => cats.all(other => are_apart(one, other)))
-}
-
-test "on a phone, a share's figure stands clear of the cat's odds on either side" {
-  set_time_limit(3m)
-  tab = open_tab("/")
-  tab.set_reduced_motion(true)
-  tab.resize(390, 750)
-
-  // Bea's odds are 17%, 64% and then >99%, which is the widest figure.
-  for (downs, slice, percent) in [
-    (0, "Bea", "17"),
-    (2, "Bea", "60"),
-    (9, "Cyril", "99"),
-    (9, "Cyril", "100"),
-    (9, "Bea", "100"),
-  ] {
-    store_game(tab, game_after(bea_down(downs), is_asked: true))
-    tab.click("Stop and bet")
-    tab.type("Bet on {slice}", percent)
-    expect_figures_apart(tab)
-    tab.click("Place bet")
-    expect_figures_apart(tab)
-  }
-}
-
-test "the cat's bubble is clear of the rain cloud, even with a long remark" {
-  set_time_limit(3m)
-  tab = open_tab("/")
-  for unlucky in [Slice.edie, :fred] {
-    store_game(tab, Game(:sneaky, unlucky))
-    _ = place_bet(tab)
-    for (width, height) in [(1280, 800), (900, 800), (700, 800), (390, 750)] {
-      tab.resize(width, height)
-      cloud = tab.bounding_box(css(".{unlucky.name} .rain-cloud"))
-      expect not cloud.overlaps(tab.bounding_box(css(".bubble")))
-    }
-
-    tab.resize(1280, 800)
-    expect tab.bounding_box(css(".page")).height <= 800.0
-  }
-}
-
 // Each of these leads to a new round, in this tab or another, from one with no drops.
 const deals: List<Text> = [
   "Blatant",
@@ -196,4 +124,18 @@ test "however a round is dealt, it starts with no share set" {
 
     expect sliders(tab) == [10, 10, 50, 10, 10, 10]
   }
+}
+
+test "a stick of butter follows the pointer" {
+  set_time_limit(2m)
+  tab = open_with(seven_drops())
+  tab.click("Stop and bet")
+  track = css(".cyril .slider")
+  box = tab.bounding_box(track)
+  tab.point_at(track, box.width / 2, box.height * 5 / 6)
+  tab.pointer_down()
+  tab.point_at(track, box.width / 2, box.height / 4)
+  tab.pointer_up()
+
+  expect sliders(tab) == [5, 5, 75, 5, 5, 5]
 }

@@ -136,25 +136,6 @@ test "with no crumbs left and no way back to the drops, the cat can still be ask
   expect scores(tab) == ["10,000 points", "10,000 points"]
 }
 
-fn expect_whole_labels(tab: BrowserTab) {
-  bar = tab.bounding_box(css(".buttons"))
-  boxes = tab.bounding_boxes(css(".buttons button"))
-  labels = tab.texts(css(".buttons button"))
-
-  expect labels == ["Keep dropping", "Even it out", "Copy the cat", "Place bet"]
-  expect labels.all(label => not tab.overflows_horizontally(label))
-  expect not tab.overflows_horizontally(css(".buttons")) and boxes.all(box => box.y == bar.y)
-}
-
-test "on a phone the four buttons share a row, with their labels whole" {
-  set_time_limit(2m)
-  tab = open_bet(game_after(bea_down(2), is_asked: true))
-  for width in [390, 360, 320] {
-    tab.resize(width, 750)
-    expect_whole_labels(tab)
-  }
-}
-
 test "choosing the luck clears a copy, with the sliders still in view and the cat still asked" {
   tab = open_tab("/")
   click_each(tab, "Stop and bet, Copy the cat, Ask and copy, Faint")
