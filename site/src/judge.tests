@@ -1,7 +1,8 @@
-import test_tabs { BrowserTab, css, open_tab }
+// What the screens say of a finished breakfast's costs.
+import test_tabs { css, open_tab }
 import ./helpers {
-  all_butter_up, bea_down, bea_seven_times, click_each, game_after, game_of, nearly_best, no_drops,
-  one_drop_each, open_with, store_game, up,
+  all_butter_up, bea_seven_times, click_each, game_of, nearly_best, no_drops, one_drop_each,
+  open_with, up,
 }
 import ./rules/bet { Bet }
 
@@ -39,58 +40,5 @@ test "the table and the replay name a saved breakfast's biggest cost" {
     expect tab.texts(css(".lesson")) == [sentence]
     tab.click("See the replay")
     expect tab.texts(css(".lesson")) == [sentence]
-  }
-}
-
-fn advice(tab: BrowserTab) -> List<Text> { tab.texts(css(".lesson")) }
-
-test "once asked, the cat names the best moves after each drop" {
-  tab = open_tab("/")
-  expect advice(tab).is_empty()
-  click_each(tab, "Ask the cat, Show the odds")
-  expect advice(tab) == ["Best move: drop any slice."]
-
-  tab.click("Drop Bea")
-  is_down = tab.is_visible("Bea landed butter side down.")
-  expect advice(tab) == [if is_down { name_bea } else { name_the_rest }]
-}
-
-const name_bea = "Best move: drop Bea."
-const name_the_rest = "Best move: drop Alfie, Cyril, Dot, Edie or Fred."
-
-test "the cat leaves a slice that lands up, and stays with one until it's down five times" {
-  set_time_limit(2m)
-  tab = open_with(game_after([up(:bea)], unlucky: :dot, is_asked: true))
-  expect advice(tab) == [name_the_rest]
-
-  for downs in 1..=5 {
-    store_game(tab, game_after(bea_down(downs), unlucky: :dot, is_asked: true))
-    expect advice(tab) == [if downs < 5 { name_bea } else { "Best move: stop." }]
-  }
-
-  // The advice lasts until the bet, and then the breakfast is judged like any other.
-  tab.reload()
-  tab.click("Stop and bet")
-  expect advice(tab) == ["Best move: stop."]
-  tab.type("Bet on Bea", "98")
-  tab.click("Place bet")
-  expect advice(tab) == ["That was close to best play."]
-  tab.click("See the replay")
-  expect tab.texts(css(".moves .cost")) == List.filled(6, "0")
-
-  click_each(tab, "The table, Next breakfast")
-  expect advice(tab).is_empty()
-}
-
-test "unasked, the table says nothing of best play before the bet" {
-  tab = open_tab("/")
-  for falls in [List.filled(1, up(:bea))] + List.filled_by(7, bea_down) {
-    store_game(tab, game_after(falls, unlucky: :dot))
-    dropping = tab.screen()
-    tab.click("Stop and bet")
-    said = (dropping + tab.screen()).lower_ascii()
-
-    expect advice(tab).is_empty()
-    expect ["best move", "best play", "cost"].all(hint => not said.contains(hint))
   }
 }

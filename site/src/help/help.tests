@@ -1,5 +1,4 @@
 import test_tabs { css, open_tab }
-import ../helpers { open_with, seven_drops }
 
 with test_tabs
 
@@ -12,17 +11,6 @@ test "the curve peaks at your belief" {
   tab.type("Your belief", "90")
   expect tab.is_visible("That pays 9,100 on average. No bet does better.")
   expect tab.attribute(css(".honest"), "cx") == "90.0%"
-}
-
-test "a half-made bet is still there after a look at the help" {
-  tab = open_with(seven_drops())
-  tab.click("Stop and bet")
-  tab.type("Bet on Cyril", "70")
-  tab.click("How it works")
-  expect tab.is_visible("Faint: 2 in 3 against 1 in 3, 36 crumbs")
-  tab.click("Back to the table")
-
-  expect tab.value("Bet on Cyril") == "70"
 }
 
 test "the help explains par and the four costs" {
@@ -43,4 +31,8 @@ test "the help says what copying the cat does, and that it's practice" {
   expect tab.is_visible(
     "Copy the cat sets the sliders to the cat's bet on the falls so far, for you to adjust or place. That counts as asking the cat, so the breakfast is practice."
   )
+}
+
+test "the help states a level's odds and crumbs" {
+  expect open_tab("/help").is_visible("Faint: 2 in 3 against 1 in 3, 36 crumbs")
 }

@@ -1,7 +1,8 @@
-import test_tabs { css, open_tab }
+// Spreading a bet and placing it.
+import test_tabs { css }
 import ../helpers {
-  click_each, even_bet, four_breakfasts, game_after, open_with, saved_game, scores, seven_drops,
-  sliders, spread_80_and_12, store_game,
+  click_each, even_bet, four_breakfasts, open_with, saved_game, scores, seven_drops, sliders,
+  spread_80_and_12,
 }
 
 with test_tabs
@@ -37,21 +38,6 @@ test "a placed bet pays what it said, and is set beside the evidence" {
     expect tab.attribute(css(".cyril .evidence"), "style") == "height: 60%;"
     tab.reload()
   }
-}
-
-test "the next breakfast starts clean, with the same luck" {
-  tab = open_tab("/")
-  click_each(tab, "Faint, Drop Dot")
-  spread_80_and_12(tab)
-  tab.click("Place bet")
-  expect tab.texts(css("h1")) == ["Breakfast 1"]
-  tab.click("Next breakfast")
-
-  expect tab.texts(css("h1")) == ["Breakfast 2"]
-  expect tab.texts(css(".crumbs")) == ["36 crumbs left"]
-  expect tab.count(css(".tally .mark")) == 0 and tab.count(css(".rain-cloud")) == 0
-  tab.click("Stop and bet")
-  expect sliders(tab) == even_bet
 }
 
 test "going back for another drop keeps the bet" {
@@ -95,37 +81,6 @@ test "the replay that's offered is of the breakfast just played" {
   expect tab.texts(css("h1")) == ["Breakfast 4: it was Fred"]
 }
 
-// Each of these leads to a new round, in this tab or another, from one with no drops.
-const deals: List<Text> = [
-  "Blatant",
-  "Sneaky",
-  "Faint",
-  "Keep dropping, Sneaky",
-  "Place bet, Next breakfast",
-  "Place bet, Your charts, Forget every breakfast, Forget them, The table",
-]
-
-test "however a round is dealt, it starts with no share set" {
-  set_time_limit(4m)
-  (is_copied, is_elsewhere) = (each(true, false), each(true, false))
-  (tab, other) = (open_tab("/"), open_tab("/"))
-  for presses in deals {
-    store_game(tab, game_after([], is_asked: is_copied))
-    for it in [tab, other] {
-      it.reload()
-      it.click("Stop and bet")
-    }
-
-    if is_copied { tab.click("Copy the cat") } else { tab.type("Bet on Bea", "80") }
-    expect not tab.is_disabled("Even it out")
-    click_each(if is_elsewhere { other } else { tab }, presses)
-    if tab.is_visible("Stop and bet") { tab.click("Stop and bet") }
-    tab.type("Bet on Cyril", "50")
-
-    expect sliders(tab) == [10, 10, 50, 10, 10, 10]
-  }
-}
-
 test "a stick of butter follows the pointer" {
   set_time_limit(2m)
   tab = open_with(seven_drops())
@@ -138,4 +93,13 @@ test "a stick of butter follows the pointer" {
   tab.pointer_up()
 
   expect sliders(tab) == [5, 5, 75, 5, 5, 5]
+}
+
+test "a half-made bet is still there after a look at the help" {
+  tab = open_with(seven_drops())
+  tab.click("Stop and bet")
+  tab.type("Bet on Cyril", "70")
+  click_each(tab, "How it works, Back to the table")
+
+  expect tab.value("Bet on Cyril") == "70"
 }

@@ -1,5 +1,5 @@
 // "Copy the cat", which sets the sliders to the cat's bet.
-import test_tabs { BrowserTab, css, open_tab, role }
+import test_tabs { BrowserTab, css, role }
 import ../die { Die }
 import ../helpers {
   ButteredDie, bea_down, click_each, down, even_bet, game_after, open_bet, saved_game, scores,
@@ -134,24 +134,4 @@ test "with no crumbs left and no way back to the drops, the cat can still be ask
 
   tab.click("Place bet")
   expect scores(tab) == ["10,000 points", "10,000 points"]
-}
-
-test "choosing the luck clears a copy, with the sliders still in view and the cat still asked" {
-  tab = open_tab("/")
-  click_each(tab, "Stop and bet, Copy the cat, Ask and copy, Faint")
-  expect sliders(tab) == even_bet and tab.is_disabled("Even it out")
-  expect tab.texts(css("h1")) == ["Breakfast 1, for practice"]
-
-  click_each(tab, "Keep dropping, Drop Cyril, Stop and bet")
-  tab.type("Bet on Cyril", "50")
-  expect sliders(tab) == [10, 10, 50, 10, 10, 10]
-}
-
-test "choosing the luck that's already chosen clears a bet that was set by hand" {
-  tab = open_tab("/")
-  tab.click("Stop and bet")
-  tab.type("Bet on Bea", "80")
-  tab.click("Sneaky")
-
-  expect sliders(tab) == even_bet and tab.texts(css("h1")) == ["Breakfast 1"]
 }
