@@ -1,6 +1,9 @@
 // How the screens read a bet whose biggest shares are tied.
-import test_tabs { BrowserTab, css }
-import ./helpers { bea_down, breakfast_of, down, even_bet, game_of, open_with }
+import test_tabs { BrowserTab, css, open_tab }
+import ./helpers {
+  bea_down, breakfast_of, down, even_bet, game_of, open_with, seven_drops, store_game,
+}
+import ./rules/bet { Bet }
 import ./rules/toast { Slice }
 
 with test_tabs
@@ -118,4 +121,55 @@ test "the charts say how a tie is read" {
   expect tab.is_visible(
     "When shares tie within a percent, your favorite is the tied slice that the falls made likeliest, and equally likely ones are averaged."
   )
+}
+
+test "a bet with no single favorite is listed as a tie" {
+  var game = seven_drops()
+  game.settle(Bet { shares: [0, 50, 0, 50, 0, 0] })
+
+  expect open_with(game, "/charts").texts(css("tbody td"))[3..6] == ["2-way tie", "50%", "7%"]
+}
+
+test "shares that are a percent apart are quoted as they were bet" {
+  tab = open_with(game_of([breakfast_of(:sneaky, [], [34, 33, 33, 0, 0, 0])]), "/breakfasts/1")
+
+  expect tab.texts(css("hgroup .verdict, .claimed-label")) == [
+    "Overconfident. You put 33–34% on each of 3 slices, and on average the evidence supported 17%.",
+    "Your biggest share: 34%",
+  ]
+}
+
+// The lowest and highest share that a verdict says were put on a slice, and on how many slices.
+fn quoted_in(verdict: Str) -> (Int, Int, Int)? {
+  (figures, rest) = (try verdict.cut_text("You put ").1).cut_text("% on ")
+  shares = figures.split_text("–").filter_map(figure => figure.to_int())
+  count = if (try rest).strip_prefix("each of ") is some(slices) {
+    try slices.cut(' ').0.to_int()
+  } else {
+    1
+  }
+
+  (try shares.first(), try shares.last(), count)
+}
+
+test "a replay quotes only what was bet, however the shares tie" {
+  set_time_limit(2m)
+  tab = open_tab("/breakfasts/1")
+  for tied in 1..=6 {
+    for spare in 0..6 {
+      // The first slices split all but `spare` as evenly as they can, and Fred gets that.
+      var shares = [0, 0, 0, 0, 0, spare]
+      for turn in 0..100 - spare { shares[turn % tied] += 1 }
+
+      var game = seven_drops()
+      game.settle(Bet { shares })
+      store_game(tab, game)
+
+      (low, high, count) =
+        quoted_in(tab.texts(css("hgroup .verdict"))[0]) else panic("nothing is quoted")
+      expect shares.has(low) and shares.has(high)
+      expect shares.count(share => low <= share <= high) >= count
+      expect tab.texts(css(".claimed-label")) == ["Your biggest share: {shares.max() else 0}%"]
+    }
+  }
 }

@@ -1,6 +1,5 @@
 import test_tabs { css }
-import ../helpers { four_breakfasts, open_with, seven_drops }
-import ../rules/bet { Bet }
+import ../helpers { four_breakfasts, open_with }
 
 with test_tabs
 
@@ -16,11 +15,4 @@ test "the breakfasts are listed newest first, and each leads to its replay" {
   tab.click("Replay 3")
   expect tab.texts(css("h1")) == ["Breakfast 3: it was Dot"]
   expect tab.is_visible("Too cautious. You put 50% on Dot, and the evidence supported 76%.")
-}
-
-test "a bet with no single favorite is listed as a tie" {
-  var game = seven_drops()
-  game.settle(Bet { shares: [0, 50, 0, 50, 0, 0] })
-
-  expect open_with(game, "/charts").texts(css("tbody td"))[3..6] == ["2-way tie", "50%", "7%"]
 }

@@ -113,3 +113,5 @@ view Figures(group: Group, breakfasts: List<Breakfast>) {
     </div>
   </dl>
 }
+
+expect headline(-3) == "You're too cautious by 3 percentage points"

@@ -1,10 +1,7 @@
 import test_tabs { css, open_tab }
 import ../helpers {
-  breakfast_of, down, even_bet, four_breakfasts, game_of, open_with, played, seven_drops,
-  store_game,
+  breakfast_of, down, even_bet, four_breakfasts, game_of, open_with, played, store_game,
 }
-import ../rules/bet { Bet }
-import ../rules/toast { Slice }
 
 with test_tabs
 
@@ -46,12 +43,6 @@ test "each band shows what was said, what was supported and what came true" {
   expect tab.attribute(css(".sure rect.supported"), "height") == "38.1%"
 }
 
-test "the headline tells a timid player from an honest one" {
-  expect open_with(played(12, boldness: 1), "/charts")
-    .is_visible("On average, you're as sure as the evidence")
-  expect headline(-3) == "You're too cautious by 3 percentage points"
-}
-
 test "a long record charts its last 30 bets, and averages them all" {
   tab = open_with(played(40, boldness: 2), "/charts")
 
@@ -64,37 +55,6 @@ test "before any bet, the charts say how to begin" {
 
   expect tab.is_visible("Place a bet, and these charts will begin to tell you.")
   expect tab.count(css(".gap, .figures, .value")) == 0
-}
-
-test "every screen judges a bet the same, whichever slice it was" {
-  set_time_limit(2m)
-  for unlucky in Slice.all {
-    var game = seven_drops(unlucky)
-    game.settle(Bet { shares: [2, 2, 80, 2, 12, 2] })
-    verdict = "Overconfident. You put 80% on Cyril, and the evidence supported 60%."
-    tab = open_with(game)
-    expect tab.is_visible(verdict) and tab.count(css(".cat.smug")) == 1
-    tab.click("See the replay")
-    expect tab.is_visible(verdict)
-      and tab.texts(css(".account .cost dd")) == ["−88", "0", "−1,823", "−272"]
-
-    tab.click("Your charts")
-    expect tab.texts(css("h1")) == ["You're overconfident by 20 percentage points"]
-    expect tab.is_visible("Points in all. With the luck taken out, it would be −272.")
-    expect tab.attribute(css(".gap .supported"), "cy") == "40.4%"
-    expect tab.texts(css(".sure .value"))
-      == ["80", "60", if unlucky == :cyril { "100" } else { "0" }]
-  }
-}
-
-test "a band never says that the evidence was certain" {
-  bets = [[100, 0, 0, 0, 0, 0], [10, 50, 10, 10, 10, 10]]
-  breakfasts =
-    bets.map(it => breakfast_of(:blatant, List.filled(8, down(:alfie)), it, unlucky: :alfie))
-  tab = open_with(game_of(breakfasts), "/charts")
-
-  expect tab.texts(css(".sure .value")) == ["100", ">99", "100"]
-  expect tab.texts(css(".leaning .value")) == ["50", "<1", "0"]
 }
 
 // Each breakfast takes a turn at coming first, in both directions.

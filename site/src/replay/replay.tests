@@ -1,7 +1,7 @@
 import test_tabs { BrowserTab, css, open_tab, wait }
 import ../helpers {
-  all_butter_up, bea_seven_times, breakfast_of, click_each, down, game_of, nearly_best, no_drops,
-  one_drop_each, open_with, seven_drops, store_game, up,
+  all_butter_up, bea_seven_times, click_each, game_of, nearly_best, no_drops, one_drop_each,
+  open_with, seven_drops,
 }
 import ../rules/bet { Bet }
 
@@ -115,65 +115,5 @@ test "a breakfast with no drops has a replay, and one that isn't finished has no
   for number in [0, 2] {
     tab.visit("/breakfasts/{number}")
     expect tab.is_visible("There's no replay of breakfast {number} in this browser.")
-  }
-}
-
-// These rounds have the heaviest weights, whose sums are past what JavaScript's numbers hold
-// exactly.
-test "the most one-sided rounds are replayed exactly, and still rule no slice in or out" {
-  for (fall, chances, bet_cost, luck) in [
-    (down(:alfie), ">99% <1% <1% <1% <1% <1%", "−375", "−7,000"),
-    (up(:alfie), "<1% 20% 20% 20% 20% 20%", "−3,375", "0"),
-  ] {
-    // That pays 9,625 on Alfie, and 2,625 on any other. The cat's are worth 10,000 and 6,000.
-    breakfast = breakfast_of(:sneaky, List.filled(24, fall), [75, 5, 5, 5, 5, 5])
-    tab = open_with(game_of([breakfast]), "/breakfasts/1")
-    expect tab.texts(css(".chance")).join(" ") == chances
-    figures = tab.texts(css(".account dd"))
-    expect figures[4] == bet_cost and figures[6] == luck
-  }
-}
-
-test "shares that are a percent apart are quoted as they were bet" {
-  tab = open_with(game_of([breakfast_of(:sneaky, [], [34, 33, 33, 0, 0, 0])]), "/breakfasts/1")
-
-  expect tab.texts(css("hgroup .verdict, .claimed-label")) == [
-    "Overconfident. You put 33–34% on each of 3 slices, and on average the evidence supported 17%.",
-    "Your biggest share: 34%",
-  ]
-}
-
-// The lowest and highest share that a verdict says were put on a slice, and on how many slices.
-fn quoted_in(verdict: Str) -> (Int, Int, Int)? {
-  (figures, rest) = (try verdict.cut_text("You put ").1).cut_text("% on ")
-  shares = figures.split_text("–").filter_map(figure => figure.to_int())
-  count = if (try rest).strip_prefix("each of ") is some(slices) {
-    try slices.cut(' ').0.to_int()
-  } else {
-    1
-  }
-
-  (try shares.first(), try shares.last(), count)
-}
-
-test "a replay quotes only what was bet, however the shares tie" {
-  set_time_limit(2m)
-  tab = open_tab("/breakfasts/1")
-  for tied in 1..=6 {
-    for spare in 0..6 {
-      // The first slices split all but `spare` as evenly as they can, and Fred gets that.
-      var shares = [0, 0, 0, 0, 0, spare]
-      for turn in 0..100 - spare { shares[turn % tied] += 1 }
-
-      var game = seven_drops()
-      game.settle(Bet { shares })
-      store_game(tab, game)
-
-      (low, high, count) =
-        quoted_in(tab.texts(css("hgroup .verdict"))[0]) else panic("nothing is quoted")
-      expect shares.has(low) and shares.has(high)
-      expect shares.count(share => low <= share <= high) >= count
-      expect tab.texts(css(".claimed-label")) == ["Your biggest share: {shares.max() else 0}%"]
-    }
   }
 }

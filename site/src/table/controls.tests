@@ -59,21 +59,6 @@ test "a double click doesn't place a bet unseen, or skip the result" {
   expect tab.is_visible("It was Cyril.") and saved_game(tab).breakfasts.size == 1
 }
 
-test "the cat has words for a timid tie, a stray share and an honest bet" {
-  for (cyril, edie, remark) in [
-    ("30", "30", "Too cautious. You put 30% on Cyril, and the evidence supported 60%."),
-    ("55", "45", "Wide of the mark. You put 45% on Edie, and the evidence supported 20%."),
-    ("62", "18", "Well judged. You put 62% on Cyril, and the evidence supported 60%."),
-  ] {
-    tab = open_with(seven_drops())
-    tab.click("Stop and bet")
-    tab.type("Bet on Cyril", cyril)
-    tab.type("Bet on Edie", edie)
-    tab.click("Place bet")
-    expect tab.texts(css(".bubble .aside")) == [remark]
-  }
-}
-
 test "the replay that's offered is of the breakfast just played" {
   tab = open_with(four_breakfasts())
   tab.click("See the replay")

@@ -1,0 +1,48 @@
+// The verdict on a bet, and the charts' headline on them all. ties.tests has the bets that tie.
+import test_tabs { css }
+import ./helpers { open_with, played, seven_drops }
+import ./rules/bet { Bet }
+import ./rules/toast { Slice }
+
+with test_tabs
+
+test "the cat has words for a timid tie, a stray share and an honest bet" {
+  for (cyril, edie, remark) in [
+    ("30", "30", "Too cautious. You put 30% on Cyril, and the evidence supported 60%."),
+    ("55", "45", "Wide of the mark. You put 45% on Edie, and the evidence supported 20%."),
+    ("62", "18", "Well judged. You put 62% on Cyril, and the evidence supported 60%."),
+  ] {
+    tab = open_with(seven_drops())
+    tab.click("Stop and bet")
+    tab.type("Bet on Cyril", cyril)
+    tab.type("Bet on Edie", edie)
+    tab.click("Place bet")
+    expect tab.texts(css(".bubble .aside")) == [remark]
+  }
+}
+
+test "every screen judges a bet the same, whichever slice it was" {
+  set_time_limit(2m)
+  for unlucky in Slice.all {
+    var game = seven_drops(unlucky)
+    game.settle(Bet { shares: [2, 2, 80, 2, 12, 2] })
+    verdict = "Overconfident. You put 80% on Cyril, and the evidence supported 60%."
+    tab = open_with(game)
+    expect tab.is_visible(verdict) and tab.count(css(".cat.smug")) == 1
+    tab.click("See the replay")
+    expect tab.is_visible(verdict)
+      and tab.texts(css(".account .cost dd")) == ["−88", "0", "−1,823", "−272"]
+
+    tab.click("Your charts")
+    expect tab.texts(css("h1")) == ["You're overconfident by 20 percentage points"]
+    expect tab.is_visible("Points in all. With the luck taken out, it would be −272.")
+    expect tab.attribute(css(".gap .supported"), "cy") == "40.4%"
+    expect tab.texts(css(".sure .value"))
+      == ["80", "60", if unlucky == :cyril { "100" } else { "0" }]
+  }
+}
+
+test "the headline tells a timid player from an honest one" {
+  expect open_with(played(12, boldness: 1), "/charts")
+    .is_visible("On average, you're as sure as the evidence")
+}
