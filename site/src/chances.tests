@@ -1,6 +1,6 @@
 // The evidence never rules a slice in or out, so no chance is shown as 0% or 100%.
 import test_tabs { css }
-import ./helpers { breakfast_of, down, game_of, open_with, up }
+import ./helpers { breakfast_of, charts_of, down, game_of, open_with, up }
 import ./rules/falls { Fall }
 import ./rules/toast { Slice }
 
@@ -51,7 +51,7 @@ test "a band never says that the evidence was certain" {
   bets = [[100, 0, 0, 0, 0, 0], [10, 50, 10, 10, 10, 10]]
   breakfasts =
     bets.map(it => breakfast_of(:blatant, List.filled(8, down(:alfie)), it, unlucky: :alfie))
-  tab = open_with(game_of(breakfasts), "/charts")
+  tab = charts_of(breakfasts)
 
   expect tab.texts(css(".sure .value")) == ["100", ">99", "100"]
   expect tab.texts(css(".leaning .value")) == ["50", "<1", "0"]

@@ -55,6 +55,10 @@ pub fn dealt_slice(tab: BrowserTab) -> Slice {
   dealt.settle(Bet { shares: [100, 0, 0, 0, 0, 0] }).unlucky
 }
 
+pub fn charts_of(breakfasts: [Breakfast]) -> BrowserTab {
+  open_with(game_of(breakfasts), "/charts")
+}
+
 // Opens the table with this game saved, and brings up the sliders.
 pub fn open_bet(game: Game) -> BrowserTab {
   tab = open_with(game)
@@ -81,6 +85,9 @@ pub fn sliders(tab: BrowserTab) -> [Int; 6] {
 
 // The player's, and then the cat's.
 pub fn scores(tab: BrowserTab) -> List<Text> { tab.texts(css(".score strong")) }
+
+// The charts' list of replays, as in "Replay 2 practice".
+pub fn listed(tab: BrowserTab) -> List<Text> { tab.texts(css("tbody td:first-child")) }
 
 pub fn down(slice: Slice) -> Fall { Fall { slice, landing: :butter_down } }
 

@@ -2,8 +2,8 @@
 import json
 import test_tabs { css, open_tab, role }
 import ./helpers {
-  bea_down, click_each, four_breakfasts, game_after, open_bet, open_with, saved_game, scores,
-  seven_drops, spread_80_and_12, store_text,
+  bea_down, click_each, four_breakfasts, game_after, listed, open_bet, open_with, saved_game,
+  scores, seven_drops, spread_80_and_12, store_text,
 }
 
 with test_tabs
@@ -92,4 +92,24 @@ test "whatever is saved, every screen either has all of its breakfasts or warns 
       expect tab.count(role(:alert)) == if is_whole { 0 } else { 1 }
     }
   }
+}
+
+// Players' browsers hold text like this, so it's written out, and not encoded afresh.
+const earlier_save = `{"round":{"unlucky":"dot","seen":{"luck":"faint","falls":[2,7]},"is_practice":false},"breakfasts":[{"seen":{"luck":"sneaky","falls":[2,2]},"unlucky":"bea","bet":{"shares":[7,65,7,7,7,7]},"is_practice":true}],"deals":5}`
+
+test "a game that was saved earlier opens and plays on, with or without its count of deals" {
+  tab = open_tab("/")
+  store_text(tab, earlier_save.replace(`,"deals":5`, each(`,"deals":5`, "")))
+  tab.reload()
+  expect tab.count(role(:alert)) == 0
+  expect tab.texts(css("h1, .crumbs")) == ["Breakfast 2", "34 crumbs left"]
+  expect tab.texts(css(".counts"))
+    == ["0 down 0 up", "1 down 0 up", "0 down 0 up", "0 down 1 up", "0 down 0 up", "0 down 0 up"]
+
+  click_each(tab, "Stop and bet, Place bet")
+  expect tab.is_visible("It was Dot.")
+  tab.click("Your charts")
+  expect listed(tab) == ["Replay 2", "Replay 1 practice"]
+  expect tab.texts(css("tbody td:nth-child(8)")) == ["7,566", "10,365"]
+  expect tab.stored_keys(:local) == ["game"]
 }

@@ -1,6 +1,6 @@
 // The verdict on a bet, and the charts' headline on them all. ties.tests has the bets that tie.
 import test_tabs { css }
-import ./helpers { open_with, played, seven_drops }
+import ./helpers { bea_down, breakfast_of, charts_of, game_of, open_with, played, seven_drops }
 import ./rules/bet { Bet }
 import ./rules/toast { Slice }
 
@@ -45,4 +45,37 @@ test "every screen judges a bet the same, whichever slice it was" {
 test "the headline tells a timid player from an honest one" {
   expect open_with(played(12, boldness: 1), "/charts")
     .is_visible("On average, you're as sure as the evidence")
+}
+
+test "a bet that's fair to its favorite is wide of the mark once it costs over 200 points" {
+  for (shares, cost, verdict) in [
+    (
+      [20, 60, 17, 3, 0, 0],
+      "−200",
+      "Well judged. You put 60% on Bea, and the evidence supported 64%.",
+    ),
+    (
+      [20, 59, 17, 4, 0, 0],
+      "−201",
+      "Wide of the mark. You put 20% on Alfie, and the evidence supported 7%.",
+    ),
+  ] {
+    tab = open_with(game_of([breakfast_of(:sneaky, bea_down(2), shares)]))
+    expect tab.texts(css(".bubble .aside")) == [verdict]
+    tab.click("See the replay")
+
+    expect tab.texts(css("hgroup .verdict")) == [verdict]
+    expect tab.texts(css(".account .cost dt"))[3] == "Your bet"
+    expect tab.texts(css(".account .cost dd"))[3] == cost
+  }
+}
+
+test "the headline calls a player overconfident from a gap of 3 points" {
+  for (shares, title) in [
+    ([19, 17, 16, 16, 16, 16], "On average, you're as sure as the evidence"),
+    ([20, 16, 16, 16, 16, 16], "You're overconfident by 3 percentage points"),
+  ] {
+    tab = charts_of([breakfast_of(:sneaky, [], shares)])
+    expect tab.texts(css("h1")) == [title]
+  }
 }

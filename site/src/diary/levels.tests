@@ -1,14 +1,12 @@
 // How the choice of a level narrows the charts.
 import test_tabs { BrowserTab, css, open_tab }
 import ../helpers {
-  bea_seven_times, click_each, five_breakfasts, game_of, nearly_best, no_drops, open_with, played,
-  saved_game, store_game,
+  bea_seven_times, charts_of, click_each, five_breakfasts, game_of, listed, nearly_best, no_drops,
+  open_with, played, saved_game, store_game,
 }
 import ../rules/toast { Luck }
 
 with test_tabs
-
-fn listed(tab: BrowserTab) -> List<Text> { tab.texts(css("tbody td:first-child")) }
 
 fn averages(tab: BrowserTab) -> List<Text> { tab.texts(css(".shortfall li b")) }
 
@@ -48,7 +46,7 @@ test "a level with only practice has nothing to chart, and forgetting from there
 }
 
 test "a level with no breakfasts says so, and can still forget the others" {
-  tab = open_with(game_of([no_drops()]), "/charts")
+  tab = charts_of([no_drops()])
   tab.click("Blatant")
   expect tab.is_visible("There are no breakfasts to chart at blatant luck.")
   expect tab.is_visible("There are no breakfasts at this luck.")
@@ -60,7 +58,7 @@ test "a level with no breakfasts says so, and can still forget the others" {
 
 test "the last ten and the ten before are those of the level" {
   sneaky = List.filled(10, no_drops()) + List.filled(10, bea_seven_times())
-  tab = open_with(game_of(sneaky + List.filled(10, nearly_best())), "/charts")
+  tab = charts_of(sneaky + List.filled(10, nearly_best()))
   expect tab.has_text(css(".trend"), "cost 46 points each on average, against 56 for")
   tab.click("Sneaky")
   expect tab.has_text(css(".trend"), "cost 56 points each on average, against 2,656 for")

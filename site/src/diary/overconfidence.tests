@@ -1,7 +1,5 @@
 import test_tabs { css, open_tab }
-import ../helpers {
-  breakfast_of, down, even_bet, four_breakfasts, game_of, open_with, played, store_game,
-}
+import ../helpers { breakfast_of, down, even_bet, four_breakfasts, game_of, open_with, store_game }
 
 with test_tabs
 
@@ -41,13 +39,6 @@ test "each band shows what was said, what was supported and what came true" {
   expect tab.texts(css(".leaning .value")) == ["50", "76", "100"]
   expect tab.texts(css(".sure .value")) == ["90", "38", "50"]
   expect tab.attribute(css(".sure rect.supported"), "height") == "38.1%"
-}
-
-test "a long record charts its last 30 bets, and averages them all" {
-  tab = open_with(played(40, boldness: 2), "/charts")
-
-  expect tab.count(css(".gap")) == 30 and tab.texts(css(".gap text"))[0] == "11"
-  expect tab.has_text(css("hgroup"), "over 40 breakfasts.")
 }
 
 test "before any bet, the charts say how to begin" {

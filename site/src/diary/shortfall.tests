@@ -1,10 +1,8 @@
-import test_tabs { BrowserTab, css, open_tab }
-import ../helpers { bea_seven_times, five_breakfasts, game_of, no_drops, open_with }
+import test_tabs { css, open_tab }
+import ../helpers { bea_seven_times, charts_of, five_breakfasts, no_drops, open_with }
 import ../rules/breakfast { Breakfast }
 
 with test_tabs
-
-fn charts_of(breakfasts: [Breakfast]) -> BrowserTab { open_with(game_of(breakfasts), "/charts") }
 
 test "the charts average each cost and name the biggest, without the practice" {
   tab = open_with(five_breakfasts(), "/charts")

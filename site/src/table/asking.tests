@@ -1,6 +1,10 @@
 // "Ask the cat", which shows the odds and the best moves, and makes the breakfast practice.
 import test_tabs { BrowserTab, css, open_tab }
-import ../helpers { bea_down, click_each, game_after, open_with, seven_drops, store_game, up }
+import ../die { Die }
+import ../helpers {
+  ButteredDie, bea_down, click_each, game_after, open_with, seven_drops, store_game, up,
+}
+import ../rules/toast { Luck }
 
 with test_tabs
 
@@ -90,15 +94,30 @@ test "the cat leaves a slice that lands up, and stays with one until it's down f
   expect advice(tab).is_empty()
 }
 
-test "unasked, the table says nothing of best play before the bet" {
-  tab = open_tab("/")
-  for falls in [List.filled(1, up(:bea))] + List.filled_by(7, bea_down) {
-    store_game(tab, game_after(falls, unlucky: :dot))
-    dropping = tab.screen()
-    tab.click("Stop and bet")
-    said = (dropping + tab.screen()).lower_ascii()
+// Looks at the table while dropping and then while betting, where it's left.
+fn expect_no_help(tab: BrowserTab) {
+  for is_betting in [false, true] {
+    if is_betting { tab.click("Stop and bet") }
+    said = tab.screen().lower_ascii()
 
-    expect advice(tab).is_empty()
+    expect advice(tab).is_empty() and tab.count(css(".stick.evidence")) == 0
     expect ["best move", "best play", "cost"].all(hint => not said.contains(hint))
+    expect is_betting or not said.contains("%")
+  }
+}
+
+test "unasked, the table shows no odds and says nothing of best play, before any butter down" {
+  expect_no_help(open_with(game_after(List.filled(each(0, 1), up(:bea)), unlucky: :dot)))
+}
+
+test "unasked, it stays that way from the first crumb to the last" with Die = ButteredDie {} {
+  set_time_limit(4m)
+  luck = each(Luck.blatant, Luck.sneaky, Luck.faint)
+  tab = open_with(game_after([], luck: luck, unlucky: :dot))
+  for drops in 1..=luck.crumbs {
+    if drops > 1 { tab.click("Keep dropping") }
+    tab.click("Drop Bea")
+    expect tab.texts(css(".bea .counts")) == ["{drops} down 0 up"]
+    expect_no_help(tab)
   }
 }
