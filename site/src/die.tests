@@ -25,7 +25,7 @@ LoadedDie is Die {
 
 with test_tabs, Die = LoadedDie {}
 
-// Each move ends with this throw, which deals the round to start from if the browser's data goes.
+// Each move ends with this throw, which deals the spare game in case the browser's data is cleared.
 const spare = 6
 
 // The next throw gives this slice, and every later one gives another.

@@ -7,18 +7,21 @@ import ./rules/game { Game, Progress }
 import ./rules/toast { Luck, Slice, die_faces, slice_count }
 import ./table/draft
 
+part old_saves
+
+const save_key = "game"
+
 // What's on the table while nothing is saved.
-var fresh_game = new_game()
+var spare_game = new_game()
 
 // When another tab plays on, a bet that was begun here may be for a round that has gone.
-live slot = storage.slot("game", @fresh_game, on.outside_change: draft.discard())
+live slot = storage.slot(save_key, @spare_game, on.outside_change: draft.discard())
 
 // The screens get only these. The round itself holds the secret, so it stays here.
 pub live is_playing = @slot.value.is_playing()
 pub live breakfasts = @slot.value.breakfasts
 pub live seen = @slot.value.seen()
 pub live is_practice = @slot.value.is_practice()
-pub live bet_to_copy = @slot.value.bet_to_copy()
 pub live can_deal = @slot.value.can_deal()
 pub live progress = @slot.value.progress()
 pub live is_unreadable = @slot.is_unreadable
@@ -33,20 +36,30 @@ fn random_slice() -> Slice {
 
 fn new_game() -> Game { Game(:sneaky, random_slice()) }
 
-// A move may use up the fresh game, so another is dealt. Otherwise, clearing the browser's data
-// would bring back a round whose answer had been seen.
-fn play<R: Owned>(move: pure fn(edit Game) -> R) -> R {
+// Any move may use up the spare game, so each ends with a throw that deals another. Otherwise,
+// clearing the browser's data would bring back a round whose answer had been seen.
+fn play_and_deal_spare<R: Owned>(move: pure fn(edit Game) -> R) -> R {
   outcome = @slot.change(move)
-  @fresh_game = new_game()
+  @spare_game = new_game()
   outcome
 }
 
-// Another tab may have played on, unheard or while a question was open. So a deal, a drop or a yes
-// to the cat is made only if the game is still at the round that it was meant for.
+// Is this still my round? Another tab may have played on, unheard or while a question was open. The
+// moves below differ in how much of that they can put up with.
+//
+// - A deal, a drop and a yes to the cat go by `Game.is_still_at`. They need the same round, but
+//   mean the same if it has gained falls or become practice. `Progress` says how a round is
+//   recognized.
+// - A bet is judged by all of the falls, and counts only if the cat wasn't asked. So it needs the
+//   whole game to be just as it was shown.
+// - A copy changes only this tab's sliders, so it needs them to be still open. They close as soon
+//   as the tab learns of any move elsewhere. If it hasn't learned yet, the bet's check stops the
+//   copy from being placed.
+
 pub fn deal(luck: Luck) {
   shown = @progress
   unlucky = random_slice()
-  play(game => if game.is_still_at(shown) { game.deal(luck, unlucky) })
+  play_and_deal_spare(game => if game.is_still_at(shown) { game.deal(luck, unlucky) })
   draft.even_out()
 }
 
@@ -54,7 +67,7 @@ pub fn deal(luck: Luck) {
 pub fn drop(slice: Slice) -> Bool {
   shown = @progress
   roll = Die.throw(die_faces)
-  play(game => {
+  play_and_deal_spare(game => {
     before = game.progress()
     if game.is_still_at(shown) { game.drop(slice, roll) }
     game.progress() != before
@@ -62,37 +75,22 @@ pub fn drop(slice: Slice) -> Bool {
 }
 
 pub fn ask_the_cat(asked_at: Progress) {
-  play(game => if game.is_still_at(asked_at) { game.ask_the_cat() })
+  play_and_deal_spare(game => if game.is_still_at(asked_at) { game.ask_the_cat() })
 }
 
 pub fn settle(bet: Bet) {
-  // A bet is judged by all of the falls, so this tab mustn't have missed even one.
   shown = @slot.value
-  play(game => if game == shown { game.settle(bet) })
+  play_and_deal_spare(game => if game == shown { game.settle(bet) })
   draft.discard()
 }
 
-pub fn forget_breakfasts() {
-  unlucky = random_slice()
-  play(game => game.forget_breakfasts(unlucky))
-
-  for key in Storage.keys(:local) {
-    if is_set_aside(key) { _ = Storage.set(:local, key, none) }
-  }
-
-  // If the save failed, the old one is still there. Removing it may also make room for the new one.
-  if @slot.has_failed {
-    forgotten = @slot.value
-    _ = Storage.set(:local, "game", none)
-    @slot.set(forgotten)
-  }
+pub fn copy_the_cat() {
+  if draft.is_open and @slot.value.bet_to_copy() is some(bet) { draft.set_all(bet) }
 }
 
-// The slot keeps a copy of any game that it can't wholly read, and numbers those after the first.
-fn is_set_aside(key: Str) -> Bool {
-  match key.split('.').list() {
-    ["game", "unread" | "replaced"] => true
-    ["game", "unread" | "replaced", number] => number.parse_digits(10) is not none
-    else => false
-  }
+// This is about every breakfast, so it goes ahead whichever round is on the table.
+pub fn forget_breakfasts() {
+  unlucky = random_slice()
+  play_and_deal_spare(game => game.forget_breakfasts(unlucky))
+  erase_old_saves()
 }

@@ -88,6 +88,9 @@ pub fn Game.bet_to_copy(self) -> Bet? {
 pub fn Game.can_deal(self) -> Bool { (@round?.seen.falls.size else 0) == 0 }
 
 // How far a game has got, as the table shows it. A move carries one, to say which round it's for.
+// `deals` isn't enough for that. A bet deals nothing, and nor does forgetting in mid-round, so
+// those show only in `is_playing` and `bets`. And the count starts again if the save is cleared or
+// damaged, which leaves just `bets` and `seen` to tell the new game from the old.
 pub data Progress { deals: Int, bets: Int, is_playing: Bool, seen: Seen }
 
 pub fn Game.progress(self) -> Progress {

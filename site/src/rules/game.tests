@@ -1,3 +1,5 @@
+import ../helpers { down, game_after, up }
+
 const mostly_dot = Bet { shares: [10, 0, 0, 90, 0, 0] }
 
 fn after_two_drops() -> Game {
@@ -123,4 +125,24 @@ test "a game that was saved with no count of its deals still opens, and counts f
   shown = game.progress()
   game.deal(:sneaky, :dot)
   expect not json.decode<Game>(json.encode(game)).is_still_at(shown)
+}
+
+test "a move is turned away after a bet, or after forgetting in mid-round, though neither deals" {
+  var game = after_two_drops()
+  shown = game.progress()
+  game.settle(mostly_dot)
+  expect game.deals == shown.deals and not game.is_still_at(shown)
+
+  game.deal(:sneaky, :dot)
+  shown_later = game.progress()
+  game.forget_breakfasts(:bea)
+  expect game.deals == shown_later.deals and not game.is_still_at(shown_later)
+}
+
+test "a game that has started again with the same count is told apart by its luck and its falls" {
+  shown = game_after([down(:bea)]).progress()
+
+  expect not game_after([down(:bea)], luck: :faint).is_still_at(shown)
+  expect not game_after([up(:bea)]).is_still_at(shown) and not game_after([]).is_still_at(shown)
+  expect game_after([down(:bea), up(:dot)]).is_still_at(shown)
 }

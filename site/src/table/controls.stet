@@ -21,8 +21,7 @@ fn copy_the_cat() {
     await ask_the_cat(detail: detail, accept: "Ask and copy")
   }
 
-  // If another tab has moved meanwhile, the bet that this was meant for has been cleared.
-  if draft.is_open and saved.bet_to_copy is some(bet) { draft.set_all(bet) }
+  saved.copy_the_cat()
 }
 
 pub view WhileDropping(seen: Seen) {
