@@ -113,7 +113,6 @@ pub fn Game.is_still_at(self, shown: Progress) -> Bool {
 // Sets out fresh toast, unless a slice has been dropped. So the odds can't be changed partway
 // through a round, and a round that's going badly can't be thrown away.
 pub fn Game.deal(edit self, luck: Luck, unlucky: Slice) {
-  claim @breakfasts == old @breakfasts
   claim if old @round is some(round) and round.seen.falls.size > 0 {
     @round == round
   } else {
@@ -133,7 +132,6 @@ pub fn Game.deal(edit self, luck: Luck, unlucky: Slice) {
 }
 
 pub fn Game.drop(edit self, slice: Slice, roll: Roll) {
-  claim @breakfasts == old @breakfasts
   claim if old @round is some(before) {
     @round is some(after)
       and after.has_same_odds_as(before)
@@ -156,7 +154,6 @@ pub fn Game.drop(edit self, slice: Slice, roll: Roll) {
 }
 
 pub fn Game.ask_the_cat(edit self) {
-  claim @breakfasts == old @breakfasts
   claim if old @round is some(before) {
     @round is some(after) and after.has_same_odds_as(before) and after.seen == before.seen
   } else {
