@@ -23,6 +23,9 @@ pub type Game {
       old @round is some(before) and after.carries_on(before)
     }
   }
+  // The screens are told the count, so it must owe nothing to the unlucky slice. These two methods
+  // and `new` each claim just what it becomes, and no other method touches it.
+  claim every method except [deal, forget_breakfasts] { @deals == old @deals }
   // Once a slice has been dropped, no move gets out of that round except by betting on it.
   claim every method except [settle] {
     if old @round is some(before) and before.seen.falls.size > 0 {
@@ -44,6 +47,7 @@ pub Game is Json
 
 pub fn Game.new(luck: Luck, unlucky: Slice) -> Game {
   claim result.round == Round(luck, unlucky) and result.breakfasts.is_empty()
+  claim result.deals == 0
 
   Game { round: Round(luck, unlucky), breakfasts: [] }
 }
@@ -119,7 +123,6 @@ pub fn Game.deal(edit self, luck: Luck, unlucky: Slice) {
     @round == Round(luck, unlucky, is_practice: (old self).is_cat_asked())
   }
 
-  // The count owes nothing to the unlucky slice.
   claim @deals == old @deals + (if (old self).can_deal() { 1 } else { 0 })
 
   // A move that was meant for the round before is turned away, however alike the two look.
@@ -189,12 +192,15 @@ pub fn Game.forget_breakfasts(edit self, unlucky: Slice) {
     @round == Round((old self).seen().luck, unlucky)
   }
 
+  claim @deals == old @deals + (if (old self).is_playing() { 0 } else { 1 })
+
   if @round is none { @deal(@seen().luck, unlucky) }
   @breakfasts.clear()
 }
 
 // Take two games in mid-round that differ only in which slice is unlucky. All that the screens are
-// given of them is the same.
+// given of them is the same. Their counts of deals are equal because, by `Game`'s claims, the same
+// moves give the same count whichever slices are dealt.
 pub proof fn the_screens_are_told_no_secret(one: Game, other: Game) {
   require one.breakfasts == other.breakfasts and one.deals == other.deals
   require one.round is some(this)
