@@ -1,7 +1,7 @@
 // Wording that several screens share.
 import ./rules/best_play { Move }
 import ./rules/breakfast { Breakfast }
-import ./rules/confidence { whole_percent }
+import ./rules/confidence
 import ./rules/costs { Costs }
 import ./rules/toast { Slice }
 
@@ -58,7 +58,7 @@ fn about_favorite(breakfast: Breakfast) -> Text {
   shares = picks.map(slice => breakfast.bet.on(slice)).sorted()
   (low, high) = (shares[0], shares[shares.size - 1])
   quoted = if low == high { "{low}" } else { "{low}–{high}" }
-  supported = chance(whole_percent(confidence.of(breakfast).supported))
+  supported = chance(confidence.of(breakfast).supported.rounded())
   "You put {quoted}% on each of {picks.size} slices, and on average the evidence supported {supported}."
 }
 

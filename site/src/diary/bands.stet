@@ -1,6 +1,5 @@
 // The calibration chart. It groups bets by how sure they were, and shows how each group fared.
 import ../art/plot { Plot, across, up }
-import ../rules/confidence { whole_percent }
 import ../rules/diary { Band, Entry }
 import ../rules/fraction { Fraction }
 import ../words
@@ -38,7 +37,7 @@ pub view Bands(entries: List<Entry>) {
 }
 
 view Bar(kind: Literal, middle: F64, percent: Fraction, is_chance: Bool = false) {
-  live whole = whole_percent(percent)
+  live whole = percent.rounded()
   live height = percent.to_float()
 
   <rect

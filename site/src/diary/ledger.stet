@@ -3,7 +3,7 @@ import fields
 import extra/data_table
 import widgets/dialog
 import ../rules/breakfast { Breakfast }
-import ../rules/confidence { whole_percent }
+import ../rules/confidence
 import ../rules/diary
 import ../rules/toast { Luck }
 import ../saved
@@ -32,8 +32,8 @@ fn row_for(number: Int, breakfast: Breakfast) -> Row {
     luck: breakfast.seen.luck.label,
     drops: breakfast.seen.falls.size,
     favorite: if picks is [only] { only.label } else { "{picks.size}-way tie" },
-    claimed: whole_percent(found.claimed),
-    supported: whole_percent(found.supported),
+    claimed: found.claimed.rounded(),
+    supported: found.supported.rounded(),
     unlucky: breakfast.unlucky.label,
     score: breakfast.score(),
     cat_score: breakfast.cat_score(),

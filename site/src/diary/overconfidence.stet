@@ -2,7 +2,6 @@
 import ../app { Layout }
 import ../judge
 import ../rules/breakfast { Breakfast }
-import ../rules/confidence { whole_percent }
 import ../rules/diary { Group }
 import ../rules/toast { Luck }
 import ../saved
@@ -91,17 +90,17 @@ view Figures(group: Group, breakfasts: List<Breakfast>) {
   <dl class="figures">
     <div>
       <dt>"You said"</dt>
-      <dd>"{whole_percent(group.average.claimed)}%"</dd>
+      <dd>"{group.average.claimed.rounded()}%"</dd>
       <dd>"The share on your favorite slice, on average."</dd>
     </div>
     <div>
       <dt>"The evidence said"</dt>
-      <dd>{words.chance(whole_percent(group.average.supported))}</dd>
+      <dd>{words.chance(group.average.supported.rounded())}</dd>
       <dd>"The chance that the falls gave that same slice."</dd>
     </div>
     <div>
       <dt>"It came true"</dt>
-      <dd>"{whole_percent(group.average.came_true)}%"</dd>
+      <dd>"{group.average.came_true.rounded()}%"</dd>
       <dd>"Luck sways this for the first few dozen breakfasts."</dd>
     </div>
     <div>

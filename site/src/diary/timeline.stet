@@ -1,7 +1,6 @@
 // The overconfidence chart. For each breakfast, a line runs from what the evidence supported to
 // what was bet.
 import ../art/plot { Plot, across, up }
-import ../rules/confidence { whole_percent }
 import ../rules/diary { Entry }
 import ../words
 
@@ -43,7 +42,7 @@ view Gap(entry: Entry, x: Str, is_numbered: Bool) {
 
   <svg class="gap" x={x}>
     <title>
-      "Breakfast {entry.number}: you bet {whole_percent(claimed)}%, and the evidence supported {words.chance(whole_percent(supported))}."
+      "Breakfast {entry.number}: you bet {claimed.rounded()}%, and the evidence supported {words.chance(supported.rounded())}."
     </title>
     <line
       class={if bet_height > evidence_height { "over" } else { "under" }}

@@ -2,6 +2,7 @@
 import ./breakfast { crumb_points }
 import ./evidence { Odds }
 import ./falls { Seen }
+import ./fraction { nearest }
 import ./honesty
 import ./position { Position }
 import ./toast { Landing, Luck, Slice }
@@ -142,7 +143,7 @@ fn Plan.best_average(self, at: Int, crumbs: Int) -> F64 {
   best
 }
 
-pub fn Plan.par(self) -> Int { nearest_point(in_billionths(@averages[@luck.crumbs][0])) }
+pub fn Plan.par(self) -> Int { nearest(in_billionths(@averages[@luck.crumbs][0]), billion) }
 
 // It's given only what has been seen, so it can't go by how a drop will land, or by who it is.
 pub fn Plan.prices(self, seen: Seen) -> Prices {
@@ -159,7 +160,10 @@ pub fn Plan.prices(self, seen: Seen) -> Prices {
 
   drops = ranks.map(rank => in_billionths(@average_of_dropping(at, rank, crumbs)))
   best = max(stop, drops.max() else panic("there are always six slices"))
-  Prices { stop: nearest_point(best - stop), drops: drops.map(it => nearest_point(best - it)) }
+  Prices {
+    stop: nearest(best - stop, billion),
+    drops: drops.map(it => nearest(best - it, billion)),
+  }
 }
 
 // Averages are compared in billionths of a point. That's coarse enough to lose the floats' error,
@@ -169,5 +173,3 @@ const billion = 1_000_000_000
 fn in_billionths(points: F64) -> Int {
   (points * F64(billion)).round().to_int() else panic("not a score")
 }
-
-fn nearest_point(billionths: Int) -> Int { (billionths + billion / 2) / billion }

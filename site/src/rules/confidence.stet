@@ -55,17 +55,8 @@ pub fn of(breakfast: Breakfast) -> Confidence {
   }
 }
 
-// The nearest whole percent, with halves going up.
-pub fn whole_percent(percent: Fraction) -> Int {
-  claim -percent.denominator
-    < 2 * (result * percent.denominator - percent.numerator)
-    <= percent.denominator
-
-  (2 * percent.numerator + percent.denominator) / (2 * percent.denominator)
-}
-
 // Overconfidence, in points. It's the difference of the two figures as they're shown.
-pub fn Confidence.gap(self) -> Int { whole_percent(@claimed) - whole_percent(@supported) }
+pub fn Confidence.gap(self) -> Int { @claimed.rounded() - @supported.rounded() }
 
 // How many points the bet gave up on average, beside the cat's. Luck plays no part in it.
 pub fn cost_of_straying(breakfast: Breakfast) -> Int {

@@ -3,6 +3,7 @@ import ./best_play { Move, Plan, Prices }
 import ./breakfast { Breakfast }
 import ./confidence
 import ./falls { Seen }
+import ./fraction { is_nearest, nearest }
 import ./honesty { expected_payout }
 import ./toast { Slice }
 
@@ -127,26 +128,18 @@ pub proof fn who_it_was_sways_no_cost(plan: Plan, breakfast: Breakfast, unlucky:
   claim of(plan, Breakfast { ..breakfast, unlucky }) == of(plan, breakfast)
 }
 
-// The mean of some points, to the nearest one, with halves going up.
-fn rounded_mean(sum: Int, count: Int) -> Int {
-  require sum >= 0 and count > 0
-  claim -count < 2 * (result * count - sum) <= count
-
-  (2 * sum + count) / (2 * count)
-}
-
 pub fn average(all: [Costs]) -> Costs? {
   claim (result is none) == all.is_empty()
   claim if result is some(mean) {
     every cause: Cause {
-      -all.size < 2 * (mean.of(cause) * all.size - all.sum(it => it.of(cause))) <= all.size
+      is_nearest(mean.of(cause), all.sum(it => it.of(cause)), all.size)
     }
   }
 
   if all.is_empty() { return none }
   var points = [0; 4]
   for cause in Cause.all {
-    points[Int(cause)] = rounded_mean(all.sum(it => it.of(cause)), all.size)
+    points[Int(cause)] = nearest(all.sum(it => it.of(cause)), all.size)
   }
 
   Costs { points }
@@ -159,13 +152,13 @@ pub fn trend(all: [Costs]) -> Trend? {
   claim (result is none) == (all.size < 20)
   claim if result is some(found) {
     spec end = all.size
-    -10 < 2 * (10 * found.last_ten - all[end - 10..].sum(it => it.total())) <= 10
-      and -10 < 2 * (10 * found.ten_before - all[end - 20..end - 10].sum(it => it.total())) <= 10
+    is_nearest(found.last_ten, all[end - 10..].sum(it => it.total()), 10)
+      and is_nearest(found.ten_before, all[end - 20..end - 10].sum(it => it.total()), 10)
   }
 
   if all.size < 20 { return none }
   Trend {
-    last_ten: rounded_mean(all[all.size - 10..].sum(it => it.total()), 10),
-    ten_before: rounded_mean(all[all.size - 20..all.size - 10].sum(it => it.total()), 10),
+    last_ten: nearest(all[all.size - 10..].sum(it => it.total()), 10),
+    ten_before: nearest(all[all.size - 20..all.size - 10].sum(it => it.total()), 10),
   }
 }

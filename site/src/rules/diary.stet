@@ -1,7 +1,7 @@
 // What many breakfasts say about the player.
 import ./breakfast { Breakfast }
 import ./confidence { Confidence }
-import ./fraction { Fraction }
+import ./fraction { mean_to_a_thousandth, shows_mean }
 import ./toast { Luck }
 
 // A breakfast that counts, and its number among all of them, which starts at 1.
@@ -39,26 +39,6 @@ pub fn entries(breakfasts: [Breakfast], level: Luck? = none) -> List<Entry> {
   counted
 }
 
-// Whether `average` is shown as the nearest whole percent to the exact mean, with halves going up.
-spec fn shows_mean(average: Fraction, parts: [Fraction]) -> Bool {
-  whole = parts.size * fraction.sum_denominator(parts)
-  -whole < 2 * (confidence.whole_percent(average) * whole - fraction.sum_numerator(parts)) <= whole
-}
-
-fn average_of(parts: [Fraction]) -> Fraction {
-  require parts.size > 0
-  claim shows_mean(result, parts)
-
-  mean = fraction.mean(parts)
-
-  // The whole of the mean's thousandth lies between the halves on either side of what's shown.
-  spec whole = parts.size * fraction.sum_denominator(parts)
-  spec shown = (mean.numerator + 500) / 1_000
-  prove (1_000 * shown - 500) * whole <= mean.numerator * whole
-  prove (mean.numerator + 1) * whole <= (1_000 * shown + 500) * whole
-  mean
-}
-
 pub fn group(members: [Entry]) -> Group? {
   claim (result is none) == members.is_empty()
   claim if result is some(found) {
@@ -71,9 +51,9 @@ pub fn group(members: [Entry]) -> Group? {
   if members.is_empty() { return none }
 
   average = Confidence {
-    claimed: average_of(members.map(entry => entry.confidence.claimed)),
-    supported: average_of(members.map(entry => entry.confidence.supported)),
-    came_true: average_of(members.map(entry => entry.confidence.came_true)),
+    claimed: mean_to_a_thousandth(members.map(entry => entry.confidence.claimed)),
+    supported: mean_to_a_thousandth(members.map(entry => entry.confidence.supported)),
+    came_true: mean_to_a_thousandth(members.map(entry => entry.confidence.came_true)),
   }
 
   Group { count: members.size, average }
@@ -88,7 +68,7 @@ pub table Band | label: Str  | top: Int {
 }
 
 pub fn band_of(entry: Entry) -> Band {
-  claimed = confidence.whole_percent(entry.confidence.claimed)
+  claimed = entry.confidence.claimed.rounded()
   Band.all.first_where(band => claimed <= band.top) else panic("a share is over 100%")
 }
 

@@ -1,6 +1,7 @@
 import big { Integer }
 import random
 import ../helpers { breakfast_of, down, even_bet, played, up }
+import ./fraction { Fraction }
 import ./toast { Slice }
 
 fn thousandths(percent: F64) -> Fraction {
@@ -82,8 +83,7 @@ fn expect_nearest(found: Group?, members: [Breakfast]) {
   expect (found?.count else 0) == members.size
   average = found?.average else return
   for i, figure in [average.claimed, average.supported, average.came_true] {
-    expect confidence.whole_percent(figure)
-      == nearest_to_mean(members.map(it => exact_figures(it)[i]))
+    expect figure.rounded() == nearest_to_mean(members.map(it => exact_figures(it)[i]))
   }
 }
 

@@ -1,5 +1,6 @@
 // What the falls say about which slice is the unlucky one. It's Bayes' rule, in whole numbers.
 import ./falls { Fall, Seen }
+import ./fraction { is_nearest, nearest }
 import ./toast { Luck, Slice }
 
 // The heaviest weight that a round can reach is 3 to the 24th, which is about a quarter of this.
@@ -17,9 +18,9 @@ pub fn Odds.chance(self, slice: Slice) -> F64 { F64(@weight(slice)) / F64(@total
 
 // A slice's chance, to the nearest percent.
 pub fn Odds.percent(self, slice: Slice) -> Int {
-  claim 2 * (result * @total() - 100 * @weight(slice)).abs() <= @total()
+  claim is_nearest(result, 100 * @weight(slice), @total())
 
-  (200 * @weight(slice) + @total()) / (2 * @total())
+  nearest(100 * @weight(slice), @total())
 }
 
 // Of all the equally likely ways that these drops could have gone if `suspect` were the unlucky

@@ -1,6 +1,7 @@
 // What a bet is worth to someone who holds a belief, and the bet that states that belief.
 import ./bet { Bet }
 import ./evidence { Odds }
+import ./fraction { is_nearest, nearest }
 import ./toast { Slice }
 
 // What a bet pays on average, for someone who holds this belief, times the belief's total weight.
@@ -10,10 +11,9 @@ pub spec fn worth(bet: Bet, belief: Odds) -> Int {
 
 // What a bet pays on average, to the nearest point.
 pub fn expected_payout(bet: Bet, belief: Odds) -> Int {
-  claim 2 * (result * belief.total() - worth(bet, belief)).abs() <= belief.total()
+  claim is_nearest(result, worth(bet, belief), belief.total())
 
-  weighted = Slice.all.sum(slice => belief.weight(slice) * bet.payout(slice))
-  (2 * weighted + belief.total()) / (2 * belief.total())
+  nearest(Slice.all.sum(slice => belief.weight(slice) * bet.payout(slice)), belief.total())
 }
 
 // The belief in whole percents. Each share is rounded down, and then what's left goes to the

@@ -38,12 +38,6 @@ pub proof fn no_bet_shows_a_better_average(belief: Odds, other: Bet) {
   claim expected_payout(other, belief) <= expected_payout(honest_bet(belief), belief)
 
   no_bet_beats_the_honest_one(belief, other)
-  rounding_keeps_order(worth(other, belief), worth(honest_bet(belief), belief), belief.total())
-}
-
-proof fn rounding_keeps_order(low: Int, high: Int, total: Int) {
-  require 0 <= low <= high and total > 0
-  claim (2 * low + total) / (2 * total) <= (2 * high + total) / (2 * total)
 }
 
 // What one share adds to twice a bet's worth.
