@@ -2,10 +2,8 @@
 import fields
 import extra/data_table
 import widgets/dialog
-import ../rules/breakfast { Breakfast }
 import ../rules/confidence
-import ../rules/diary
-import ../rules/toast { Luck }
+import ../rules/diary { Entry }
 import ../saved
 import ../words
 
@@ -24,30 +22,21 @@ data Row {
 
 Row is fields.Fields
 
-fn row_for(number: Int, breakfast: Breakfast) -> Row {
-  found = confidence.of(breakfast)
+fn row_for(entry: Entry) -> Row {
+  breakfast = entry.breakfast
   picks = confidence.favorites(breakfast.bet, breakfast.odds())
   Row {
-    number,
+    number: entry.number,
     luck: breakfast.seen.luck.label,
     drops: breakfast.seen.falls.size,
     favorite: if picks is [only] { only.label } else { "{picks.size}-way tie" },
-    claimed: found.claimed.rounded(),
-    supported: found.supported.rounded(),
+    claimed: entry.confidence.claimed.rounded(),
+    supported: entry.confidence.supported.rounded(),
     unlucky: breakfast.unlucky.label,
     score: breakfast.score(),
     cat_score: breakfast.cat_score(),
     is_practice: breakfast.is_practice,
   }
-}
-
-fn rows_at(breakfasts: [Breakfast], level: Luck?) -> List<Row> {
-  var rows = List<Row>()
-  for i, breakfast in breakfasts {
-    if diary.is_at(breakfast, level) { rows.push(row_for(i + 1, breakfast)) }
-  }
-
-  rows
 }
 
 fn forget() {
@@ -62,8 +51,8 @@ fn forget() {
   }
 }
 
-pub view Ledger(breakfasts: List<Breakfast>, level: Luck?) {
-  live rows = rows_at(breakfasts, level)
+pub view Ledger(entries: List<Entry>) {
+  live rows = entries.map(row_for)
   live columns = [
     data_table.column("number", "Breakfast"),
     data_table.column("luck", "Luck"),

@@ -1,8 +1,6 @@
 // The screen that sums up every breakfast so far.
 import ../app { Layout }
-import ../judge
-import ../rules/breakfast { Breakfast }
-import ../rules/diary { Group }
+import ../rules/diary { Entry, Group }
 import ../rules/toast { Luck }
 import ../saved
 import ../words
@@ -17,11 +15,9 @@ const level_gap = 2
 view Overconfidence() at "/charts" in Layout {
   var level: Luck? = none
 
-  live breakfasts = saved.breakfasts.filter(breakfast => diary.is_at(breakfast, @level))
   live entries = diary.entries(saved.breakfasts, level: @level)
-  live overall = diary.group(@entries)
-  live numbers = @entries.map(entry => entry.number)
-  live spent = @numbers.map(number => judge.costs_of(saved.breakfasts[number - 1]))
+  live charted = diary.charted(@entries)
+  live overall = diary.group(@charted)
 
   <title>"Your charts · Butter Side Down"</title>
   <main class="sheet">
@@ -31,7 +27,7 @@ view Overconfidence() at "/charts" in Layout {
         <h1>
           {@overall.map(group => headline(group.average.gap())) else "Are you overconfident?"}
         </h1>
-        <p>{basis(@entries.size, @breakfasts.size - @entries.size, @level)}</p>
+        <p>{basis(@charted.size, @entries.size - @charted.size, @level)}</p>
         if @overall is not none {
           <p>
             "When shares tie within a percent, your favorite is the tied slice that the falls made likeliest, and equally likely ones are averaged."
@@ -41,15 +37,15 @@ view Overconfidence() at "/charts" in Layout {
       <a class="button primary" href="/">"Back to the table"</a>
     </header>
     if @overall is some(group) {
-      <Figures group={group} breakfasts={@breakfasts}/>
+      <Figures group={group} entries={@entries}/>
     }
     <div class="charts">
-      <Timeline entries={@entries}/>
-      <Bands entries={@entries}/>
+      <Timeline entries={@charted}/>
+      <Bands entries={@charted}/>
     </div>
-    <Shortfall numbers={@numbers} spent={@spent}/>
+    <Shortfall entries={@charted}/>
     if not saved.breakfasts.is_empty() {
-      <Ledger key={@level} breakfasts={saved.breakfasts} level={@level}/>
+      <Ledger key={@level} entries={@entries}/>
     }
   </main>
 }
@@ -83,9 +79,9 @@ fn basis(counted: Int, practice: Int, level: Luck?) -> Text {
   "That goes by the biggest share of each bet, over {counted.with_noun("breakfast", "breakfasts")}{at_level}.{left_out}"
 }
 
-view Figures(group: Group, breakfasts: List<Breakfast>) {
-  live lead = diary.lead_over_cat(breakfasts)
-  live lead_without_luck = -diary.cost_of_straying(breakfasts)
+view Figures(group: Group, entries: List<Entry>) {
+  live lead = diary.lead_over_cat(entries)
+  live lead_without_luck = -diary.cost_of_straying(entries)
 
   <dl class="figures">
     <div>

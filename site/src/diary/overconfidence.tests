@@ -1,5 +1,6 @@
 import test_tabs { css, open_tab }
 import ../helpers { breakfast_of, down, even_bet, four_breakfasts, game_of, open_with, store_game }
+import ../rules/breakfast { Breakfast }
 
 with test_tabs
 

@@ -1,16 +1,19 @@
 // What the breakfasts cost beside best play: on average, lately, and one by one.
 import ../art/plot { Plot, across, up }
+import ../judge
 import ../rules/costs { Cause, Costs }
+import ../rules/diary { Entry }
 import ../words
+import ./columns { most_shown }
 
-const most_shown = 30
+data Priced { key number: Int, spent: Costs }
 
-// A few breakfasts keep to the left, which leaves room for the next ones.
-const fewest_columns = 10
+pub view Shortfall(entries: List<Entry>) {
+  live priced =
+    entries.map(entry => Priced { number: entry.number, spent: judge.costs_of(entry.breakfast) })
+  live spent = @priced.map(it => it.spent)
 
-// Each breakfast that counts has its number and its costs.
-pub view Shortfall(numbers: List<Int>, spent: List<Costs>) {
-  average = costs.average(spent) else return
+  average = costs.average(@spent) else return
 
   <section class="panel shortfall">
     <div>
@@ -24,42 +27,40 @@ pub view Shortfall(numbers: List<Int>, spent: List<Costs>) {
           </li>
         }
       </ul>
-      if costs.trend(spent) is some(trend) {
+      if costs.trend(@spent) is some(trend) {
         <p class="trend">
           "Your last ten breakfasts cost {words.points(trend.last_ten)} each on average, against {trend.ten_before.with_commas()} for the ten before."
         </p>
       }
     </div>
-    <Chart
-      numbers={numbers[max(0, numbers.size - most_shown)..]}
-      spent={spent[max(0, spent.size - most_shown)..]}
-      title={
-        if spent.size > most_shown {
-          "What your last {most_shown} cost"
-        } else {
-          "What each one cost"
-        }
-      }
-    />
+    <Chart priced={@priced}/>
   </section>
 }
 
-view Chart(numbers: List<Int>, spent: List<Costs>, title: Str) {
-  live column = 100.0 / F64(max(spent.size, fewest_columns))
-  live top = axis_for(spent.map(it => it.total()).max() else 0)
+view Chart(priced: List<Priced>) {
+  live shown = columns.latest(priced)
+  live top = axis_for(@shown.map(it => it.spent.total()).max() else 0)
 
   <div>
-    <h2>{title}</h2>
+    <h2>
+      if priced.size > most_shown {
+        "What your last {most_shown} cost"
+      } else {
+        "What each one cost"
+      }
+    </h2>
     <Plot label="The four costs of each breakfast, in points" top={@top} unit="">
-      for i, number in numbers key number {
-        <svg class="stack" x={across((F64(i) + 0.15) * @column)} width={across(0.7 * @column)}>
-          <Stack number={number} spent={spent[i]} top={@top}/>
-          if numbers.size <= fewest_columns or i % 5 == 0 {
-            <text class="tick" x="50%" y="100%" dy="20" text-anchor="middle">"{number}"</text>
-          }
+      for i, column in @shown {
+        <svg
+          class="stack"
+          x={columns.span(F64(i) + 0.15, @shown.size)}
+          width={columns.span(0.7, @shown.size)}
+        >
+          <Stack number={column.number} spent={column.spent} top={@top}/>
+          if @shown.size <= 10 or i % 5 == 0 { <columns.Number number={column.number} x="50%"/> }
         </svg>
       }
-      <text class="tick" x="50%" y="100%" dy="40" text-anchor="middle">"Breakfast"</text>
+      <columns.AxisTitle/>
     </Plot>
   </div>
 }

@@ -1,17 +1,12 @@
 // The overconfidence chart. For each breakfast, a line runs from what the evidence supported to
 // what was bet.
-import ../art/plot { Plot, across, up }
+import ../art/plot { Plot, up }
 import ../rules/diary { Entry }
 import ../words
-
-const most_shown = 30
-
-// A few breakfasts keep to the left, which leaves room for the next ones.
-const fewest_columns = 10
+import ./columns { most_shown }
 
 pub view Timeline(entries: List<Entry>) {
-  live shown = entries[max(0, entries.size - most_shown)..]
-  live column = 100.0 / F64(max(@shown.size, fewest_columns))
+  live shown = columns.latest(entries)
 
   <section class="panel timeline">
     <h2>
@@ -27,11 +22,11 @@ pub view Timeline(entries: List<Entry>) {
       for i, entry in @shown key entry.number {
         <Gap
           entry={entry}
-          x={across((F64(i) + 0.5) * @column)}
+          x={columns.span(F64(i) + 0.5, @shown.size)}
           is_numbered={@shown.size <= 12 or i % 3 == 0}
         />
       }
-      <text class="tick" x="50%" y="100%" dy="40" text-anchor="middle">"Breakfast"</text>
+      <columns.AxisTitle/>
     </Plot>
   </section>
 }
@@ -51,8 +46,6 @@ view Gap(entry: Entry, x: Str, is_numbered: Bool) {
     />
     <circle class="claimed" cy={up(bet_height)} r="6.5"/>
     <circle class="supported" cy={up(evidence_height)} r="4"/>
-    if is_numbered {
-      <text class="tick" y="100%" dy="20" text-anchor="middle">"{entry.number}"</text>
-    }
+    if is_numbered { <columns.Number number={entry.number}/> }
   </svg>
 }

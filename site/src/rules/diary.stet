@@ -4,39 +4,60 @@ import ./confidence { Confidence }
 import ./fraction { mean_to_a_thousandth, shows_mean }
 import ./toast { Luck }
 
-// A breakfast that counts, and its number among all of them, which starts at 1.
-pub data Entry { number: Int, confidence: Confidence }
+// A breakfast, and its number among all of them, which starts at 1.
+pub data Entry { number: Int, breakfast: Breakfast, confidence: Confidence }
 
 // Some breakfasts, and their average confidence.
 pub data Group { count: Int, average: Confidence }
 
 // The charts can be narrowed to one level of luck. With none, they have every level.
-pub fn is_at(breakfast: Breakfast, level: Luck?) -> Bool {
+fn is_at(breakfast: Breakfast, level: Luck?) -> Bool {
   claim result == (level is none or level == breakfast.seen.luck)
 
   if level is some(luck) { breakfast.seen.luck == luck } else { true }
 }
 
-// Practice is left out, since a bet that copies the cat says nothing about the player.
+// The breakfasts at a level, practice and all. The whole of the charts' screen is drawn from these.
 pub fn entries(breakfasts: [Breakfast], level: Luck? = none) -> List<Entry> {
-  claim result.size == breakfasts.count(it => is_at(it, level) and not it.is_practice)
+  claim result.size == breakfasts.count(it => is_at(it, level))
+  claim result.count(entry => not entry.breakfast.is_practice)
+    == breakfasts.count(it => is_at(it, level) and not it.is_practice)
 
-  // So each of the others is there once, under its own number and with its own figures.
-  claim every i in 1..result.size { result[i - 1].number < result[i].number }
+  // So each is there once, under its own number and with its own figures.
+  claim every later in 0..result.size {
+    every earlier in 0..later { result[earlier].number < result[later].number }
+  }
+
   claim every entry in result {
-    breakfasts.get(entry.number - 1) is some(breakfast)
-      and is_at(breakfast, level)
-      and not breakfast.is_practice
-      and identical(entry.confidence, confidence.of(breakfast))
+    breakfasts.get(entry.number - 1) == entry.breakfast
+      and is_at(entry.breakfast, level)
+      and identical(entry.confidence, confidence.of(entry.breakfast))
   }
 
-  var counted = List<Entry>()
+  var found = List<Entry>()
   for i, breakfast in breakfasts {
-    if breakfast.is_practice or not is_at(breakfast, level) { continue }
-    counted.push(Entry { number: i + 1, confidence: confidence.of(breakfast) })
+    if not is_at(breakfast, level) { continue }
+    found.push(Entry { number: i + 1, breakfast, confidence: confidence.of(breakfast) })
   }
 
-  counted
+  found
+}
+
+// Practice is left out of the charts, since a bet that copies the cat says nothing about the
+// player.
+pub fn charted(all: [Entry]) -> List<Entry> { all.filter(entry => not entry.breakfast.is_practice) }
+
+// The charts have every other breakfast at the level once, in order.
+pub proof fn only_practice_is_left_out(breakfasts: [Breakfast], level: Luck?) {
+  spec shown = charted(entries(breakfasts, level: level))
+  claim shown.size == breakfasts.count(it => is_at(it, level) and not it.is_practice)
+  claim every i in 1..shown.size { shown[i - 1].number < shown[i].number }
+  claim every entry in shown {
+    breakfasts.get(entry.number - 1) == entry.breakfast
+      and is_at(entry.breakfast, level)
+      and not entry.breakfast.is_practice
+      and identical(entry.confidence, confidence.of(entry.breakfast))
+  }
 }
 
 pub fn group(members: [Entry]) -> Group? {
@@ -77,24 +98,34 @@ pub fn in_band(all: [Entry], band: Band) -> Group? {
 }
 
 // How many points the player would be behind the cat, if neither had had any luck.
-pub fn cost_of_straying(breakfasts: [Breakfast]) -> Int {
-  breakfasts.sum(it => if it.is_practice { 0 } else { confidence.cost_of_straying(it) })
+pub fn cost_of_straying(all: [Entry]) -> Int {
+  all.sum(entry => if entry.breakfast.is_practice {
+    0
+  } else {
+    confidence.cost_of_straying(entry.breakfast)
+  })
 }
 
 // How many points the player is ahead of the cat, over the breakfasts that count.
-pub fn lead_over_cat(breakfasts: [Breakfast]) -> Int {
-  breakfasts.sum(it => if it.is_practice { 0 } else { it.score() - it.cat_score() })
+pub fn lead_over_cat(all: [Entry]) -> Int {
+  all.sum(entry => if entry.breakfast.is_practice {
+    0
+  } else {
+    entry.breakfast.score() - entry.breakfast.cat_score()
+  })
 }
 
 // Wherever a practice breakfast comes, it moves neither of the totals against the cat.
 pub proof fn practice_counts_for_nothing(
-  earlier: [Breakfast],
-  practice: Breakfast,
-  later: [Breakfast],
-  all: [Breakfast],
-  rest: [Breakfast],
+  earlier: [Entry],
+  practice: Entry,
+  later: [Entry],
+  all: [Entry],
+  rest: [Entry],
 ) {
-  require practice.is_practice and all == earlier + [practice] + later and rest == earlier + later
+  require practice.breakfast.is_practice
+    and all == earlier + [practice] + later
+    and rest == earlier + later
 
   claim lead_over_cat(all) == lead_over_cat(rest)
   claim cost_of_straying(all) == cost_of_straying(rest)

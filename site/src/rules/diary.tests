@@ -1,6 +1,6 @@
 import big { Integer }
 import random
-import ../helpers { breakfast_of, down, even_bet, played, up }
+import ../helpers { breakfast_of, down, even_bet, no_drops, played, up }
 import ./fraction { Fraction }
 import ./toast { Slice }
 
@@ -11,6 +11,7 @@ fn thousandths(percent: F64) -> Fraction {
 fn claiming(claimed: F64, supported: F64 = 0.0, came_true: F64 = 0.0) -> Entry {
   Entry {
     number: 1,
+    breakfast: no_drops(),
     confidence: Confidence {
       claimed: thousandths(claimed),
       supported: thousandths(supported),
@@ -35,8 +36,9 @@ test "practice is left out, but keeps its number" {
   var breakfasts = played(3, boldness: 2).breakfasts
   breakfasts[1].is_practice = true
 
-  expect entries(breakfasts).map(entry => entry.number) == [1, 3]
-  expect lead_over_cat(breakfasts) == lead_over_cat([breakfasts[0], breakfasts[2]])
+  expect charted(entries(breakfasts)).map(entry => entry.number) == [1, 3]
+  expect lead_over_cat(entries(breakfasts))
+    == lead_over_cat(entries([breakfasts[0], breakfasts[2]]))
 }
 
 test "over many breakfasts an honest player comes out level, and a bold one is found out" {
@@ -49,7 +51,7 @@ test "over many breakfasts an honest player comes out level, and a bold one is f
 
   bold = played(1_500, boldness: 2).breakfasts
   expect (group(entries(bold)) else panic("no bets")).average.gap() >= confidence.tolerance
-  expect lead_over_cat(bold) < -100_000
+  expect lead_over_cat(entries(bold)) < -100_000
 }
 
 // A slow, exact model of an average. Each part is a numerator and a denominator.
