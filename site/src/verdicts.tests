@@ -42,7 +42,7 @@ test "every screen judges a bet the same, whichever slice it was" {
   }
 }
 
-test "the headline tells a timid player from an honest one" {
+test "the headline finds no fault with an honest player" {
   expect open_with(played(12, boldness: 1), "/charts")
     .is_visible("On average, you're as sure as the evidence")
 }
@@ -70,12 +70,14 @@ test "a bet that's fair to its favorite is wide of the mark once it costs over 2
   }
 }
 
-test "the headline calls a player overconfident from a gap of 3 points" {
-  for (shares, title) in [
-    ([19, 17, 16, 16, 16, 16], "On average, you're as sure as the evidence"),
-    ([20, 16, 16, 16, 16, 16], "You're overconfident by 3 percentage points"),
+test "the headline finds fault from a gap of 3 points, either way" {
+  // With no drops the evidence is 17%, and after one butter down it's 38%.
+  for (downs, shares, title) in [
+    (0, [19, 17, 16, 16, 16, 16], "On average, you're as sure as the evidence"),
+    (0, [20, 16, 16, 16, 16, 16], "You're overconfident by 3 percentage points"),
+    (1, [13, 36, 13, 13, 13, 12], "On average, you're as sure as the evidence"),
+    (1, [13, 35, 13, 13, 13, 13], "You're too cautious by 3 percentage points"),
   ] {
-    tab = charts_of([breakfast_of(:sneaky, [], shares)])
-    expect tab.texts(css("h1")) == [title]
+    expect charts_of([breakfast_of(:sneaky, bea_down(downs), shares)]).texts(css("h1")) == [title]
   }
 }

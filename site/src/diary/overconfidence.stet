@@ -1,5 +1,6 @@
 // The screen that sums up every breakfast so far.
 import ../app { Layout }
+import ../rules/confidence { average_tolerance }
 import ../rules/diary { Entry, Group }
 import ../rules/toast { Luck }
 import ../saved
@@ -8,9 +9,6 @@ import ./bands { Bands }
 import ./ledger { Ledger }
 import ./shortfall { Shortfall }
 import ./timeline { Timeline }
-
-// An average that's this close to the evidence is as good as level.
-const level_gap = 2
 
 view Overconfidence() at "/charts" in Layout {
   var level: Luck? = none
@@ -60,8 +58,8 @@ view Levels(edit level: Luck?) {
 }
 
 fn headline(gap: Int) -> Text {
-  if gap > level_gap { return "You're overconfident by {gap} percentage points" }
-  if gap < -level_gap { return "You're too cautious by {-gap} percentage points" }
+  if gap >= average_tolerance { return "You're overconfident by {gap} percentage points" }
+  if gap <= -average_tolerance { return "You're too cautious by {-gap} percentage points" }
   "On average, you're as sure as the evidence"
 }
 
@@ -81,7 +79,7 @@ fn basis(counted: Int, practice: Int, level: Luck?) -> Text {
 
 view Figures(group: Group, entries: List<Entry>) {
   live lead = diary.lead_over_cat(entries)
-  live lead_without_luck = -diary.cost_of_straying(entries)
+  live lead_without_luck = -diary.total_cost_of_bets(entries)
 
   <dl class="figures">
     <div>
@@ -108,5 +106,3 @@ view Figures(group: Group, entries: List<Entry>) {
     </div>
   </dl>
 }
-
-expect headline(-3) == "You're too cautious by 3 percentage points"

@@ -11,7 +11,7 @@ pub view Chart(breakfast: Breakfast, turns: List<Turn>, history: List<Odds>, ste
   live width = 100.0 / F64(max(breakfast.seen.falls.size, 1))
   live claimed = breakfast.bet.biggest_share()
 
-  // With no drops, the lines run level across the chart, so that they still end at their names.
+  // With no drops, the lines run flat across the chart, so that they still end at their names.
   live lines = if history.size == 1 { history + history } else { history }
   live drawn = if history.size == 1 { @lines[..] } else { history[..=step] }
 

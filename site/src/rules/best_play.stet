@@ -84,8 +84,8 @@ pub fn Plan.new(luck: Luck) -> Plan {
 
 // Returns how many positions are in reach of no drops, of one drop, and so on.
 fn Plan.explore(edit self) -> List<Int> {
-  var found: List<Position> = [position.level], reached = List<Int>()
-  @numbers[position.level.key()] = 0
+  var found: List<Position> = [position.start], reached = List<Int>()
+  @numbers[position.start.key()] = 0
   for drops in 0..=@luck.crumbs {
     reached.push(found.size)
     for at in @payouts.size..found.size {

@@ -8,10 +8,13 @@ import ./honesty { expected_payout }
 import ./honesty_pays
 import ./toast { Slice }
 
-// A gap of fewer percentage points than this counts as about right.
+// A gap of fewer percentage points than this counts as about right, in one bet's verdict.
 pub const tolerance = 10
 
-// A bet that gives up more points than this, on average, has strayed from the evidence.
+// This is the same for the charts' headline, which goes by the average of many bets.
+pub const average_tolerance = 3
+
+// A bet that costs more points than this is wide of the mark, even if its gap is about right.
 const tolerable_cost = 200
 
 // These are all in percent: the share that was bet, the chance that the evidence gave, and how
@@ -58,8 +61,9 @@ pub fn of(breakfast: Breakfast) -> Confidence {
 // Overconfidence, in points. It's the difference of the two figures as they're shown.
 pub fn Confidence.gap(self) -> Int { @claimed.rounded() - @supported.rounded() }
 
-// How many points the bet gave up on average, beside the cat's. Luck plays no part in it.
-pub fn cost_of_straying(breakfast: Breakfast) -> Int {
+// The cost that the screens call "Your bet": how many points it gave up on average, beside the
+// cat's. Luck plays no part in it.
+pub fn cost_of_bet(breakfast: Breakfast) -> Int {
   // Nobody beats the cat on average.
   claim result >= 0
 
@@ -72,7 +76,7 @@ pub fn verdict(breakfast: Breakfast) -> Verdict {
   gap = of(breakfast).gap()
   if gap >= tolerance { return :overconfident }
   if gap <= -tolerance { return :underconfident }
-  if cost_of_straying(breakfast) > tolerable_cost { :scattered } else { :honest }
+  if cost_of_bet(breakfast) > tolerable_cost { :scattered } else { :honest }
 }
 
 // A bet is judged by the evidence, so it's judged the same whichever slice turns out to be unlucky.
@@ -81,6 +85,6 @@ pub proof fn luck_sways_no_judgment(breakfast: Breakfast, unlucky: Slice) {
   claim identical(of(other).claimed, of(breakfast).claimed)
   claim identical(of(other).supported, of(breakfast).supported)
   claim if of(breakfast).gap() returns gap { of(other).gap() == gap }
-  claim cost_of_straying(other) == cost_of_straying(breakfast)
+  claim cost_of_bet(other) == cost_of_bet(breakfast)
   claim verdict(other) == verdict(breakfast)
 }

@@ -49,7 +49,7 @@ test "betting just what the evidence supports is always called honest" (
   played = Breakfast { ..betting([100, 0, 0, 0, 0, 0]), seen }
 
   expect verdict(Breakfast { ..played, bet: played.cat_bet() }) == :honest
-  expect cost_of_straying(played) >= 0
+  expect cost_of_bet(played) >= 0
 }
 
 test "spreading a bet evenly hides none of the evidence for the slices that it covers" (

@@ -80,14 +80,14 @@ pub fn of(plan: Plan, breakfast: Breakfast) -> Costs {
   claim result.of(:going_on)
     == moves.sum(it => if it.move != :stop and it.prices.of(:stop) == 0 { it.cost() } else { 0 })
   claim result.of(:stopping) == moves.sum(it => if it.move == :stop { it.cost() } else { 0 })
-  claim result.of(:bet) == confidence.cost_of_straying(breakfast)
+  claim result.of(:bet) == confidence.cost_of_bet(breakfast)
 
   made = turns(plan, breakfast.seen)
   points = [
     due_to(made, :slices),
     due_to(made, :going_on),
     due_to(made, :stopping),
-    confidence.cost_of_straying(breakfast),
+    confidence.cost_of_bet(breakfast),
   ]
   Costs { points }
 }

@@ -98,11 +98,11 @@ pub fn in_band(all: [Entry], band: Band) -> Group? {
 }
 
 // How many points the player would be behind the cat, if neither had had any luck.
-pub fn cost_of_straying(all: [Entry]) -> Int {
+pub fn total_cost_of_bets(all: [Entry]) -> Int {
   all.sum(entry => if entry.breakfast.is_practice {
     0
   } else {
-    confidence.cost_of_straying(entry.breakfast)
+    confidence.cost_of_bet(entry.breakfast)
   })
 }
 
@@ -128,5 +128,5 @@ pub proof fn practice_counts_for_nothing(
     and rest == earlier + later
 
   claim lead_over_cat(all) == lead_over_cat(rest)
-  claim cost_of_straying(all) == cost_of_straying(rest)
+  claim total_cost_of_bets(all) == total_cost_of_bets(rest)
 }

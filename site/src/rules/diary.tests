@@ -41,7 +41,7 @@ test "practice is left out, but keeps its number" {
     == lead_over_cat(entries([breakfasts[0], breakfasts[2]]))
 }
 
-test "over many breakfasts an honest player comes out level, and a bold one is found out" {
+test "over many breakfasts an honest player shows no gap, and a bold one is found out" {
   honest = played(1_500, boldness: 1).breakfasts
   for band in Band.all {
     found = (in_band(entries(honest), band) else panic("no bets")).average

@@ -68,15 +68,15 @@ fn position_of_largest(numbers: [Int; 6]) -> Int {
 }
 
 // How far a share falls short of the belief, in percent, times the belief's total weight.
-pub spec fn shortfall(bet: Bet, belief: Odds, i: Int) -> Int {
+pub spec fn rounding_error(bet: Bet, belief: Odds, i: Int) -> Int {
   100 * belief.weights[i] - bet.shares[i] * belief.total()
 }
 
 // Each share is within a percent of the belief, and moving a percent wouldn't bring them closer.
 pub spec fn is_rounding_of(bet: Bet, belief: Odds) -> Bool {
   every i in 0..6 {
-    shortfall(bet, belief, i).abs() < belief.total() and every j in 0..6 {
-      shortfall(bet, belief, i) - shortfall(bet, belief, j) <= belief.total()
+    rounding_error(bet, belief, i).abs() < belief.total() and every j in 0..6 {
+      rounding_error(bet, belief, i) - rounding_error(bet, belief, j) <= belief.total()
     }
   }
 }

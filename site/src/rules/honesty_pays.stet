@@ -1,7 +1,7 @@
 // The proof that whatever someone believes, no bet does better on average than that belief.
 import ./bet { Bet }
 import ./evidence { Odds }
-import ./honesty { expected_payout, honest_bet, shortfall, worth }
+import ./honesty { expected_payout, honest_bet, rounding_error, worth }
 import ./toast { Slice }
 
 // A belief in whole percents can be bet exactly, and then every other bet is strictly worse.
@@ -27,7 +27,7 @@ pub proof fn no_bet_beats_the_honest_one(belief: Odds, other: Bet) {
   claim worth(other, belief) <= worth(honest_bet(belief), belief)
 
   spec honest = honest_bet(belief)
-  spec least = Slice.all.map(slice => shortfall(honest, belief, Int(slice))).min() else 0
+  spec least = Slice.all.map(slice => rounding_error(honest, belief, Int(slice))).min() else 0
   moving_shares(honest, other, belief, least, 6)
   worth_by_slice(honest, belief)  // Each bet's worth is a constant, plus its gains.
   worth_by_slice(other, belief)   // The constant is the same for both.
@@ -66,7 +66,7 @@ proof fn worth_by_slice(bet: Bet, belief: Odds) {
 proof fn moving_shares(honest: Bet, other: Bet, belief: Odds, least: Int, count: Int) {
   require 0 <= count <= 6
   require every i in 0..6 {
-    least <= shortfall(honest, belief, i) <= least + belief.total()
+    least <= rounding_error(honest, belief, i) <= least + belief.total()
   }
 
   claim gains(other, belief, count) - gains(honest, belief, count)
@@ -79,12 +79,12 @@ proof fn moving_shares(honest: Bet, other: Bet, belief: Odds, least: Int, count:
 }
 
 proof fn moving_a_share(honest: Bet, share: Int, belief: Odds, i: Int, least: Int) {
-  require 0 <= i < 6 and least <= shortfall(honest, belief, i) <= least + belief.total()
+  require 0 <= i < 6 and least <= rounding_error(honest, belief, i) <= least + belief.total()
   claim gain(share, belief, i) - gain(honest.shares[i], belief, i)
     <= (2 * least + belief.total()) * (share - honest.shares[i])
 
   // The change is a parabola in how far the share moves, and a share moves by whole percents.
   spec moved = share - honest.shares[i]
   prove gain(share, belief, i) - gain(honest.shares[i], belief, i)
-    == moved * (2 * shortfall(honest, belief, i) - belief.total() * moved)
+    == moved * (2 * rounding_error(honest, belief, i) - belief.total() * moved)
 }

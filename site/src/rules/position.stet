@@ -9,9 +9,9 @@ import ./toast { Landing, Luck }
 // order is its rank.
 pub type Position { leads: [Int; 6] }
 
-pub const level = Position { leads: [0; 6] }
+pub const start = Position { leads: [0; 6] }
 
-// The position after these falls, and each slice's rank in it. Level slices share a rank.
+// The position after these falls, and each slice's rank in it. Tied slices share a rank.
 pub fn of(seen: Seen) -> (Position, [Int; 6]) {
   var net_downs = [0; 6]
   for fall in seen.falls { net_downs[Int(fall.slice)] += step(fall.landing) }
@@ -53,7 +53,7 @@ pub fn Position.key(self) -> Int {
 pub fn Position.change_in_key(self, rank: Int, landing: Landing) -> Int {
   way = step(landing)
 
-  // Of several level slices, the one that moves is on that side of them, which keeps the order.
+  // Of several tied slices, the one that moves is on that side of them, which keeps the order.
   var mover = rank
   while 0 <= mover + way < 6 and @leads[mover + way] == @leads[rank] { mover += way }
 

@@ -17,7 +17,7 @@ pub proof fn following_the_evidence_is_well_judged(breakfast: Breakfast) {
   prove 1 <= picks.size <= 6
   sums_stay_close(breakfast.bet, odds, picks)
   rounding_leaves_a_small_gap(found, odds.total())
-  prove confidence.cost_of_straying(breakfast) == 0
+  prove confidence.cost_of_bet(breakfast) == 0
 }
 
 proof fn sums_stay_close(bet: Bet, odds: Odds, picks: [Slice]) {
