@@ -1,7 +1,6 @@
 // Every move of a breakfast, with its cost and what would have been best.
 import fields
 import extra/data_table { Query }
-import ../rules/best_play { Move }
 import ../rules/costs { Turn }
 import ../words
 
