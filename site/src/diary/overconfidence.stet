@@ -13,7 +13,8 @@ import ./timeline { Timeline }
 view Overconfidence() at "/charts" in Layout {
   var level: Luck? = none
 
-  live entries = diary.entries(saved.breakfasts, level: @level)
+  live at_any_level = diary.entries(saved.breakfasts)
+  live entries = diary.at_level(@at_any_level, @level)
   live charted = diary.charted(@entries)
   live overall = diary.group(@charted)
 

@@ -17,30 +17,25 @@ fn is_at(breakfast: Breakfast, level: Luck?) -> Bool {
   if level is some(luck) { breakfast.seen.luck == luck } else { true }
 }
 
-// The breakfasts at a level, practice and all. The whole of the charts' screen is drawn from these.
-pub fn entries(breakfasts: [Breakfast], level: Luck? = none) -> List<Entry> {
-  claim result.size == breakfasts.count(it => is_at(it, level))
-  claim result.count(entry => not entry.breakfast.is_practice)
-    == breakfasts.count(it => is_at(it, level) and not it.is_practice)
-
-  // So each is there once, under its own number and with its own figures.
-  claim every later in 0..result.size {
-    every earlier in 0..later { result[earlier].number < result[later].number }
+// Every breakfast, under its own number and with its own figures.
+pub fn entries(breakfasts: [Breakfast]) -> List<Entry> {
+  claim result.size == breakfasts.size
+  claim every i, entry in result {
+    entry.number == i + 1
+      and identical(entry.breakfast, breakfasts[i])
+      and identical(entry.confidence, confidence.of(breakfasts[i]))
   }
 
-  claim every entry in result {
-    breakfasts.get(entry.number - 1) == entry.breakfast
-      and is_at(entry.breakfast, level)
-      and identical(entry.confidence, confidence.of(entry.breakfast))
-  }
+  List.filled_by(breakfasts.size, i => Entry {
+    number: i + 1,
+    breakfast: breakfasts[i],
+    confidence: confidence.of(breakfasts[i]),
+  })
+}
 
-  var found = List<Entry>()
-  for i, breakfast in breakfasts {
-    if not is_at(breakfast, level) { continue }
-    found.push(Entry { number: i + 1, breakfast, confidence: confidence.of(breakfast) })
-  }
-
-  found
+// The whole of the charts' screen is drawn from these, which include the practice.
+pub fn at_level(all: [Entry], level: Luck?) -> List<Entry> {
+  all.filter(entry => is_at(entry.breakfast, level))
 }
 
 // Practice is left out of the charts, since a bet that copies the cat says nothing about the
@@ -49,7 +44,7 @@ pub fn charted(all: [Entry]) -> List<Entry> { all.filter(entry => not entry.brea
 
 // The charts have every other breakfast at the level once, in order.
 pub proof fn only_practice_is_left_out(breakfasts: [Breakfast], level: Luck?) {
-  spec shown = charted(entries(breakfasts, level: level))
+  spec shown = charted(at_level(entries(breakfasts), level))
   claim shown.size == breakfasts.count(it => is_at(it, level) and not it.is_practice)
   claim every i in 1..shown.size { shown[i - 1].number < shown[i].number }
   claim every entry in shown {
