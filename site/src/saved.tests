@@ -3,7 +3,7 @@ import json
 import test_tabs { css, open_tab, role }
 import ./helpers {
   bea_down, click_each, four_breakfasts, game_after, listed, open_bet, open_with, saved_game,
-  scores, seven_drops, spread_80_and_12, store_text,
+  saved_text, scores, seven_drops, spread_80_and_12, store_text,
 }
 
 with test_tabs
@@ -92,6 +92,19 @@ test "whatever is saved, every screen either has all of its breakfasts or warns 
       expect tab.count(role(:alert)) == if is_whole { 0 } else { 1 }
     }
   }
+}
+
+test "a save with fields from a later version opens, and is set aside by the next move" {
+  text = json.encode(seven_drops()).replace(`"seen":`, `"jam":true,"seen":`)
+  tab = open_tab("/")
+  store_text(tab, text)
+  tab.reload()
+  expect tab.count(role(:alert)) == 0 and tab.stored_keys(:local) == ["game"]
+  tab.click("Drop Bea")
+
+  expect tab.texts(css(".crumbs")) == ["16 crumbs left"]
+  expect tab.stored(:local, "game.replaced") == text
+    and not (saved_text(tab) else text).contains("jam")
 }
 
 // Players' browsers hold text like this, so it's written out, and not encoded afresh.
